@@ -1,0 +1,46 @@
+// What a caller describes: the channels that were measured, and the gates that were drawn.
+
+// The name of the population that has every cell, and is the root of the tree.
+pub const root_name = "all"
+
+// One thing that is measured in each cell, such as the glow of a dye.
+pub data Channel { name: Text }
+
+// The cells with low <= value < high in a channel. An infinite end leaves that side open.
+pub data Range { channel: Text, low: F32, high: F32 }
+
+pub type Region =
+  // The cells that are in every one of these ranges. Two make a rectangle.
+  | ranges(List<Range>)
+
+// Picks out the cells of the population named `parent` that are in a region.
+pub data Gate { name: Text, parent: Text, region: Region }
+
+// The channels are in the order of each cell's readings. A gate comes after those that it names.
+pub data Plan { channels: List<Channel>, gates: List<Gate> }
+
+// A name that a gate uses.
+pub data Reference { gate: Text, name: Text }
+
+// Why a plan was refused. A Text is the name of the channel, population or gate at fault.
+pub type PlanProblem =
+  | no_channels
+  | duplicate_channel(Text)
+  | duplicate_population(Text)
+  | unknown_channel(Reference)
+  | unknown_population(Reference)
+  | bad_range(Text)
+
+PlanProblem is Shown {
+  fn text(self) -> Text {
+    match self {
+      :no_channels => "the plan has no channels"
+      :duplicate_channel(name) => "channel '{name}' is listed twice"
+      :duplicate_population(name) => "two populations are named '{name}'"
+      :unknown_channel(use) => "gate '{use.gate}' uses '{use.name}', which isn't a channel"
+      :unknown_population(use) =>
+        "gate '{use.gate}' uses '{use.name}', which isn't an earlier population"
+      :bad_range(gate) => "gate '{gate}' has a range that is backwards or has a NaN for an end"
+    }
+  }
+}

@@ -1,0 +1,46 @@
+// Sends a batch's cells down the tree of gates.
+
+import ./batches { Batch }
+import ./cell_sets
+import ./plans
+import ./steps { Step, Test }
+
+pub data Population {
+  name: Text,
+  // The position of its parent among the populations. The root, at 0, is its own parent.
+  parent: Size,
+  // Cell i is a member if bit i % 64 of word i / 64 is set. The last word's spare bits are zero.
+  members: List<u64>,
+  count: Int,
+}
+
+// Returns the root, and then each step's population.
+pub fn grow(steps: [Step], batch: Batch) -> List<Population> {
+  var tree: List<Population> = [population(plans.root_name, 0, cell_sets.full(batch.cell_count))]
+  for step in steps {
+    parent = tree[step.parent].members
+    members = cell_sets.intersection(parent, passing(step.test, parent, batch))
+    tree.push(population(step.name, step.parent, members))
+  }
+
+  tree
+}
+
+fn population(name: Str, parent: Size, take members: List<u64>) -> Population {
+  count = cell_sets.count(members)
+  Population { name, parent, members, count }
+}
+
+// Returns a set that has those of `cells` that pass a test. Others may be in it or not.
+fn passing(test: Test, cells: [u64], batch: Batch) -> List<u64> {
+  var kept = copy cells
+  match test {
+    :intervals(intervals) => {
+      for each in intervals {
+        batch.keep_between(edit kept, each.channel, each.low, each.high)
+      }
+    }
+  }
+
+  kept
+}

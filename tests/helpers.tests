@@ -1,0 +1,30 @@
+// Short ways to write a plan on two channels, x and y, and to read its results.
+
+import ../gating { Sorter }
+import ../src/cell_sets
+import ../src/plans { Channel, Gate, Plan, Range }
+import ../src/trees { Population }
+
+pub const infinity = F32.infinity()
+
+pub fn plan_of(gates: [Gate]) -> Plan {
+  Plan { channels: [Channel { name: "x" }, Channel { name: "y" }], gates }
+}
+
+pub fn range(name: Str, parent: Str, channel: Str, low: F32, high: F32) -> Gate {
+  Gate { name, parent, region: :ranges([Range { channel, low, high }]) }
+}
+
+pub fn sort(gates: [Gate], readings: [F32]) -> List<Population> {
+  Sorter.new(plan_of(gates)).sort(readings)
+}
+
+// Lists a population's cells, with any spare bit that is set.
+pub fn cells_of(population: Population) -> List<Int> {
+  var cells = List<Int>()
+  for cell in 0..population.members.size * 64 {
+    if cell_sets.has(population.members, cell) { cells.push(cell) }
+  }
+
+  cells
+}
