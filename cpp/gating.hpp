@@ -1,0 +1,178 @@
+// The library for C++17: standard containers in and out, exceptions for refusals, and nothing to
+// free. It only converts values. The generated gating.h documents each of them.
+#pragma once
+
+#include <cmath>
+#include <cstdint>
+#include <memory>
+#include <stdexcept>
+#include <string>
+#include <vector>
+
+#include "gating.h"
+
+// gating.h's structs have hidden visibility, and gcc warns of any class that holds one. Hiding these
+// classes too would only pass that warning on to the caller's.
+#pragma GCC diagnostic push
+#pragma GCC diagnostic ignored "-Wattributes"
+
+namespace gating {
+
+// A plan or a batch was refused. `kind` is one of gating.h's constants for that problem.
+struct Refused : std::invalid_argument {
+  Refused(int kind, const std::string &message) : std::invalid_argument(message), kind(kind) {}
+  int kind;
+};
+struct BadPlan : Refused { using Refused::Refused; };
+struct BadBatch : Refused { using Refused::Refused; };
+
+// A call couldn't finish, as when memory ran out or a name wasn't UTF-8. A Sorter stays usable.
+struct Stopped : std::runtime_error { using std::runtime_error::runtime_error; };
+
+// The cells with low <= value < high.
+struct Range {
+  std::string channel;
+  float low = -INFINITY, high = INFINITY;
+};
+
+struct Population {
+  std::string name;
+  size_t parent;                  // A position among the populations. The root is its own parent.
+  std::vector<uint64_t> members;  // One bit for each cell.
+  size_t count;
+
+  bool has(size_t cell) const { return members.at(cell / 64) >> (cell % 64) & 1; }
+};
+
+// Throws std::out_of_range if no population has the name.
+inline const Population &find(const std::vector<Population> &populations, const std::string &name) {
+  for (const Population &each : populations)
+    if (each.name == name) return each;
+  throw std::out_of_range("no population is named '" + name + "'");
+}
+
+namespace detail {
+
+inline std::string to_string(const gating_Text &text) { return {text.data, text.data + text.size}; }
+
+// Owns all that the calls made through it return.
+class Heap {
+ public:
+  Heap() = default;
+  Heap(const Heap &) = delete;
+  Heap &operator=(const Heap &) = delete;
+  ~Heap() { gating_free_heap(&heap_); }
+
+  template <class Result, class... Parameters, class... Arguments>
+  Result call(Result (*function)(Parameters...), Arguments... arguments) {
+    Result result{};
+    if (gating_TRY(&heap_, result = function(arguments...)) != gating_RETURNED)
+      throw Stopped(gating_stopped());
+    return result;
+  }
+
+  [[noreturn]] void refuse(const gating_PlanProblem &problem) {
+    throw BadPlan(problem.kind, to_string(call(gating_explain_plan_problem, &problem)));
+  }
+
+  [[noreturn]] void refuse(const gating_BatchProblem &problem) {
+    throw BadBatch(problem.kind, to_string(call(gating_explain_batch_problem, &problem)));
+  }
+
+ private:
+  gating_Heap heap_{};
+};
+
+}  // namespace detail
+
+// Collects channels and gates. Nothing is checked until a Sorter is made from it.
+class Plan {
+ public:
+  // Add the channels in the order of each cell's readings.
+  Plan &channel(const std::string &name) {
+    channels_.push_back({text(name)});
+    return *this;
+  }
+
+  // The parent's cells that are in every one of the ranges. The root is named "all".
+  Plan &ranges(const std::string &name, const std::string &parent, const std::vector<Range> &ranges) {
+    std::vector<gating_Range> sides;
+    for (const Range &each : ranges) sides.push_back({text(each.channel), each.low, each.high});
+    add_gate(name, parent, gating_Region_ranges).ranges = list<gating_RangeList>(sides);
+    return *this;
+  }
+
+ private:
+  friend class Sorter;
+
+  gating_Region &add_gate(const std::string &name, const std::string &parent, uint8_t kind) {
+    gating_Region region{};
+    region.kind = kind;
+    gates_.push_back({text(name), text(parent), region});
+    return gates_.back().region;
+  }
+
+  // Copies the items to memory that lasts as long as this plan or any copy of it.
+  template <class List, class Items>
+  List list(const Items &items) {
+    auto kept = std::make_shared<Items>(items);
+    storage_.push_back(kept);
+    return {kept->data(), kept->size(), 0};
+  }
+
+  gating_Text text(const std::string &name) { return list<gating_Text>(name); }
+
+  std::vector<gating_Channel> channels_;
+  std::vector<gating_Gate> gates_;
+  std::vector<std::shared_ptr<void>> storage_;
+};
+
+// A compiled plan. Copies are cheap, and several threads may use one at once.
+class Sorter {
+ public:
+  // Throws BadPlan.
+  explicit Sorter(Plan plan) {
+    gating_Plan whole{{plan.channels_.data(), plan.channels_.size(), 0},
+                      {plan.gates_.data(), plan.gates_.size(), 0}};
+    auto made = heap_->call(gating_Sorter_new, &whole);
+    if (made.kind == gating_SorterOrPlanProblem_failed) heap_->refuse(made.failed);
+    sorter_ = made.ok;
+  }
+
+  // With no move, which would leave a Sorter without its memory.
+  Sorter(const Sorter &) = default;
+  Sorter &operator=(const Sorter &) = default;
+
+  // The readings are one cell's channels, then the next cell's, and so on. Returns "all", and then
+  // each gate's populations in the plan's order. Throws BadBatch.
+  std::vector<Population> sort(const float *readings, size_t size) const {
+    detail::Heap heap;
+    auto sorted = heap.call(gating_Sorter_sort, &sorter_, gating_F32Slice{readings, size});
+    if (sorted.kind == gating_PopulationListOrBatchProblem_failed) heap.refuse(sorted.failed);
+
+    std::vector<Population> populations;
+    for (size_t i = 0; i < sorted.ok.size; i++) populations.push_back(convert(sorted.ok.data[i]));
+    return populations;
+  }
+
+  std::vector<Population> sort(const std::vector<float> &readings) const {
+    return sort(readings.data(), readings.size());
+  }
+
+ private:
+  static Population convert(const gating_Population &from) {
+    Population to;
+    to.name = detail::to_string(from.name);
+    to.parent = from.parent;
+    to.members.assign(from.members.data, from.members.data + from.members.size);
+    to.count = from.count;
+    return to;
+  }
+
+  std::shared_ptr<detail::Heap> heap_ = std::make_shared<detail::Heap>();
+  gating_Sorter sorter_;
+};
+
+}  // namespace gating
+
+#pragma GCC diagnostic pop

@@ -1,0 +1,90 @@
+// Tests the built library as a C++ program sees it.
+#include <cstdio>
+#include <cstdlib>
+#include <random>
+#include <thread>
+
+#include "gating.hpp"
+
+#define EXPECT(condition) expect((condition), #condition, __LINE__)
+
+namespace {
+
+using gating::Plan;
+using gating::Sorter;
+
+void expect(bool is_true, const char *text, int line) {
+  if (is_true) return;
+  std::fprintf(stderr, "tests.cpp:%d: failed: %s\n", line, text);
+  std::exit(1);
+}
+
+// Returns the exception that `action` has to throw.
+template <class Error, class Action>
+Error thrown(Action action) {
+  try {
+    action();
+  } catch (const Error &error) {
+    return error;
+  }
+  std::fprintf(stderr, "failed: nothing was thrown\n");
+  std::exit(1);
+}
+
+Plan two_channels() { return Plan().channel("x").channel("y"); }
+
+// Whole numbers from 0 to 99, so that many cells are on a line.
+std::vector<float> random_readings(size_t size) {
+  std::mt19937 random(1);
+  std::vector<float> readings(size);
+  for (float &each : readings) each = random() % 100;
+  return readings;
+}
+
+void nested_ranges() {
+  Sorter sorter(two_channels().ranges("right", "all", {{"x", 5}}).ranges("top", "right", {{"y", 5}}));
+  auto populations = sorter.sort({0, 9, 5, 5, 9, 0});
+  const auto &top = gating::find(populations, "top");
+  EXPECT(populations[0].count == 3 && populations[top.parent].name == "right");
+  EXPECT(top.count == 1 && !top.has(0) && top.has(1) && !top.has(2));
+  EXPECT(sorter.sort({})[2].count == 0);
+}
+
+void refusals() {
+  auto orphan = thrown<gating::BadPlan>([] { Sorter(two_channels().ranges("T", "live", {})); });
+  EXPECT(orphan.kind == gating_PlanProblem_unknown_population);
+  EXPECT(orphan.what() == std::string("gate 'T' uses 'live', which isn't an earlier population"));
+  thrown<gating::Stopped>([] { Sorter(Plan().channel("\xff")); });
+
+  Sorter sorter(two_channels());
+  EXPECT(thrown<gating::BadBatch>([&] { sorter.sort({1}); }).kind == gating_BatchProblem_partial_cell);
+  auto readings = random_readings(200'000);
+  readings[100'001] = readings[190'000] = NAN;
+  auto bad = thrown<gating::BadBatch>([&] { sorter.sort(readings); });
+  EXPECT(bad.what() == std::string("the reading of cell 50000 in channel 1 is NaN or infinite"));
+  EXPECT(sorter.sort({1, 2})[0].count == 1);
+}
+
+void threads_share_a_sorter() {
+  Sorter sorter(two_channels().ranges("box", "all", {{"x", 10, 60}, {"y", 20, 70}}));
+  auto readings = random_readings(400'000);
+  auto alone = sorter.sort(readings).back();
+
+  std::vector<std::thread> threads;
+  for (int cores = 1; cores <= 4; cores++) {
+    threads.emplace_back([&, cores] {
+      gating_limit_threads(cores);
+      for (int round = 0; round < 3; round++) EXPECT(sorter.sort(readings).back().members == alone.members);
+    });
+  }
+  for (auto &thread : threads) thread.join();
+}
+
+}  // namespace
+
+int main() {
+  nested_ranges();
+  refusals();
+  threads_share_a_sorter();
+  std::puts("The C++ tests passed.");
+}
