@@ -35,6 +35,8 @@ struct Range {
   float low = -INFINITY, high = INFINITY;
 };
 
+using Point = gating_Point;
+
 struct Population {
   std::string name;
   size_t parent;                  // A position among the populations. The root is its own parent.
@@ -99,6 +101,13 @@ class Plan {
     std::vector<gating_Range> sides;
     for (const Range &each : ranges) sides.push_back({text(each.channel), each.low, each.high});
     add_gate(name, parent, gating_Region_ranges).ranges = list<gating_RangeList>(sides);
+    return *this;
+  }
+
+  // Makes four populations, such as "name CD4+ CD8-". A cell on a line is on its + side.
+  Plan &quadrants(const std::string &name, const std::string &parent, const std::string &x_channel,
+                  const std::string &y_channel, Point center) {
+    add_gate(name, parent, gating_Region_quadrants).quadrants = {text(x_channel), text(y_channel), center};
     return *this;
   }
 

@@ -50,6 +50,19 @@ void nested_ranges() {
   EXPECT(sorter.sort({})[2].count == 0);
 }
 
+void quadrants_add_up() {
+  Sorter sorter(two_channels().ranges("P", "all", {{"x", 10, 90}}).quadrants("Q", "P", "x", "y", {50, 30}));
+  auto readings = random_readings(2'000'000);
+  auto tree = sorter.sort(readings);
+  EXPECT(tree[2].count + tree[3].count + tree[4].count + tree[5].count == tree[1].count);
+
+  const auto &lower_right = gating::find(tree, "Q x+ y-");
+  for (size_t cell = 0; cell < tree[0].count; cell++) {
+    float x = readings[2 * cell], y = readings[2 * cell + 1];
+    EXPECT(lower_right.has(cell) == (50 <= x && x < 90 && y < 30));
+  }
+}
+
 void refusals() {
   auto orphan = thrown<gating::BadPlan>([] { Sorter(two_channels().ranges("T", "live", {})); });
   EXPECT(orphan.kind == gating_PlanProblem_unknown_population);
@@ -84,6 +97,7 @@ void threads_share_a_sorter() {
 
 int main() {
   nested_ranges();
+  quadrants_add_up();
   refusals();
   threads_share_a_sorter();
   std::puts("The C++ tests passed.");

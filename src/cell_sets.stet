@@ -23,3 +23,25 @@ pub fn intersection(a: [u64], b: [u64]) -> List<u64> {
 
   List.filled_by(a.size, i => a[i] & b[i])
 }
+
+// Returns the cells of `a` that aren't in `b`.
+pub fn difference(a: [u64], b: [u64]) -> List<u64> {
+  require a.size == b.size
+
+  List.filled_by(a.size, i => a[i] & ~b[i])
+}
+
+// Deals each of `cells` to one of four sets: lower left, lower right, upper left and upper right.
+// A line's low side is whatever its high side leaves, so no cell can be on both or on neither.
+pub fn quarter(cells: [u64], right: [u64], upper: [u64]) -> [List<u64>; 4] {
+  require right.size == cells.size, upper.size == cells.size
+
+  below = difference(cells, upper)
+  above = intersection(cells, upper)
+  [
+    difference(below, right),
+    intersection(below, right),
+    difference(above, right),
+    intersection(above, right),
+  ]
+}

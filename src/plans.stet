@@ -9,9 +9,19 @@ pub data Channel { name: Text }
 // The cells with low <= value < high in a channel. An infinite end leaves that side open.
 pub data Range { channel: Text, low: F32, high: F32 }
 
+pub data Point { x: F32, y: F32 }
+
+pub fn Point.is_finite(self) -> Bool { @x.is_finite() and @y.is_finite() }
+
+// Two lines that cross at `center`. A cell on a line is on its + side.
+pub data Quadrants { x_channel: Text, y_channel: Text, center: Point }
+
 pub type Region =
   // The cells that are in every one of these ranges. Two make a rectangle.
   | ranges(List<Range>)
+  // Four populations. For a gate G on channels X and Y, they are "G X- Y-", "G X+ Y-", "G X- Y+"
+  // and "G X+ Y+", in that order.
+  | quadrants(Quadrants)
 
 // Picks out the cells of the population named `parent` that are in a region.
 pub data Gate { name: Text, parent: Text, region: Region }
@@ -30,6 +40,7 @@ pub type PlanProblem =
   | unknown_channel(Reference)
   | unknown_population(Reference)
   | bad_range(Text)
+  | bad_point(Text)
 
 PlanProblem is Shown {
   fn text(self) -> Text {
@@ -41,6 +52,7 @@ PlanProblem is Shown {
       :unknown_population(use) =>
         "gate '{use.gate}' uses '{use.name}', which isn't an earlier population"
       :bad_range(gate) => "gate '{gate}' has a range that is backwards or has a NaN for an end"
+      :bad_point(gate) => "gate '{gate}' has a point that isn't on its plot"
     }
   }
 }

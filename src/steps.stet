@@ -1,13 +1,18 @@
 // Checks a plan's gates, and turns them into steps that use numbers in place of names.
 
-import ./plans { Gate, Plan, PlanProblem, Range, Reference }
+import ./plans { Gate, Plan, PlanProblem, Point, Quadrants, Range, Reference }
 
 pub data Interval { channel: Size, low: F32, high: F32 }
 
 pub type Test = intervals(List<Interval>)
 
+// The names are in the order of plans.Region's quadrants.
+pub data Split { names: [Text; 4], x_channel: Size, y_channel: Size, center: Point }
+
+pub type Action = keep(Text, Test) | split(Split)
+
 // Populations are numbered in the order that steps make them, after the root, which is 0.
-pub data Step { name: Text, parent: Size, test: Test }
+pub data Step { parent: Size, action: Action }
 
 // The numbers of the channels, and of the populations that have been made so far.
 type Names { channels: Map<Text, Size>, populations: Map<Text, Size> }
@@ -23,8 +28,15 @@ pub fn compile(plan: Plan) -> List<Step> fails PlanProblem {
   var steps = List<Step>()
   for gate in plan.gates {
     parent = names.population(gate, gate.parent)
-    steps.push(Step { name: gate.name, parent, test: names.compile_test(gate) })
-    names.add_population(gate.name)
+    action = names.compile_region(gate)
+    match action {
+      :keep(name, _) => names.add_population(name)
+      :split(split) => {
+        for name in split.names { names.add_population(name) }
+      }
+    }
+
+    steps.push(Step { parent, action })
   }
 
   steps
@@ -45,9 +57,11 @@ fn Names.channel(self, gate: Gate, name: Str) -> Size {
   @channels.get(name) else fail PlanProblem.unknown_channel(Reference { gate: gate.name, name })
 }
 
-fn Names.compile_test(self, gate: Gate) -> Test {
+fn Names.compile_region(self, gate: Gate) -> Action {
   match gate.region {
-    :ranges(ranges) => :intervals(ranges.map(range => @compile_range(gate, range)))
+    :ranges(ranges) =>
+      :keep(gate.name, :intervals(ranges.map(range => @compile_range(gate, range))))
+    :quadrants(quadrants) => :split(@compile_quadrants(gate, quadrants))
   }
 }
 
@@ -56,4 +70,17 @@ fn Names.compile_range(self, gate: Gate, range: Range) -> Interval {
   is_in_order = range.low <= range.high
   if not is_in_order { fail PlanProblem.bad_range(gate.name) }
   Interval { channel: @channel(gate, range.channel), low: range.low, high: range.high }
+}
+
+fn Names.compile_quadrants(self, gate: Gate, quadrants: Quadrants) -> Split {
+  Quadrants { x_channel: x, y_channel: y, center } = quadrants
+  if not center.is_finite() { fail PlanProblem.bad_point(gate.name) }
+
+  name = gate.name
+  Split {
+    names: ["{name} {x}- {y}-", "{name} {x}+ {y}-", "{name} {x}- {y}+", "{name} {x}+ {y}+"],
+    x_channel: @channel(gate, x),
+    y_channel: @channel(gate, y),
+    center,
+  }
 }

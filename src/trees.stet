@@ -14,13 +14,25 @@ pub data Population {
   count: Int,
 }
 
-// Returns the root, and then each step's population.
+// Returns the root, and then each step's populations.
 pub fn grow(steps: [Step], batch: Batch) -> List<Population> {
   var tree: List<Population> = [population(plans.root_name, 0, cell_sets.full(batch.cell_count))]
   for step in steps {
     parent = tree[step.parent].members
-    members = cell_sets.intersection(parent, passing(step.test, parent, batch))
-    tree.push(population(step.name, step.parent, members))
+    match step.action {
+      :keep(name, test) => {
+        members = cell_sets.intersection(parent, passing(test, parent, batch))
+        tree.push(population(name, step.parent, members))
+      }
+      :split(split) => {
+        right = at_least(split.x_channel, split.center.x, parent, batch)
+        upper = at_least(split.y_channel, split.center.y, parent, batch)
+        quarters = cell_sets.quarter(parent, right, upper)
+        for i in 0..4 {
+          tree.push(population(split.names[i], step.parent, quarters[i]))
+        }
+      }
+    }
   }
 
   tree
@@ -42,5 +54,11 @@ fn passing(test: Test, cells: [u64], batch: Batch) -> List<u64> {
     }
   }
 
+  kept
+}
+
+fn at_least(channel: Size, low: F32, cells: [u64], batch: Batch) -> List<u64> {
+  var kept = copy cells
+  batch.keep_between(edit kept, channel, low, F32.infinity())
   kept
 }

@@ -2,7 +2,7 @@
 
 import ../gating { Sorter }
 import ../src/cell_sets
-import ../src/plans { Channel, Gate, Plan, Range }
+import ../src/plans { Channel, Gate, Plan, Point, Quadrants, Range }
 import ../src/trees { Population }
 
 pub const infinity = F32.infinity()
@@ -13,6 +13,11 @@ pub fn plan_of(gates: [Gate]) -> Plan {
 
 pub fn range(name: Str, parent: Str, channel: Str, low: F32, high: F32) -> Gate {
   Gate { name, parent, region: :ranges([Range { channel, low, high }]) }
+}
+
+pub fn quadrants(name: Str, parent: Str, x: F32, y: F32) -> Gate {
+  lines = Quadrants { x_channel: "x", y_channel: "y", center: Point { x, y } }
+  Gate { name, parent, region: :quadrants(lines) }
 }
 
 pub fn sort(gates: [Gate], readings: [F32]) -> List<Population> {
