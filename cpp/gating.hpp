@@ -35,6 +35,7 @@ struct Range {
   float low = -INFINITY, high = INFINITY;
 };
 
+using Names = std::vector<std::string>;
 using Point = gating_Point;
 
 struct Population {
@@ -111,6 +112,22 @@ class Plan {
     return *this;
   }
 
+  // The parent's cells that are in all, any or none of some earlier populations.
+  Plan &all_of(const std::string &name, const std::string &parent, const Names &populations) {
+    add_gate(name, parent, gating_Region_all_of).all_of = texts(populations);
+    return *this;
+  }
+
+  Plan &any_of(const std::string &name, const std::string &parent, const Names &populations) {
+    add_gate(name, parent, gating_Region_any_of).any_of = texts(populations);
+    return *this;
+  }
+
+  Plan &none_of(const std::string &name, const std::string &parent, const Names &populations) {
+    add_gate(name, parent, gating_Region_none_of).none_of = texts(populations);
+    return *this;
+  }
+
  private:
   friend class Sorter;
 
@@ -130,6 +147,12 @@ class Plan {
   }
 
   gating_Text text(const std::string &name) { return list<gating_Text>(name); }
+
+  gating_TextList texts(const Names &names) {
+    std::vector<gating_Text> items;
+    for (const std::string &name : names) items.push_back(text(name));
+    return list<gating_TextList>(items);
+  }
 
   std::vector<gating_Channel> channels_;
   std::vector<gating_Gate> gates_;

@@ -63,6 +63,15 @@ void quadrants_add_up() {
   }
 }
 
+void combinations() {
+  Plan plan = two_channels().ranges("X", "all", {{"x", 1}}).ranges("Y", "all", {{"y", 1}});
+  plan.all_of("both", "all", {"X", "Y"});
+  plan.any_of("either", "all", {"X", "Y"});
+  plan.none_of("neither", "all", {"X", "Y"});
+  auto tree = Sorter(plan).sort({0, 0, 1, 0, 0, 1, 1, 1});
+  EXPECT(tree[3].members[0] == 0b1000 && tree[4].members[0] == 0b1110 && tree[5].members[0] == 0b0001);
+}
+
 void refusals() {
   auto orphan = thrown<gating::BadPlan>([] { Sorter(two_channels().ranges("T", "live", {})); });
   EXPECT(orphan.kind == gating_PlanProblem_unknown_population);
@@ -98,6 +107,7 @@ void threads_share_a_sorter() {
 int main() {
   nested_ranges();
   quadrants_add_up();
+  combinations();
   refusals();
   threads_share_a_sorter();
   std::puts("The C++ tests passed.");

@@ -24,6 +24,12 @@ pub fn intersection(a: [u64], b: [u64]) -> List<u64> {
   List.filled_by(a.size, i => a[i] & b[i])
 }
 
+pub fn union(a: [u64], b: [u64]) -> List<u64> {
+  require a.size == b.size
+
+  List.filled_by(a.size, i => a[i] | b[i])
+}
+
 // Returns the cells of `a` that aren't in `b`.
 pub fn difference(a: [u64], b: [u64]) -> List<u64> {
   require a.size == b.size

@@ -22,6 +22,12 @@ pub type Region =
   // Four populations. For a gate G on channels X and Y, they are "G X- Y-", "G X+ Y-", "G X- Y+"
   // and "G X+ Y+", in that order.
   | quadrants(Quadrants)
+  // The cells that are in every one of the named populations, which may be anywhere in the tree.
+  | all_of(List<Text>)
+  // The cells that are in at least one of them.
+  | any_of(List<Text>)
+  // The cells that are in none of them.
+  | none_of(List<Text>)
 
 // Picks out the cells of the population named `parent` that are in a region.
 pub data Gate { name: Text, parent: Text, region: Region }

@@ -4,7 +4,11 @@ import ./plans { Gate, Plan, PlanProblem, Point, Quadrants, Range, Reference }
 
 pub data Interval { channel: Size, low: F32, high: F32 }
 
-pub type Test = intervals(List<Interval>)
+pub type Test =
+  | intervals(List<Interval>)
+  | all_of(List<Size>)
+  | any_of(List<Size>)
+  | none_of(List<Size>)
 
 // The names are in the order of plans.Region's quadrants.
 pub data Split { names: [Text; 4], x_channel: Size, y_channel: Size, center: Point }
@@ -53,6 +57,10 @@ fn Names.population(self, gate: Gate, name: Str) -> Size {
     else fail PlanProblem.unknown_population(Reference { gate: gate.name, name })
 }
 
+fn Names.operands(self, gate: Gate, names: [Text]) -> List<Size> {
+  names.map(name => @population(gate, name))
+}
+
 fn Names.channel(self, gate: Gate, name: Str) -> Size {
   @channels.get(name) else fail PlanProblem.unknown_channel(Reference { gate: gate.name, name })
 }
@@ -62,6 +70,9 @@ fn Names.compile_region(self, gate: Gate) -> Action {
     :ranges(ranges) =>
       :keep(gate.name, :intervals(ranges.map(range => @compile_range(gate, range))))
     :quadrants(quadrants) => :split(@compile_quadrants(gate, quadrants))
+    :all_of(names) => :keep(gate.name, :all_of(@operands(gate, names)))
+    :any_of(names) => :keep(gate.name, :any_of(@operands(gate, names)))
+    :none_of(names) => :keep(gate.name, :none_of(@operands(gate, names)))
   }
 }
 

@@ -21,7 +21,7 @@ pub fn grow(steps: [Step], batch: Batch) -> List<Population> {
     parent = tree[step.parent].members
     match step.action {
       :keep(name, test) => {
-        members = cell_sets.intersection(parent, passing(test, parent, batch))
+        members = cell_sets.intersection(parent, passing(test, parent, batch, tree))
         tree.push(population(name, step.parent, members))
       }
       :split(split) => {
@@ -44,13 +44,23 @@ fn population(name: Str, parent: Size, take members: List<u64>) -> Population {
 }
 
 // Returns a set that has those of `cells` that pass a test. Others may be in it or not.
-fn passing(test: Test, cells: [u64], batch: Batch) -> List<u64> {
+fn passing(test: Test, cells: [u64], batch: Batch, tree: [Population]) -> List<u64> {
   var kept = copy cells
   match test {
     :intervals(intervals) => {
       for each in intervals {
         batch.keep_between(edit kept, each.channel, each.low, each.high)
       }
+    }
+    :all_of(operands) => {
+      for each in operands { kept = cell_sets.intersection(kept, tree[each].members) }
+    }
+    :any_of(operands) => {
+      kept.fill(0)
+      for each in operands { kept = cell_sets.union(kept, tree[each].members) }
+    }
+    :none_of(operands) => {
+      for each in operands { kept = cell_sets.difference(kept, tree[each].members) }
     }
   }
 
