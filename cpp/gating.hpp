@@ -105,6 +105,14 @@ class Plan {
     return *this;
   }
 
+  // The parent's cells that are inside an outline, whose corners are readings.
+  Plan &polygon(const std::string &name, const std::string &parent, const std::string &x_channel,
+                const std::string &y_channel, const std::vector<Point> &corners) {
+    add_gate(name, parent, gating_Region_polygon).polygon = {text(x_channel), text(y_channel),
+                                                             list<gating_PointList>(corners)};
+    return *this;
+  }
+
   // Makes four populations, such as "name CD4+ CD8-". A cell on a line is on its + side.
   Plan &quadrants(const std::string &name, const std::string &parent, const std::string &x_channel,
                   const std::string &y_channel, Point center) {

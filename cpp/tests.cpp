@@ -72,6 +72,17 @@ void combinations() {
   EXPECT(tree[3].members[0] == 0b1000 && tree[4].members[0] == 0b1110 && tree[5].members[0] == 0b0001);
 }
 
+void triangles_share_an_edge() {
+  Plan plan = two_channels().polygon("under", "all", "x", "y", {{0, 0}, {100, 0}, {100, 100}});
+  plan.polygon("over", "all", "x", "y", {{0, 0}, {100, 100}, {0, 100}});
+  auto readings = random_readings(2'000'000);
+  auto tree = Sorter(plan).sort(readings);
+  for (size_t cell = 0; cell < tree[0].count; cell++) {
+    bool is_under = readings[2 * cell + 1] <= readings[2 * cell];
+    EXPECT(tree[1].has(cell) == is_under && tree[2].has(cell) == !is_under);
+  }
+}
+
 void refusals() {
   auto orphan = thrown<gating::BadPlan>([] { Sorter(two_channels().ranges("T", "live", {})); });
   EXPECT(orphan.kind == gating_PlanProblem_unknown_population);
@@ -108,6 +119,7 @@ int main() {
   nested_ranges();
   quadrants_add_up();
   combinations();
+  triangles_share_an_edge();
   refusals();
   threads_share_a_sorter();
   std::puts("The C++ tests passed.");

@@ -5,7 +5,7 @@ import parallel
 import ./cell_sets { word_size }
 
 // A tile is one job for a core, and is small enough to stay in its cache.
-const words_per_tile = 64
+pub const words_per_tile = 64
 const tile_size = words_per_tile * word_size
 
 // Where a reading is in a batch. Both numbers count from 0.
@@ -66,6 +66,18 @@ fn to_columns(rows: [F32], channel_count: Size) -> List<F32> {
 pub inline fn Batch.block(self, channel: Size, word: Size) -> [F32] {
   start = channel * tile_size + word % words_per_tile * word_size
   @tiles[word / words_per_tile][start..start + word_size]
+}
+
+// Appends a channel's value for each cell of `words`, which are a cell set's from word `first` on.
+pub fn Batch.gather(self, edit values: List<F32>, words: [u64], first: Size, channel: Size) {
+  for i, word in words {
+    block = @block(channel, first + i)
+    var left = word
+    while left != 0 {
+      values.push(block[masks.first_set_bit(left)])
+      left = masks.clear_first_set_bit(left)
+    }
+  }
 }
 
 // Removes from `cells` those that don't have low <= value < high in a channel.

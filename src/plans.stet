@@ -13,12 +13,17 @@ pub data Point { x: F32, y: F32 }
 
 pub fn Point.is_finite(self) -> Bool { @x.is_finite() and @y.is_finite() }
 
+// The last corner is joined to the first. Where the outline crosses itself, a part that it goes
+// around twice is outside. A cell on an edge goes to the edge's right, or above it if it's level.
+pub data Polygon { x_channel: Text, y_channel: Text, corners: List<Point> }
+
 // Two lines that cross at `center`. A cell on a line is on its + side.
 pub data Quadrants { x_channel: Text, y_channel: Text, center: Point }
 
 pub type Region =
   // The cells that are in every one of these ranges. Two make a rectangle.
   | ranges(List<Range>)
+  | polygon(Polygon)
   // Four populations. For a gate G on channels X and Y, they are "G X- Y-", "G X+ Y-", "G X- Y+"
   // and "G X+ Y+", in that order.
   | quadrants(Quadrants)
@@ -47,6 +52,7 @@ pub type PlanProblem =
   | unknown_population(Reference)
   | bad_range(Text)
   | bad_point(Text)
+  | too_few_corners(Text)
 
 PlanProblem is Shown {
   fn text(self) -> Text {
@@ -59,6 +65,7 @@ PlanProblem is Shown {
         "gate '{use.gate}' uses '{use.name}', which isn't an earlier population"
       :bad_range(gate) => "gate '{gate}' has a range that is backwards or has a NaN for an end"
       :bad_point(gate) => "gate '{gate}' has a point that isn't on its plot"
+      :too_few_corners(gate) => "gate '{gate}' is a polygon with fewer than 3 corners"
     }
   }
 }

@@ -1,11 +1,13 @@
 // Checks a plan's gates, and turns them into steps that use numbers in place of names.
 
-import ./plans { Gate, Plan, PlanProblem, Point, Quadrants, Range, Reference }
+import ./plans { Gate, Plan, PlanProblem, Point, Polygon, Quadrants, Range, Reference }
+import ./polygons { Outline }
 
 pub data Interval { channel: Size, low: F32, high: F32 }
 
 pub type Test =
   | intervals(List<Interval>)
+  | polygon(Outline)
   | all_of(List<Size>)
   | any_of(List<Size>)
   | none_of(List<Size>)
@@ -69,6 +71,7 @@ fn Names.compile_region(self, gate: Gate) -> Action {
   match gate.region {
     :ranges(ranges) =>
       :keep(gate.name, :intervals(ranges.map(range => @compile_range(gate, range))))
+    :polygon(polygon) => :keep(gate.name, :polygon(@compile_polygon(gate, polygon)))
     :quadrants(quadrants) => :split(@compile_quadrants(gate, quadrants))
     :all_of(names) => :keep(gate.name, :all_of(@operands(gate, names)))
     :any_of(names) => :keep(gate.name, :any_of(@operands(gate, names)))
@@ -81,6 +84,12 @@ fn Names.compile_range(self, gate: Gate, range: Range) -> Interval {
   is_in_order = range.low <= range.high
   if not is_in_order { fail PlanProblem.bad_range(gate.name) }
   Interval { channel: @channel(gate, range.channel), low: range.low, high: range.high }
+}
+
+fn Names.compile_polygon(self, gate: Gate, polygon: Polygon) -> Outline {
+  if polygon.corners.size < 3 { fail PlanProblem.too_few_corners(gate.name) }
+  if not polygon.corners.all(corner => corner.is_finite()) { fail PlanProblem.bad_point(gate.name) }
+  Outline.new(@channel(gate, polygon.x_channel), @channel(gate, polygon.y_channel), polygon.corners)
 }
 
 fn Names.compile_quadrants(self, gate: Gate, quadrants: Quadrants) -> Split {

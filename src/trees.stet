@@ -52,6 +52,7 @@ fn passing(test: Test, cells: [u64], batch: Batch, tree: [Population]) -> List<u
         batch.keep_between(edit kept, each.channel, each.low, each.high)
       }
     }
+    :polygon(outline) => outline.keep_inside(edit kept, batch)
     :all_of(operands) => {
       for each in operands { kept = cell_sets.intersection(kept, tree[each].members) }
     }

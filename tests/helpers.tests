@@ -2,7 +2,7 @@
 
 import ../gating { Sorter }
 import ../src/cell_sets
-import ../src/plans { Channel, Gate, Plan, Point, Quadrants, Range }
+import ../src/plans { Channel, Gate, Plan, Point, Polygon, Quadrants, Range }
 import ../src/trees { Population }
 
 pub const infinity = F32.infinity()
@@ -13,6 +13,15 @@ pub fn plan_of(gates: [Gate]) -> Plan {
 
 pub fn range(name: Str, parent: Str, channel: Str, low: F32, high: F32) -> Gate {
   Gate { name, parent, region: :ranges([Range { channel, low, high }]) }
+}
+
+pub fn polygon(name: Str, parent: Str, corners: [(F32, F32)]) -> Gate {
+  points = corners.map(((x, y)) => Point { x, y })
+  Gate {
+    name,
+    parent,
+    region: :polygon(Polygon { x_channel: "x", y_channel: "y", corners: points }),
+  }
 }
 
 pub fn quadrants(name: Str, parent: Str, x: F32, y: F32) -> Gate {
