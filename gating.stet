@@ -4,22 +4,41 @@
 
 import ./src/batches { Batch, BatchProblem }
 import ./src/plans { Plan, PlanProblem }
+import ./src/scales { Curve }
 import ./src/steps { Step }
 import ./src/trees { Population }
 
 // A compiled plan. Nothing changes it, so several threads may use one at once.
-pub type Sorter { channel_count: Size, steps: List<Step> } where channel_count > 0
+pub type Sorter { curves: List<Curve>, steps: List<Step> } where curves.size > 0
 
 // Checks a plan and compiles it.
 export fn Sorter.new(plan: Plan) -> Sorter fails PlanProblem {
   if plan.channels.is_empty() { fail :no_channels }
-  Sorter { channel_count: plan.channels.size, steps: steps.compile(plan) }
+  curves = plan.channels.map(channel => {
+    Curve.of(channel.scale) else fail PlanProblem.bad_scale(channel.name)
+  })
+
+  Sorter { curves, steps: steps.compile(plan) }
 }
 
 // Sorts a batch, whose readings are one cell's channels, then the next cell's, and so on.
 // Returns the population "all", and then each gate's, in the plan's order.
 export fn Sorter.sort(self, readings: [F32]) -> List<Population> fails BatchProblem {
-  trees.grow(@steps, Batch.new(readings, @channel_count))
+  trees.grow(@steps, Batch.new(readings, @curves.size))
+}
+
+// Returns where corrected values are drawn on a channel's axis. Channels count from 0.
+export fn Sorter.positions(self, channel: Size, values: [F32]) -> List<F64> {
+  require channel < @curves.size, "the plan has no such channel"
+
+  values.map(value => @curves[channel].position(value))
+}
+
+// Returns the value at a position on a channel's axis, which turns a click into a gate's corner.
+export fn Sorter.value_at(self, channel: Size, position: F64) -> F32 {
+  require channel < @curves.size, "the plan has no such channel"
+
+  @curves[channel].value_at(position)
 }
 
 // Says in English why a plan was refused.

@@ -29,6 +29,17 @@ struct BadBatch : Refused { using Refused::Refused; };
 // A call couldn't finish, as when memory ran out or a name wasn't UTF-8. A Sorter stays usable.
 struct Stopped : std::runtime_error { using std::runtime_error::runtime_error; };
 
+namespace detail {
+
+template <class Variant>
+Variant of_kind(uint8_t kind) {
+  Variant variant{};
+  variant.kind = kind;
+  return variant;
+}
+
+}  // namespace detail
+
 // The cells with low <= value < high.
 struct Range {
   std::string channel;
@@ -37,6 +48,31 @@ struct Range {
 
 using Names = std::vector<std::string>;
 using Point = gating_Point;
+
+using Scale = gating_Scale;
+
+inline Scale linear_scale() { return detail::of_kind<Scale>(gating_Scale_linear); }
+
+// A cell below the floor is drawn at the floor.
+inline Scale log_scale(float floor) {
+  auto scale = detail::of_kind<Scale>(gating_Scale_log);
+  scale.log = floor;
+  return scale;
+}
+
+inline Scale arcsinh_scale(float cofactor) {
+  auto scale = detail::of_kind<Scale>(gating_Scale_arcsinh);
+  scale.arcsinh = cofactor;
+  return scale;
+}
+
+// The settings are Gating-ML's T, W, M and A.
+inline Scale logicle_scale(float top, float linear_decades = 0.5, float decades = 4.5,
+                           float extra_negative_decades = 0) {
+  auto scale = detail::of_kind<Scale>(gating_Scale_logicle);
+  scale.logicle = {top, linear_decades, decades, extra_negative_decades};
+  return scale;
+}
 
 struct Population {
   std::string name;
@@ -69,7 +105,8 @@ class Heap {
   template <class Result, class... Parameters, class... Arguments>
   Result call(Result (*function)(Parameters...), Arguments... arguments) {
     Result result{};
-    if (gating_TRY(&heap_, result = function(arguments...)) != gating_RETURNED)
+    Result *volatile out = &result;  // gating_TRY is a setjmp, so keep the result out of registers.
+    if (gating_TRY(&heap_, *out = function(arguments...)) != gating_RETURNED)
       throw Stopped(gating_stopped());
     return result;
   }
@@ -92,8 +129,8 @@ class Heap {
 class Plan {
  public:
   // Add the channels in the order of each cell's readings.
-  Plan &channel(const std::string &name) {
-    channels_.push_back({text(name)});
+  Plan &channel(const std::string &name, Scale scale = linear_scale()) {
+    channels_.push_back({text(name), scale});
     return *this;
   }
 
@@ -140,9 +177,7 @@ class Plan {
   friend class Sorter;
 
   gating_Region &add_gate(const std::string &name, const std::string &parent, uint8_t kind) {
-    gating_Region region{};
-    region.kind = kind;
-    gates_.push_back({text(name), text(parent), region});
+    gates_.push_back({text(name), text(parent), detail::of_kind<gating_Region>(kind)});
     return gates_.back().region;
   }
 
@@ -197,6 +232,19 @@ class Sorter {
 
   std::vector<Population> sort(const std::vector<float> &readings) const {
     return sort(readings.data(), readings.size());
+  }
+
+  // Returns where corrected values are drawn on a channel's axis. Channels count from 0.
+  std::vector<double> positions(size_t channel, const std::vector<float> &values) const {
+    detail::Heap heap;
+    auto list = heap.call(gating_Sorter_positions, &sorter_, channel,
+                          gating_F32Slice{values.data(), values.size()});
+    return {list.data, list.data + list.size};
+  }
+
+  // Returns the value at a position on a channel's axis, which turns a click into a gate's corner.
+  float value_at(size_t channel, double position) const {
+    return detail::Heap().call(gating_Sorter_value_at, &sorter_, channel, position);
   }
 
  private:

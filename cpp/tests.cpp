@@ -83,6 +83,18 @@ void triangles_share_an_edge() {
   }
 }
 
+void scales() {
+  Plan plan = Plan().channel("a", gating::log_scale(1)).channel("b", gating::arcsinh_scale(150));
+  Sorter sorter(plan.channel("c", gating::logicle_scale(1000, 1, 4, 1)));
+  EXPECT(sorter.positions(0, {-7, 100}) == std::vector<double>({0, 2}));
+  EXPECT(std::abs(sorter.positions(1, {300})[0] - std::asinh(2.0)) < 1e-9);
+  EXPECT(sorter.value_at(2, 0.4) == 0 && sorter.value_at(2, 1) == 1000);
+  thrown<gating::Stopped>([&] { sorter.value_at(3, 0); });
+
+  plan.channel("d", gating::log_scale(0));
+  EXPECT(thrown<gating::BadPlan>([&] { Sorter{plan}; }).kind == gating_PlanProblem_bad_scale);
+}
+
 void refusals() {
   auto orphan = thrown<gating::BadPlan>([] { Sorter(two_channels().ranges("T", "live", {})); });
   EXPECT(orphan.kind == gating_PlanProblem_unknown_population);
@@ -120,6 +132,7 @@ int main() {
   quadrants_add_up();
   combinations();
   triangles_share_an_edge();
+  scales();
   refusals();
   threads_share_a_sorter();
   std::puts("The C++ tests passed.");

@@ -1,10 +1,12 @@
 // What a caller describes: the channels that were measured, and the gates that were drawn.
 
+import ./scales { Scale }
+
 // The name of the population that has every cell, and is the root of the tree.
 pub const root_name = "all"
 
 // One thing that is measured in each cell, such as the glow of a dye.
-pub data Channel { name: Text }
+pub data Channel { name: Text, scale: Scale = :linear }
 
 // The cells with low <= value < high in a channel. An infinite end leaves that side open.
 pub data Range { channel: Text, low: F32, high: F32 }
@@ -47,6 +49,7 @@ pub data Reference { gate: Text, name: Text }
 pub type PlanProblem =
   | no_channels
   | duplicate_channel(Text)
+  | bad_scale(Text)
   | duplicate_population(Text)
   | unknown_channel(Reference)
   | unknown_population(Reference)
@@ -59,6 +62,7 @@ PlanProblem is Shown {
     match self {
       :no_channels => "the plan has no channels"
       :duplicate_channel(name) => "channel '{name}' is listed twice"
+      :bad_scale(name) => "the scale of channel '{name}' has settings that are out of range"
       :duplicate_population(name) => "two populations are named '{name}'"
       :unknown_channel(use) => "gate '{use.gate}' uses '{use.name}', which isn't a channel"
       :unknown_population(use) =>

@@ -1,0 +1,126 @@
+// Axis scales, which say where on a plot a value is drawn.
+
+// The scale of Parks, Roederer and Moore, with Gating-ML's T, W, M and A in that order. Position 1
+// is the value `top`. The usual settings for 18-bit readings are 262144, 0.5, 4.5 and 0.
+pub data Logicle { top: F32, linear_decades: F32, decades: F32, extra_negative_decades: F32 }
+
+pub type Scale =
+  // The position is the value.
+  | linear
+  // The position is log10(value). A cell below this floor is drawn at the floor.
+  | log(F32)
+  // The position is asinh(value / cofactor), with this cofactor.
+  | arcsinh(F32)
+  | logicle(Logicle)
+
+// A scale that has been checked, and is ready to use.
+pub type Curve = linear | log(F32) | biexponential(Biexponential)
+
+// A curve that is straight near zero and logarithmic far from it, and the same on both sides. At a
+// distance u from zero's position, the value is p (exp(b u) - 1) + q (1 - exp(-d u)).
+pub type Biexponential { p: F64, b: F64, q: F64, d: F64, zero_position: F64 }
+
+// Returns none if the settings don't describe a scale.
+pub fn Curve.of(scale: Scale) -> Curve? {
+  match scale {
+    :linear => :linear
+    :log(floor) => if is_positive(floor) { :log(floor) } else { none }
+    :arcsinh(cofactor) => :biexponential(try Biexponential.arcsinh(cofactor))
+    :logicle(settings) => :biexponential(try Biexponential.logicle(settings))
+  }
+}
+
+fn is_positive(x: F32) -> Bool { x > 0 and x.is_finite() }
+
+// Returns where a cell with this value is drawn.
+pub fn Curve.position(self, value: F32) -> F64 { @zero_position() + @offset(@raised(value)) }
+
+// Returns the value that is drawn at a position. A log scale goes on below its floor.
+pub fn Curve.value_at(self, position: F64) -> F32 {
+  F32(match self {
+    :linear => position
+    :log(_) => F64(10).pow(position)
+    :biexponential(curve) => {
+      offset = position - curve.zero_position
+      curve.value_at(offset.abs()).copysign(offset)
+    }
+  })
+}
+
+// A cell below this value is drawn as if it had this value.
+pub fn Curve.floor(self) -> F32 {
+  if self is :log(floor) { floor } else { -F32.infinity() }
+}
+
+pub inline fn Curve.raised(self, value: F32) -> F32 {
+  if value < @floor() { @floor() } else { value }
+}
+
+fn Curve.zero_position(self) -> F64 {
+  if self is :biexponential(curve) { curve.zero_position } else { 0 }
+}
+
+// Returns a value's position less zero's, with no regard for a floor. Polygons use these, since
+// adding zero's position would round the values that are nearest to zero all to one place.
+pub inline fn Curve.offset(self, value: F32) -> F64 {
+  match self {
+    :linear => value
+    :log(_) => F64(value).log10()
+    :biexponential(curve) => curve.solve(F64(value).abs()).copysign(value)
+  }
+}
+
+fn Biexponential.arcsinh(cofactor: F32) -> Biexponential? {
+  if not is_positive(cofactor) { return none }
+  half = F64(cofactor) / 2
+  Biexponential { p: half, b: 1, q: half, d: 1, zero_position: 0 }
+}
+
+fn Biexponential.logicle(settings: Logicle) -> Biexponential? {
+  width = F64(settings.linear_decades)
+  decades = F64(settings.decades)
+  extra = F64(settings.extra_negative_decades)
+  if not (is_positive(settings.top) and is_positive(settings.decades)) { return none }
+  if not (0 <= width <= decades / 2 and -width <= extra <= decades - 2 * width) { return none }
+
+  b = (decades + extra) * F64(10).ln()
+  d = b * logicle_rate_ratio(width)
+  zero_position = (width + extra) / (decades + extra)
+
+  // The curve has no bend at zero, so p b^2 = q d^2, and it reaches `top` at position 1.
+  shape = Biexponential { p: 1, b, q: (b / d) * (b / d), d, zero_position }
+  p = F64(settings.top) / shape.value_at(1 - zero_position)
+
+  // With hundreds of decades, the largest readings would overflow on their way to a position.
+  if not (F64(F32.max_value()) / p).is_finite() { return none }
+  Biexponential { ..shape, p, q: p * shape.q }
+}
+
+// Returns d / b, which is the r between 0 and 1 that has 2 log10(r) + width (1 + r) = 0.
+fn logicle_rate_ratio(width: F64) -> F64 {
+  var low = 0.0, high = 1.0
+  loop {
+    middle = (low + high) / 2
+    if not (low < middle < high) { return high }
+    if 2 * middle.log10() + width * (1 + middle) < 0 { low = middle } else { high = middle }
+  }
+}
+
+// The two terms have the same sign, so nothing cancels near zero.
+fn Biexponential.value_at(self, u: F64) -> F64 { @p * (@b * u).expm1() - @q * (-@d * u).expm1() }
+
+fn Biexponential.slope_at(self, u: F64) -> F64 {
+  @p * @b * (@b * u).exp() + @q * @d * (-@d * u).exp()
+}
+
+// Returns the u that has a value, which mustn't be negative. The curve is convex there, and both
+// first guesses are too high, so Newton's method only goes down until it has arrived.
+fn Biexponential.solve(self, value: F64) -> F64 {
+  var u = (value / @slope_at(0)).min_ignoring_nan((value / @p).log1p() / @b)
+  loop {
+    next = u - (@value_at(u) - value) / @slope_at(u)
+    is_lower = next < u
+    if not is_lower { return u }
+    u = next
+  }
+}
