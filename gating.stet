@@ -18,13 +18,13 @@ export fn Sorter.new(plan: Plan) -> Sorter fails PlanProblem {
     Curve.of(channel.scale) else fail PlanProblem.bad_scale(channel.name)
   })
 
-  Sorter { curves, steps: steps.compile(plan) }
+  Sorter { steps: steps.compile(plan, curves), curves }
 }
 
 // Sorts a batch, whose readings are one cell's channels, then the next cell's, and so on.
 // Returns the population "all", and then each gate's, in the plan's order.
 export fn Sorter.sort(self, readings: [F32]) -> List<Population> fails BatchProblem {
-  trees.grow(@steps, Batch.new(readings, @curves.size))
+  trees.grow(@steps, Batch.new(readings, @curves.size), @curves)
 }
 
 // Returns where corrected values are drawn on a channel's axis. Channels count from 0.

@@ -13,10 +13,9 @@ pub data Range { channel: Text, low: F32, high: F32 }
 
 pub data Point { x: F32, y: F32 }
 
-pub fn Point.is_finite(self) -> Bool { @x.is_finite() and @y.is_finite() }
-
-// The last corner is joined to the first. Where the outline crosses itself, a part that it goes
-// around twice is outside. A cell on an edge goes to the edge's right, or above it if it's level.
+// The corners are values, and the edges between them are straight on the channels' scales. The last
+// corner is joined to the first. Where the outline crosses itself, a part that it goes around twice
+// is outside. A cell on an edge goes to the edge's right, or above it if it's level.
 pub data Polygon { x_channel: Text, y_channel: Text, corners: List<Point> }
 
 // Two lines that cross at `center`. A cell on a line is on its + side.

@@ -10,26 +10,33 @@ import math
 import ./batches { Batch, words_per_tile }
 import ./cell_sets { word_size }
 import ./plans { Point }
+import ./scales { Curve }
 
 // The most that rounding can move a cross product, as a share of the size of its two terms. Each
 // term is rounded three times and their difference once, and this is twice what that needs.
 const rounding_bound = 4.0 * F64.epsilon()
 
-// A place on the plot.
+// A place on the plot, where edges are straight.
 data Position { x: F64, y: F64 }
 
 // A level edge is never crossed, so it isn't kept.
 data Edge { lower: Position, upper: Position } where lower.y < upper.y
 
-// A polygon's channel, and the range of values that its corners span there.
+// A polygon's channel, and the range of values that are drawn between its outermost corners.
 data Axis { channel: Size, low: F32, high: F32 }
 
 pub type Outline { x: Axis, y: Axis, edges: List<Edge> }
 
-pub fn Outline.new(x_channel: Size, y_channel: Size, corners: [Point]) -> Outline {
+// Returns none if a corner has no place on the plot. `curves` has each channel's scale.
+pub fn Outline.of(x_channel: Size, y_channel: Size, corners: [Point], curves: [Curve]) -> Outline? {
   require corners.size > 0
 
-  positions = corners.map(corner => Position { x: corner.x, y: corner.y })
+  positions = corners.map(corner => {
+    Position { x: curves[x_channel].offset(corner.x), y: curves[y_channel].offset(corner.y) }
+  })
+
+  if not positions.all(each => each.x.is_finite() and each.y.is_finite()) { return none }
+
   var edges = List<Edge>()
   for i, from in positions {
     to = positions[(i + 1) % positions.size]
@@ -37,35 +44,36 @@ pub fn Outline.new(x_channel: Size, y_channel: Size, corners: [Point]) -> Outlin
     if to.y < from.y { edges.push(Edge { lower: to, upper: from }) }
   }
 
-  x = Axis.spanning(x_channel, corners.map(corner => corner.x))
-  y = Axis.spanning(y_channel, corners.map(corner => corner.y))
+  x = Axis.spanning(x_channel, curves[x_channel], corners.map(corner => corner.x))
+  y = Axis.spanning(y_channel, curves[y_channel], corners.map(corner => corner.y))
   Outline { x, y, edges }
 }
 
-fn Axis.spanning(channel: Size, values: [F32]) -> Axis {
+fn Axis.spanning(channel: Size, curve: Curve, values: [F32]) -> Axis {
   require values.size > 0
 
-  in_order = values.sorted()
-  Axis { channel, low: in_order[0], high: in_order[in_order.size - 1] }
+  // No cell is drawn below the floor, so each is on the high side of a corner that's there.
+  ends = values.sorted().map(value => if value <= curve.floor() { -F32.infinity() } else { value })
+  Axis { channel, low: ends[0], high: ends[ends.size - 1] }
 }
 
 // Removes from `cells` those that are outside.
-pub fn Outline.keep_inside(self, edit cells: [u64], batch: Batch) {
+pub fn Outline.keep_inside(self, edit cells: [u64], batch: Batch, curves: [Curve]) {
   // The bounding box rules out most cells at little cost.
   batch.keep_between(edit cells, @x.channel, @x.low, @x.high)
   batch.keep_between(edit cells, @y.channel, @y.low, @y.high)
   cells.parallel_chunks(words_per_tile, (first, edit words) => {
-    xs = @x.positions(words, first, batch)
-    ys = @y.positions(words, first, batch)
+    xs = @x.positions(words, first, batch, curves[@x.channel])
+    ys = @y.positions(words, first, batch, curves[@y.channel])
     retain(edit words, enclosed(@edges, xs, ys))
   })
 }
 
 // Returns where the cells of `words` are along this axis, padded to a multiple of 64.
-fn Axis.positions(self, words: [u64], first: Size, batch: Batch) -> List<F64> {
+fn Axis.positions(self, words: [u64], first: Size, batch: Batch, curve: Curve) -> List<F64> {
   var values = List<F32>()
   batch.gather(edit values, words, first, @channel)
-  var positions = values.map(value => F64(value))
+  var positions = values.map(value => curve.offset(curve.raised(value)))
   positions.grow_to(values.size.round_up(word_size), 0)
   positions
 }

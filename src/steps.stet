@@ -2,6 +2,7 @@
 
 import ./plans { Gate, Plan, PlanProblem, Point, Polygon, Quadrants, Range, Reference }
 import ./polygons { Outline }
+import ./scales { Curve }
 
 pub data Interval { channel: Size, low: F32, high: F32 }
 
@@ -23,7 +24,7 @@ pub data Step { parent: Size, action: Action }
 // The numbers of the channels, and of the populations that have been made so far.
 type Names { channels: Map<Text, Size>, populations: Map<Text, Size> }
 
-pub fn compile(plan: Plan) -> List<Step> fails PlanProblem {
+pub fn compile(plan: Plan, curves: [Curve]) -> List<Step> fails PlanProblem {
   var names = Names { channels: Map(), populations: Map() }
   for number, channel in plan.channels {
     if names.channels.has(channel.name) { fail :duplicate_channel(channel.name) }
@@ -34,7 +35,7 @@ pub fn compile(plan: Plan) -> List<Step> fails PlanProblem {
   var steps = List<Step>()
   for gate in plan.gates {
     parent = names.population(gate, gate.parent)
-    action = names.compile_region(gate)
+    action = names.compile_region(gate, curves)
     match action {
       :keep(name, _) => names.add_population(name)
       :split(split) => {
@@ -67,11 +68,11 @@ fn Names.channel(self, gate: Gate, name: Str) -> Size {
   @channels.get(name) else fail PlanProblem.unknown_channel(Reference { gate: gate.name, name })
 }
 
-fn Names.compile_region(self, gate: Gate) -> Action {
+fn Names.compile_region(self, gate: Gate, curves: [Curve]) -> Action {
   match gate.region {
     :ranges(ranges) =>
       :keep(gate.name, :intervals(ranges.map(range => @compile_range(gate, range))))
-    :polygon(polygon) => :keep(gate.name, :polygon(@compile_polygon(gate, polygon)))
+    :polygon(polygon) => :keep(gate.name, :polygon(@compile_polygon(gate, polygon, curves)))
     :quadrants(quadrants) => :split(@compile_quadrants(gate, quadrants))
     :all_of(names) => :keep(gate.name, :all_of(@operands(gate, names)))
     :any_of(names) => :keep(gate.name, :any_of(@operands(gate, names)))
@@ -86,15 +87,16 @@ fn Names.compile_range(self, gate: Gate, range: Range) -> Interval {
   Interval { channel: @channel(gate, range.channel), low: range.low, high: range.high }
 }
 
-fn Names.compile_polygon(self, gate: Gate, polygon: Polygon) -> Outline {
+fn Names.compile_polygon(self, gate: Gate, polygon: Polygon, curves: [Curve]) -> Outline {
   if polygon.corners.size < 3 { fail PlanProblem.too_few_corners(gate.name) }
-  if not polygon.corners.all(corner => corner.is_finite()) { fail PlanProblem.bad_point(gate.name) }
-  Outline.new(@channel(gate, polygon.x_channel), @channel(gate, polygon.y_channel), polygon.corners)
+  x = @channel(gate, polygon.x_channel)
+  y = @channel(gate, polygon.y_channel)
+  Outline.of(x, y, polygon.corners, curves) else fail PlanProblem.bad_point(gate.name)
 }
 
 fn Names.compile_quadrants(self, gate: Gate, quadrants: Quadrants) -> Split {
   Quadrants { x_channel: x, y_channel: y, center } = quadrants
-  if not center.is_finite() { fail PlanProblem.bad_point(gate.name) }
+  if not (center.x.is_finite() and center.y.is_finite()) { fail PlanProblem.bad_point(gate.name) }
 
   name = gate.name
   Split {

@@ -3,6 +3,7 @@
 import ./batches { Batch }
 import ./cell_sets
 import ./plans
+import ./scales { Curve }
 import ./steps { Step, Test }
 
 pub data Population {
@@ -15,13 +16,13 @@ pub data Population {
 }
 
 // Returns the root, and then each step's populations.
-pub fn grow(steps: [Step], batch: Batch) -> List<Population> {
+pub fn grow(steps: [Step], batch: Batch, curves: [Curve]) -> List<Population> {
   var tree: List<Population> = [population(plans.root_name, 0, cell_sets.full(batch.cell_count))]
   for step in steps {
     parent = tree[step.parent].members
     match step.action {
       :keep(name, test) => {
-        members = cell_sets.intersection(parent, passing(test, parent, batch, tree))
+        members = cell_sets.intersection(parent, passing(test, parent, batch, curves, tree))
         tree.push(population(name, step.parent, members))
       }
       :split(split) => {
@@ -44,7 +45,13 @@ fn population(name: Str, parent: Size, take members: List<u64>) -> Population {
 }
 
 // Returns a set that has those of `cells` that pass a test. Others may be in it or not.
-fn passing(test: Test, cells: [u64], batch: Batch, tree: [Population]) -> List<u64> {
+fn passing(
+  test: Test,
+  cells: [u64],
+  batch: Batch,
+  curves: [Curve],
+  tree: [Population],
+) -> List<u64> {
   var kept = copy cells
   match test {
     :intervals(intervals) => {
@@ -52,7 +59,7 @@ fn passing(test: Test, cells: [u64], batch: Batch, tree: [Population]) -> List<u
         batch.keep_between(edit kept, each.channel, each.low, each.high)
       }
     }
-    :polygon(outline) => outline.keep_inside(edit kept, batch)
+    :polygon(outline) => outline.keep_inside(edit kept, batch, curves)
     :all_of(operands) => {
       for each in operands { kept = cell_sets.intersection(kept, tree[each].members) }
     }

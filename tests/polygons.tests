@@ -1,4 +1,7 @@
-import ./helpers { cells_of, infinity, polygon, range, sort }
+import ../gating { Sorter }
+import ../src/plans { Channel, Gate, Plan }
+import ../src/scales { Logicle, Scale }
+import ./helpers { cells_of, infinity, plan_of, polygon, range, sort }
 
 type Tick = u8 where it < 8
 
@@ -61,4 +64,42 @@ test "a polygon with no area is empty" { expect inside([(0, 0), (3, 3), (7, 7)],
 test "a polygon needs three finite corners" {
   expect inside([(0, 0), (1, 1)], []) fails :too_few_corners("P")
   expect inside([(0, 0), (1, 1), (0, each(infinity, F32.nan()))], []) fails :bad_point("P")
+}
+
+const logicle = Scale.logicle(Logicle {
+  top: 262144,
+  linear_decades: 0.5,
+  decades: 4.5,
+  extra_negative_decades: 0,
+})
+
+fn inside_on(scale: Scale, corners: [(F32, F32)], readings: [F32]) -> List<Int> {
+  channels = [Channel { name: "x", scale }, Channel { name: "y" }]
+  plan = Plan { ..plan_of([polygon("P", "all", corners)]), channels }
+  cells_of(Sorter.new(plan).sort(readings)[1])
+}
+
+test "an edge is straight on the plot" {
+  // Halfway up, the slanted edge is at 5050 on a linear axis, and near 1000 on the others.
+  triangle: List<(F32, F32)> = [(100, 0), (10_000, 2), (100, 2)]
+  readings: List<F32> = [500, 1, 2000, 1, 6000, 1]
+  expect inside_on(:linear, triangle, readings) == [0, 1]
+  expect inside_on(each(:log(1), :arcsinh(5), logicle), triangle, readings) == [0]
+}
+
+test "cells below a log scale's floor are where they're drawn" {
+  readings: List<F32> = [-50, 1, 0, 1, 2, 1, 10, 1, 11, 1]
+  expect inside_on(:log(10), [(10, 0), (99, 0), (99, 2), (10, 2)], readings) == [0, 1, 2, 3, 4]
+  expect inside_on(:log(10), [(1, 0), (11, 0), (11, 2), (1, 2)], readings) == [0, 1, 2, 3]
+  expect inside_on(:log(10), [(1, 0), (10, 0), (10, 2), (1, 2)], readings) == []
+}
+
+test "a corner must be above zero on a log scale" {
+  expect inside_on(:log(10), [(each(F32(0), -1), 0), (9, 0), (9, 2)], []) fails :bad_point("P")
+}
+
+test "a cell that is barely below zero isn't lost between two polygons" {
+  readings: List<F32> = [-1e-30, 1, 0, 1, 1e-30, 1]
+  expect inside_on(logicle, [(-9, 0), (0, 0), (0, 2), (-9, 2)], readings) == [0]
+  expect inside_on(logicle, [(9, 0), (0, 0), (0, 2), (9, 2)], readings) == [1, 2]
 }
