@@ -3,28 +3,38 @@
 // Compile a Plan once, and then give its Sorter any number of batches.
 
 import ./src/batches { Batch, BatchProblem }
+import ./src/bleed { Correction }
 import ./src/plans { Plan, PlanProblem }
 import ./src/scales { Curve }
 import ./src/steps { Step }
 import ./src/trees { Population }
 
 // A compiled plan. Nothing changes it, so several threads may use one at once.
-pub type Sorter { curves: List<Curve>, steps: List<Step> } where curves.size > 0
+pub type Sorter { curves: List<Curve>, correction: Correction, steps: List<Step> }
+  where curves.size > 0
 
 // Checks a plan and compiles it.
 export fn Sorter.new(plan: Plan) -> Sorter fails PlanProblem {
   if plan.channels.is_empty() { fail :no_channels }
+  numbers = plan.channel_numbers()
   curves = plan.channels.map(channel => {
     Curve.of(channel.scale) else fail PlanProblem.bad_scale(channel.name)
   })
 
-  Sorter { steps: steps.compile(plan, curves), curves }
+  correction = Correction.new(plan.bleed, numbers)
+  Sorter { steps: steps.compile(plan.gates, numbers, curves), correction, curves }
 }
 
 // Sorts a batch, whose readings are one cell's channels, then the next cell's, and so on.
 // Returns the population "all", and then each gate's, in the plan's order.
 export fn Sorter.sort(self, readings: [F32]) -> List<Population> fails BatchProblem {
-  trees.grow(@steps, Batch.new(readings, @curves.size), @curves)
+  trees.grow(@steps, Batch.new(readings, @curves.size, @correction), @curves)
+}
+
+// Returns the values that the gates see in a batch, as a list for each channel, ready to plot.
+export fn Sorter.correct(self, readings: [F32]) -> List<List<F32>> fails BatchProblem {
+  batch = Batch.new(readings, @curves.size, @correction)
+  List.filled_by(@curves.size, channel => batch.column(channel))
 }
 
 // Returns where corrected values are drawn on a channel's axis. Channels count from 0.

@@ -134,6 +134,13 @@ class Plan {
     return *this;
   }
 
+  // Sets the bleed table. With n channels, shares[i * n + j] is what channel j reads from one unit of
+  // channel i's dye, as in an FCS file's $SPILLOVER.
+  Plan &bleed(const Names &channels, const std::vector<double> &shares) {
+    bleed_ = {texts(channels), list<gating_F64List>(shares)};
+    return *this;
+  }
+
   // The parent's cells that are in every one of the ranges. The root is named "all".
   Plan &ranges(const std::string &name, const std::string &parent, const std::vector<Range> &ranges) {
     std::vector<gating_Range> sides;
@@ -142,7 +149,7 @@ class Plan {
     return *this;
   }
 
-  // The parent's cells that are inside an outline, whose corners are readings.
+  // The parent's cells that are inside an outline, whose corners are corrected values.
   Plan &polygon(const std::string &name, const std::string &parent, const std::string &x_channel,
                 const std::string &y_channel, const std::vector<Point> &corners) {
     add_gate(name, parent, gating_Region_polygon).polygon = {text(x_channel), text(y_channel),
@@ -198,6 +205,7 @@ class Plan {
   }
 
   std::vector<gating_Channel> channels_;
+  gating_BleedTable bleed_{};
   std::vector<gating_Gate> gates_;
   std::vector<std::shared_ptr<void>> storage_;
 };
@@ -208,6 +216,7 @@ class Sorter {
   // Throws BadPlan.
   explicit Sorter(Plan plan) {
     gating_Plan whole{{plan.channels_.data(), plan.channels_.size(), 0},
+                      plan.bleed_,
                       {plan.gates_.data(), plan.gates_.size(), 0}};
     auto made = heap_->call(gating_Sorter_new, &whole);
     if (made.kind == gating_SorterOrPlanProblem_failed) heap_->refuse(made.failed);
@@ -232,6 +241,24 @@ class Sorter {
 
   std::vector<Population> sort(const std::vector<float> &readings) const {
     return sort(readings.data(), readings.size());
+  }
+
+  // Returns the values that the gates see, as a list for each channel. Throws BadBatch.
+  std::vector<std::vector<float>> correct(const float *readings, size_t size) const {
+    detail::Heap heap;
+    auto corrected = heap.call(gating_Sorter_correct, &sorter_, gating_F32Slice{readings, size});
+    if (corrected.kind == gating_F32ListListOrBatchProblem_failed) heap.refuse(corrected.failed);
+
+    std::vector<std::vector<float>> columns;
+    for (size_t i = 0; i < corrected.ok.size; i++) {
+      const gating_F32List &column = corrected.ok.data[i];
+      columns.emplace_back(column.data, column.data + column.size);
+    }
+    return columns;
+  }
+
+  std::vector<std::vector<float>> correct(const std::vector<float> &readings) const {
+    return correct(readings.data(), readings.size());
   }
 
   // Returns where corrected values are drawn on a channel's axis. Channels count from 0.

@@ -95,6 +95,16 @@ void scales() {
   EXPECT(thrown<gating::BadPlan>([&] { Sorter{plan}; }).kind == gating_PlanProblem_bad_scale);
 }
 
+void bleed() {
+  Sorter sorter(two_channels().bleed({"x", "y"}, {1, 0.25, 0, 1}).ranges("Y", "all", {{"y", 100}}));
+  std::vector<float> readings{1000, 250, 1000, 350};
+  EXPECT(sorter.correct(readings) == std::vector<std::vector<float>>({{1000, 1000}, {0, 100}}));
+  EXPECT(sorter.sort(readings)[1].members[0] == 0b10);
+
+  auto twins = thrown<gating::BadPlan>([] { Sorter(two_channels().bleed({"x", "y"}, {1, 0.1, 10, 1})); });
+  EXPECT(twins.kind == gating_PlanProblem_singular_bleed_table);
+}
+
 void refusals() {
   auto orphan = thrown<gating::BadPlan>([] { Sorter(two_channels().ranges("T", "live", {})); });
   EXPECT(orphan.kind == gating_PlanProblem_unknown_population);
@@ -133,6 +143,7 @@ int main() {
   combinations();
   triangles_share_an_edge();
   scales();
+  bleed();
   refusals();
   threads_share_a_sorter();
   std::puts("The C++ tests passed.");

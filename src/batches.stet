@@ -1,7 +1,8 @@
-// A batch of cells, rearranged so that a channel's values can be compared 64 at a time.
+// A batch's corrected values, arranged so that a channel's values can be compared 64 at a time.
 
 import masks
 import parallel
+import ./bleed { Correction }
 import ./cell_sets { word_size }
 
 // A tile is one job for a core, and is small enough to stay in its cache.
@@ -16,12 +17,15 @@ pub type BatchProblem =
   // The number of readings isn't a multiple of the number of channels.
   | partial_cell
   | not_finite(Place)
+  // Correcting for bleed gave a value that is too large for a 32-bit float.
+  | overflow(Place)
 
 BatchProblem is Shown {
   fn text(self) -> Text {
     match self {
       :partial_cell => "the readings end partway through a cell"
       :not_finite(at) => "the reading of cell {at.cell} in channel {at.channel} is NaN or infinite"
+      :overflow(at) => "the corrected value of cell {at.cell} in channel {at.channel} is too large"
     }
   }
 }
@@ -30,7 +34,8 @@ BatchProblem is Shown {
 pub type Batch { pub readonly cell_count: Size, tiles: List<List<F32>> }
 
 // The readings are one cell's channels, then the next cell's, and so on.
-pub fn Batch.new(readings: [F32], channel_count: Size) -> Batch fails BatchProblem {
+pub fn Batch.new(readings: [F32], channel_count: Size, correction: Correction) -> Batch
+    fails BatchProblem {
   require channel_count > 0
 
   if readings.size % channel_count != 0 { fail :partial_cell }
@@ -42,7 +47,14 @@ pub fn Batch.new(readings: [F32], channel_count: Size) -> Batch fails BatchProbl
       fail BatchProblem.not_finite(Place { cell, channel: at % channel_count })
     }
 
-    to_columns(rows, channel_count)
+    var columns = to_columns(rows, channel_count)
+    correction.apply(edit columns, tile_size)
+    if find_not_finite(columns) is some(at) {
+      cell = tile * tile_size + at % tile_size
+      fail BatchProblem.overflow(Place { cell, channel: at / tile_size })
+    }
+
+    columns
   })
 
   Batch { cell_count, tiles }
@@ -60,6 +72,14 @@ fn to_columns(rows: [F32], channel_count: Size) -> List<F32> {
   }
 
   columns
+}
+
+// Returns a channel's value for every cell.
+pub fn Batch.column(self, channel: Size) -> List<F32> {
+  var values = List<F32>()
+  for tile in @tiles { values.extend(tile.chunk(channel, tile_size)) }
+  values.truncate(@cell_count)
+  values
 }
 
 // Returns a channel's values for the 64 cells that one word of a cell set stands for.

@@ -8,6 +8,11 @@ pub const root_name = "all"
 // One thing that is measured in each cell, such as the glow of a dye.
 pub data Channel { name: Text, scale: Scale = :linear }
 
+// How dyes bleed into one another's channels, in the layout of an FCS file's $SPILLOVER. Each dye
+// is named for its own channel. With n channels, shares[i * n + j] is what channel j reads from one
+// unit of dye i, so the diagonal is usually 1. A channel that isn't listed isn't corrected.
+pub data BleedTable { channels: List<Text> = [], shares: List<F64> = [] }
+
 // The cells with low <= value < high in a channel. An infinite end leaves that side open.
 pub data Range { channel: Text, low: F32, high: F32 }
 
@@ -35,11 +40,11 @@ pub type Region =
   // The cells that are in none of them.
   | none_of(List<Text>)
 
-// Picks out the cells of the population named `parent` that are in a region.
+// Picks out the cells of the population named `parent` whose corrected values are in a region.
 pub data Gate { name: Text, parent: Text, region: Region }
 
 // The channels are in the order of each cell's readings. A gate comes after those that it names.
-pub data Plan { channels: List<Channel>, gates: List<Gate> }
+pub data Plan { channels: List<Channel>, bleed: BleedTable = BleedTable {}, gates: List<Gate> }
 
 // A name that a gate uses.
 pub data Reference { gate: Text, name: Text }
@@ -49,6 +54,9 @@ pub type PlanProblem =
   | no_channels
   | duplicate_channel(Text)
   | bad_scale(Text)
+  | unknown_bleed_channel(Text)
+  | malformed_bleed_table
+  | singular_bleed_table
   | duplicate_population(Text)
   | unknown_channel(Reference)
   | unknown_population(Reference)
@@ -62,6 +70,10 @@ PlanProblem is Shown {
       :no_channels => "the plan has no channels"
       :duplicate_channel(name) => "channel '{name}' is listed twice"
       :bad_scale(name) => "the scale of channel '{name}' has settings that are out of range"
+      :unknown_bleed_channel(name) => "the bleed table lists '{name}', which isn't a channel"
+      :malformed_bleed_table =>
+        "the bleed table needs one finite number for each pair of its channels"
+      :singular_bleed_table => "the bleed table can't be inverted, so its dyes can't be told apart"
       :duplicate_population(name) => "two populations are named '{name}'"
       :unknown_channel(use) => "gate '{use.gate}' uses '{use.name}', which isn't a channel"
       :unknown_population(use) =>
@@ -71,4 +83,15 @@ PlanProblem is Shown {
       :too_few_corners(gate) => "gate '{gate}' is a polygon with fewer than 3 corners"
     }
   }
+}
+
+// Returns each channel's position among a cell's readings.
+pub fn Plan.channel_numbers(self) -> Map<Text, Size> fails PlanProblem {
+  var numbers = Map<Text, Size>()
+  for number, channel in @channels {
+    if numbers.has(channel.name) { fail :duplicate_channel(channel.name) }
+    numbers[channel.name] = number
+  }
+
+  numbers
 }

@@ -1,6 +1,6 @@
 // Checks a plan's gates, and turns them into steps that use numbers in place of names.
 
-import ./plans { Gate, Plan, PlanProblem, Point, Polygon, Quadrants, Range, Reference }
+import ./plans { Gate, PlanProblem, Point, Polygon, Quadrants, Range, Reference }
 import ./polygons { Outline }
 import ./scales { Curve }
 
@@ -24,16 +24,12 @@ pub data Step { parent: Size, action: Action }
 // The numbers of the channels, and of the populations that have been made so far.
 type Names { channels: Map<Text, Size>, populations: Map<Text, Size> }
 
-pub fn compile(plan: Plan, curves: [Curve]) -> List<Step> fails PlanProblem {
-  var names = Names { channels: Map(), populations: Map() }
-  for number, channel in plan.channels {
-    if names.channels.has(channel.name) { fail :duplicate_channel(channel.name) }
-    names.channels[channel.name] = number
-  }
-
+pub fn compile(gates: [Gate], channels: Map<Text, Size>, curves: [Curve]) -> List<Step>
+    fails PlanProblem {
+  var names = Names { channels, populations: Map() }
   names.add_population(plans.root_name)
   var steps = List<Step>()
-  for gate in plan.gates {
+  for gate in gates {
     parent = names.population(gate, gate.parent)
     action = names.compile_region(gate, curves)
     match action {

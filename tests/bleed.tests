@@ -1,0 +1,58 @@
+import ../gating { Sorter }
+import ../src/batches { Place }
+import ../src/plans { BleedTable, Channel, Plan }
+import ./helpers { cells_of, infinity, plan_of, range }
+
+fn sorter_with(channels: [Text], shares: [F64]) -> Sorter {
+  Sorter.new(Plan {
+    channels: [Channel { name: "x" }, Channel { name: "y" }, Channel { name: "z" }],
+    bleed: BleedTable { channels, shares },
+    gates: [range("Y", "all", "y", 100, infinity)],
+  })
+}
+
+test "a row says where one dye's light goes" {
+  // A quarter of x's dye shows in y, so the first cell only looks as if it had y's.
+  sorter = sorter_with(["x", "y"], [1, 0.25, 0, 1])
+  readings: List<F32> = [1000, 250, 7, 1000, 350, 8]
+  expect sorter.correct(readings) == [[1000, 1000], [0, 100], [7, 8]]
+  expect cells_of(sorter.sort(readings)[1]) == [1]
+}
+
+test "the table may list its channels in any order" {
+  expect sorter_with(["z", "x"], [1, 0.5, 0, 1]).correct([30, 5, 40]) == [[10], [5], [40]]
+}
+
+test "with no table, the values are the readings" {
+  columns = Sorter.new(plan_of([])).correct(List.filled_by(10_000, i => F32(i)))
+  expect columns == List.filled_by(2, channel => List.filled_by(5000, i => F32(2 * i + channel)))
+}
+
+test "correcting gives back the dyes that were mixed" (bleeds: [u8; 9], dyes: [u16; 3]) {
+  shares = List.filled_by(9, i => if i % 4 == 0 { 1.0 } else { F64(bleeds[i]) / 600 })
+  readings = List.filled_by(3, j => {
+    F32(List.filled_by(3, i => F64(dyes[i]) * shares[3 * i + j]).sum())
+  })
+
+  columns = sorter_with(["x", "y", "z"], shares).correct(readings)
+  for i in 0..3 { expect (columns[i][0] - F32(dyes[i])).abs() < 0.05 }
+}
+
+test "a table that can't be inverted is refused" {
+  shares: List<F64> = each([0, 0, 0, 0], [1, 1, 1, 1], [1, 0.3, 1 / 0.3, 1], [1, 0, 0.5, 0])
+  expect sorter_with(["x", "y"], shares) fails :singular_bleed_table
+}
+
+test "a table must be square, finite and about the plan's channels" {
+  expect sorter_with(["x", "y"], [1, 0, 1]) fails :malformed_bleed_table
+  expect sorter_with([], [1]) fails :malformed_bleed_table
+  expect sorter_with(["x"], [each(F64.nan(), F64.infinity())]) fails :malformed_bleed_table
+  expect sorter_with(["w"], [1]) fails :unknown_bleed_channel("w")
+  expect sorter_with(["x", "x"], [1, 0, 0, 1]) fails :duplicate_channel("x")
+}
+
+test "a corrected value that overflows refuses the batch" {
+  var readings = List.filled(15_000, F32(1))
+  readings[3 * 4200 + 1] = 3e38
+  expect sorter_with(["y"], [0.5]).sort(readings) fails :overflow(Place { cell: 4200, channel: 1 })
+}
