@@ -5,6 +5,7 @@
 #include <cmath>
 #include <cstdint>
 #include <memory>
+#include <optional>
 #include <stdexcept>
 #include <string>
 #include <vector>
@@ -79,6 +80,7 @@ struct Population {
   size_t parent;                  // A position among the populations. The root is its own parent.
   std::vector<uint64_t> members;  // One bit for each cell.
   size_t count;
+  std::vector<std::optional<double>> medians;  // For each channel. An empty population has none.
 
   bool has(size_t cell) const { return members.at(cell / 64) >> (cell % 64) & 1; }
 };
@@ -281,6 +283,10 @@ class Sorter {
     to.parent = from.parent;
     to.members.assign(from.members.data, from.members.data + from.members.size);
     to.count = from.count;
+    for (size_t i = 0; i < from.medians.size; i++) {
+      const auto &median = from.medians.data[i];
+      to.medians.push_back(median.is_some ? std::optional(median.value) : std::nullopt);
+    }
     return to;
   }
 

@@ -47,7 +47,9 @@ void nested_ranges() {
   const auto &top = gating::find(populations, "top");
   EXPECT(populations[0].count == 3 && populations[top.parent].name == "right");
   EXPECT(top.count == 1 && !top.has(0) && top.has(1) && !top.has(2));
-  EXPECT(sorter.sort({})[2].count == 0);
+  EXPECT(populations[1].medians[0] == 7 && populations[1].medians[1] == 2.5);
+  auto empty = sorter.sort({})[2];
+  EXPECT(empty.count == 0 && !empty.medians.at(1));
 }
 
 void quadrants_add_up() {
@@ -129,7 +131,10 @@ void threads_share_a_sorter() {
   for (int cores = 1; cores <= 4; cores++) {
     threads.emplace_back([&, cores] {
       gating_limit_threads(cores);
-      for (int round = 0; round < 3; round++) EXPECT(sorter.sort(readings).back().members == alone.members);
+      for (int round = 0; round < 3; round++) {
+        auto shared = sorter.sort(readings).back();
+        EXPECT(shared.members == alone.members && shared.medians == alone.medians);
+      }
     });
   }
   for (auto &thread : threads) thread.join();

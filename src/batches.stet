@@ -31,7 +31,11 @@ BatchProblem is Shown {
 }
 
 // Each tile has a column of `tile_size` values for each channel. The last is padded with zeros.
-pub type Batch { pub readonly cell_count: Size, tiles: List<List<F32>> }
+pub type Batch {
+  pub readonly cell_count: Size,
+  pub readonly channel_count: Size,
+  tiles: List<List<F32>>,
+}
 
 // The readings are one cell's channels, then the next cell's, and so on.
 pub fn Batch.new(readings: [F32], channel_count: Size, correction: Correction) -> Batch
@@ -57,7 +61,7 @@ pub fn Batch.new(readings: [F32], channel_count: Size, correction: Correction) -
     columns
   })
 
-  Batch { cell_count, tiles }
+  Batch { cell_count, channel_count, tiles }
 }
 
 simd fn find_not_finite(values: [F32]) -> Int? { values.find_where(value => not value.is_finite()) }

@@ -1,7 +1,9 @@
 // Sends a batch's cells down the tree of gates.
 
+import parallel
 import ./batches { Batch }
 import ./cell_sets
+import ./medians
 import ./plans
 import ./scales { Curve }
 import ./steps { Step, Test }
@@ -13,24 +15,28 @@ pub data Population {
   // Cell i is a member if bit i % 64 of word i / 64 is set. The last word's spare bits are zero.
   members: List<u64>,
   count: Int,
+  // For each channel, the median of the members' corrected values, or none if there are no members.
+  medians: List<F64?>,
 }
 
 // Returns the root, and then each step's populations.
 pub fn grow(steps: [Step], batch: Batch, curves: [Curve]) -> List<Population> {
-  var tree: List<Population> = [population(plans.root_name, 0, cell_sets.full(batch.cell_count))]
+  var tree: List<Population> = [
+    population(plans.root_name, 0, cell_sets.full(batch.cell_count), batch),
+  ]
   for step in steps {
     parent = tree[step.parent].members
     match step.action {
       :keep(name, test) => {
         members = cell_sets.intersection(parent, passing(test, parent, batch, curves, tree))
-        tree.push(population(name, step.parent, members))
+        tree.push(population(name, step.parent, members, batch))
       }
       :split(split) => {
         right = at_least(split.x_channel, split.center.x, parent, batch)
         upper = at_least(split.y_channel, split.center.y, parent, batch)
         quarters = cell_sets.quarter(parent, right, upper)
         for i in 0..4 {
-          tree.push(population(split.names[i], step.parent, quarters[i]))
+          tree.push(population(split.names[i], step.parent, quarters[i], batch))
         }
       }
     }
@@ -39,9 +45,11 @@ pub fn grow(steps: [Step], batch: Batch, curves: [Curve]) -> List<Population> {
   tree
 }
 
-fn population(name: Str, parent: Size, take members: List<u64>) -> Population {
+fn population(name: Str, parent: Size, take members: List<u64>, batch: Batch) -> Population {
   count = cell_sets.count(members)
-  Population { name, parent, members, count }
+  middles =
+    parallel.filled_by(batch.channel_count, channel => medians.median(batch, channel, members))
+  Population { name, parent, members, count, medians: middles }
 }
 
 // Returns a set that has those of `cells` that pass a test. Others may be in it or not.

@@ -17,6 +17,7 @@ test "a row says where one dye's light goes" {
   readings: List<F32> = [1000, 250, 7, 1000, 350, 8]
   expect sorter.correct(readings) == [[1000, 1000], [0, 100], [7, 8]]
   expect cells_of(sorter.sort(readings)[1]) == [1]
+  expect sorter.sort(readings)[0].medians == [1000, 50, 7.5]
 }
 
 test "the table may list its channels in any order" {
