@@ -1,0 +1,190 @@
+// Compares the library with a plain version that takes one cell at a time, on random plans.
+//
+// Channels a and b are linear, bleed into one another, and hold few values, so that many cells are
+// exactly on a line. Channels c and d have curved scales, and hold values that seldom repeat.
+
+import random { Rng }
+import ../gating { Sorter }
+import ../src/plans { BleedTable, Channel, Gate, Plan, Point, Polygon, Quadrants, Range, Region }
+import ./helpers { cells_of, infinity }
+
+const names: List<Text> = ["a", "b", "c", "d"]
+
+// A cell's true values, by the channel's name.
+type Cell = Map<Text, F32>
+
+data Expected { parent: Text, cells: Set<Int> }
+
+fn drawn_at(channel: Str, value: F32) -> F64 {
+  match channel {
+    "c" => (F64(value) / 2).asinh()
+    "d" => F64(value).log10()
+    else => value
+  }
+}
+
+fn cell_drawn_at(cell: Cell, channel: Str) -> F64 {
+  value = cell[channel]
+  drawn_at(channel, if channel == "d" and value < 1 { 1 } else { value })
+}
+
+fn is_in_polygon(cell: Cell, shape: Polygon) -> Bool {
+  x = cell_drawn_at(cell, shape.x_channel)
+  y = cell_drawn_at(cell, shape.y_channel)
+  corners =
+    shape.corners.map(at => (drawn_at(shape.x_channel, at.x), drawn_at(shape.y_channel, at.y)))
+  var is_inside = false
+  for i, (x1, y1) in corners {
+    (x2, y2) = corners[(i + 1) % corners.size]
+    if (y1 > y) != (y2 > y) and x < x1 + (x2 - x1) * (y - y1) / (y2 - y1) {
+      is_inside = not is_inside
+    }
+  }
+
+  is_inside
+}
+
+// Returns the name of the gate's population that takes a cell of its parent, if any does.
+fn destination(gate: Gate, number: Int, cell: Cell, earlier: Map<Text, Expected>) -> Text? {
+  passes = match gate.region {
+    :ranges(ranges) => ranges.all(each => each.low <= cell[each.channel] < each.high)
+    :polygon(shape) => is_in_polygon(cell, shape)
+    :all_of(others) => others.all(name => earlier[name].cells.has(number))
+    :any_of(others) => others.any(name => earlier[name].cells.has(number))
+    :none_of(others) => others.all(name => not earlier[name].cells.has(number))
+    :quadrants(lines) => {
+      x = if cell[lines.x_channel] < lines.center.x { "-" } else { "+" }
+      y = if cell[lines.y_channel] < lines.center.y { "-" } else { "+" }
+      return "{gate.name} {lines.x_channel}{x} {lines.y_channel}{y}"
+    }
+  }
+
+  if passes { gate.name } else { none }
+}
+
+fn population_names(gate: Gate) -> List<Text> {
+  :quadrants(lines) = gate.region else return [gate.name]
+  signs = [("-", "-"), ("+", "-"), ("-", "+"), ("+", "+")]
+  signs.map(((x, y)) => "{gate.name} {lines.x_channel}{x} {lines.y_channel}{y}")
+}
+
+fn plain_sort(gates: [Gate], cells: [Cell]) -> Map<Text, Expected> {
+  var tree = Map<Text, Expected>()
+  tree["all"] = Expected { parent: "all", cells: Set.of(List.filled_by(cells.size, i => i)) }
+  for gate in gates {
+    for name in population_names(gate) {
+      tree[name] = Expected { parent: gate.parent, cells: Set() }
+    }
+
+    for number in tree[gate.parent].cells.keys() {
+      name = destination(gate, number, cells[number], tree) else continue
+      tree[name].cells.add(number)
+    }
+  }
+
+  tree
+}
+
+fn plain_median(values: [F32]) -> F64? {
+  in_order = values.sorted().map(value => F64(value))
+  n = in_order.size
+  if n == 0 { return none }
+  if n % 2 == 1 { in_order[n / 2] } else { (in_order[n / 2 - 1] + in_order[n / 2]) / 2 }
+}
+
+fn pick(edit rng: Rng, choices: [Text]) -> Text { choices[rng.below(choices.size)] }
+
+fn random_value(edit rng: Rng, channel: Str) -> F32 {
+  if channel is "a" | "b" { F32(rng.below(9) - 4) } else { F32(rng.float() * 30 - 6) }
+}
+
+fn random_point(edit rng: Rng, x_channel: Str, y_channel: Str) -> Point {
+  x = random_value(edit rng, x_channel)
+  y = random_value(edit rng, y_channel)
+
+  // A log scale has no place for a negative corner.
+  Point {
+    x: if x_channel == "d" { x.abs() } else { x },
+    y: if y_channel == "d" { y.abs() } else { y },
+  }
+}
+
+fn random_region(edit rng: Rng, populations: [Text]) -> Region {
+  x_channel = pick(edit rng, names)
+  y_channel = pick(edit rng, names)
+  points = List.filled_by(3 + rng.below(5), _ => random_point(edit rng, x_channel, y_channel))
+  others = List.filled_by(rng.below(4), _ => pick(edit rng, populations))
+  match rng.below(8) {
+    0 => :all_of(others)
+    1 => :any_of(others)
+    2 => :none_of(others)
+    3 => :quadrants(Quadrants { x_channel, y_channel, center: points[0] })
+    4 => :ranges([
+      Range { channel: x_channel, low: points[0].x, high: infinity },
+      Range { channel: y_channel, low: points[0].y - 5, high: points[0].y },
+    ])
+    else => :polygon(Polygon { x_channel, y_channel, corners: points })
+  }
+}
+
+fn random_plan(edit rng: Rng) -> Plan {
+  var gates = List<Gate>(), populations: List<Text> = ["all"]
+  for i in 0..8 {
+    parent = if rng.below(3) == 0 { "all" } else { pick(edit rng, populations) }
+    gates.push(Gate { name: "G{i}", parent, region: random_region(edit rng, populations) })
+    populations.extend(population_names(gates[i]))
+  }
+
+  channels = [
+    Channel { name: "a" },
+    Channel { name: "b" },
+    Channel { name: "c", scale: :arcsinh(2) },
+    Channel { name: "d", scale: :log(1) },
+  ]
+
+  // This table's inverse is exact in binary, so correcting gives back the true values exactly.
+  Plan { channels, bleed: BleedTable { channels: ["b", "a"], shares: [1, 0.25, 2, 1] }, gates }
+}
+
+fn measure(cell: Cell) -> List<F32> {
+  [cell["a"] + 0.25 * cell["b"], cell["b"] + 2 * cell["a"], cell["c"], cell["d"]]
+}
+
+fn random_cells(edit rng: Rng, count: Size) -> List<Cell> {
+  List.filled_by(count, _ => Map.of(names, name => (name, random_value(edit rng, name))))
+}
+
+fn compare(seed: u64, cell_count: Size) {
+  var rng = random.new(seed)
+  plan = random_plan(edit rng)
+  cells = random_cells(edit rng, cell_count)
+  tree = Sorter.new(plan).sort(cells.flat_map(measure))
+  model = plain_sort(plan.gates, cells)
+
+  expect tree.map(each => each.name) == model.keys()
+  for population in tree {
+    wanted = model[population.name]
+    members = wanted.cells.keys().sorted()
+    expect tree[population.parent].name == wanted.parent
+    expect cells_of(population) == members
+    expect population.count == members.size
+    expect population.medians == names.map(name => plain_median(members.map(i => cells[i][name])))
+  }
+}
+
+test "small batches agree with the plain version" (seed: u64, cell_count: u8) {
+  compare(seed, cell_count)
+}
+
+test "batches of several tiles agree with the plain version" { compare(u64(each(0..4)), 9000) }
+
+test "a cell's populations don't depend on the rest of its batch" (seed: u64, skipped: u8) {
+  var rng = random.new(seed)
+  sorter = Sorter.new(random_plan(edit rng))
+  readings = random_cells(edit rng, Int(skipped) + 40).flat_map(measure)
+  whole = sorter.sort(readings)
+  for i, part in sorter.sort(readings[4 * Int(skipped)..]) {
+    expect cells_of(part).map(cell => cell + skipped)
+      == cells_of(whole[i]).filter(cell => cell >= skipped)
+  }
+}
