@@ -13,3 +13,4 @@ run() {
 }
 
 run tests
+run demo
