@@ -109,18 +109,22 @@ fn logicle_rate_ratio(width: F64) -> F64 {
 // The two terms have the same sign, so nothing cancels near zero.
 fn Biexponential.value_at(self, u: F64) -> F64 { @p * (@b * u).expm1() - @q * (-@d * u).expm1() }
 
-fn Biexponential.slope_at(self, u: F64) -> F64 {
-  @p * @b * (@b * u).exp() + @q * @d * (-@d * u).exp()
-}
-
-// Returns the u that has a value, which mustn't be negative. The curve is convex there, and both
-// first guesses are too high, so Newton's method only goes down until it has arrived.
+// Returns the u that has a value, which mustn't be negative, by Halley's method. The first guess is
+// the curve's straight part or its exponential part, whichever gets there sooner.
 fn Biexponential.solve(self, value: F64) -> F64 {
-  var u = (value / @slope_at(0)).min_ignoring_nan((value / @p).log1p() / @b)
-  loop {
-    next = u - (@value_at(u) - value) / @slope_at(u)
-    is_lower = next < u
-    if not is_lower { return u }
-    u = next
+  var u = (value / (@p * @b + @q * @d)).min_ignoring_nan((value / @p).log1p() / @b)
+  while u.is_finite() {
+    rise = @p * (@b * u).expm1()
+    fall = @q * (-@d * u).expm1()
+    slope = @b * (rise + @p) + @d * (fall + @q)
+    bend = @b * @b * (rise + @p) - @d * @d * (fall + @q)
+    newton_step = (rise - fall - value) / slope
+    step = newton_step / (1 - newton_step * bend / (2 * slope))
+    u -= step
+
+    // Each step triples the digits that are right, so a small one was the last that's needed.
+    if (@b * step).abs() < 1e-5 { break }
   }
+
+  u
 }

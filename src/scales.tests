@@ -95,3 +95,18 @@ test "settings that describe no scale are refused" {
   ]
   for scale in refused { expect Curve.of(scale) is none }
 }
+
+test "a position is found for any value, on any logicle scale" (
+  top: F32,
+  decades: u8,
+  width: u8,
+  value: F32,
+) {
+  scale = logicle(top.abs(), F32(decades) * F32(width) / 512, F32(decades), 0)
+  tested = Curve.of(scale) else return
+  if not value.is_finite() { return }
+
+  :biexponential(shape) = tested else panic("a logicle scale is biexponential")
+  size = F64(value).abs()
+  expect (shape.value_at(shape.solve(size)) - size).abs() <= 1e-12 * size
+}
