@@ -41,7 +41,7 @@ export fn Sorter.correct(self, readings: [F32]) -> List<List<F32>> fails BatchPr
 export fn Sorter.positions(self, channel: Size, values: [F32]) -> List<F64> {
   require channel < @curves.size, "the plan has no such channel"
 
-  values.map(value => @curves[channel].position(value))
+  @curves[channel].positions(values)
 }
 
 // Returns the value at a position on a channel's axis, which turns a click into a gate's corner.

@@ -31,10 +31,11 @@ pub type Outline { x: Axis, y: Axis, edges: List<Edge> }
 pub fn Outline.of(x_channel: Size, y_channel: Size, corners: [Point], curves: [Curve]) -> Outline? {
   require corners.size > 0
 
-  positions = corners.map(corner => {
-    Position { x: curves[x_channel].offset(corner.x), y: curves[y_channel].offset(corner.y) }
-  })
-
+  x_values = corners.map(corner => corner.x)
+  y_values = corners.map(corner => corner.y)
+  xs = curves[x_channel].corner_offsets(x_values)
+  ys = curves[y_channel].corner_offsets(y_values)
+  positions = List.filled_by(corners.size, i => Position { x: xs[i], y: ys[i] })
   if not positions.all(each => each.x.is_finite() and each.y.is_finite()) { return none }
 
   var edges = List<Edge>()
@@ -44,8 +45,8 @@ pub fn Outline.of(x_channel: Size, y_channel: Size, corners: [Point], curves: [C
     if to.y < from.y { edges.push(Edge { lower: to, upper: from }) }
   }
 
-  x = Axis.spanning(x_channel, curves[x_channel], corners.map(corner => corner.x))
-  y = Axis.spanning(y_channel, curves[y_channel], corners.map(corner => corner.y))
+  x = Axis.spanning(x_channel, curves[x_channel], x_values)
+  y = Axis.spanning(y_channel, curves[y_channel], y_values)
   Outline { x, y, edges }
 }
 
@@ -73,7 +74,7 @@ pub fn Outline.keep_inside(self, edit cells: [u64], batch: Batch, curves: [Curve
 fn Axis.positions(self, words: [u64], first: Size, batch: Batch, curve: Curve) -> List<F64> {
   var values = List<F32>()
   batch.gather(edit values, words, first, @channel)
-  var positions = values.map(value => curve.offset(curve.raised(value)))
+  var positions = curve.cell_offsets(values)
   positions.grow_to(values.size.round_up(word_size), 0)
   positions
 }

@@ -1,5 +1,8 @@
 // Axis scales, which say where on a plot a value is drawn.
 
+// How many positions are found side by side.
+const lanes = 32
+
 // The scale of Parks, Roederer and Moore, with Gating-ML's T, W, M and A in that order. Position 1
 // is the value `top`. The usual settings for 18-bit readings are 262144, 0.5, 4.5 and 0.
 pub data Logicle { top: F32, linear_decades: F32, decades: F32, extra_negative_decades: F32 }
@@ -32,8 +35,11 @@ pub fn Curve.of(scale: Scale) -> Curve? {
 
 fn is_positive(x: F32) -> Bool { x > 0 and x.is_finite() }
 
-// Returns where a cell with this value is drawn.
-pub fn Curve.position(self, value: F32) -> F64 { @zero_position() + @offset(@raised(value)) }
+// Returns where cells with these values are drawn.
+pub fn Curve.positions(self, values: [F32]) -> List<F64> {
+  zero = if self is :biexponential(curve) { curve.zero_position } else { 0 }
+  @cell_offsets(values).map(offset => zero + offset)
+}
 
 // Returns the value that is drawn at a position. A log scale goes on below its floor.
 pub fn Curve.value_at(self, position: F64) -> F32 {
@@ -52,21 +58,19 @@ pub fn Curve.floor(self) -> F32 {
   if self is :log(floor) { floor } else { -F32.infinity() }
 }
 
-pub inline fn Curve.raised(self, value: F32) -> F32 {
-  if value < @floor() { @floor() } else { value }
+// An offset is a position less zero's. Polygons use these, since adding zero's position would round
+// the values that are nearest to zero all to one place.
+pub fn Curve.cell_offsets(self, values: [F32]) -> List<F64> {
+  floor = @floor()
+  @corner_offsets(values.map(value => if value < floor { floor } else { value }))
 }
 
-fn Curve.zero_position(self) -> F64 {
-  if self is :biexponential(curve) { curve.zero_position } else { 0 }
-}
-
-// Returns a value's position less zero's, with no regard for a floor. Polygons use these, since
-// adding zero's position would round the values that are nearest to zero all to one place.
-pub inline fn Curve.offset(self, value: F32) -> F64 {
+// A corner, unlike a cell, may be below the floor.
+pub simd fn Curve.corner_offsets(self, values: [F32]) -> List<F64> {
   match self {
-    :linear => value
-    :log(_) => F64(value).log10()
-    :biexponential(curve) => curve.solve(F64(value).abs()).copysign(value)
+    :linear => values.map(value => F64(value))
+    :log(_) => values.map(value => F64(value).log10())
+    :biexponential(curve) => curve.offsets(values)
   }
 }
 
@@ -109,22 +113,45 @@ fn logicle_rate_ratio(width: F64) -> F64 {
 // The two terms have the same sign, so nothing cancels near zero.
 fn Biexponential.value_at(self, u: F64) -> F64 { @p * (@b * u).expm1() - @q * (-@d * u).expm1() }
 
-// Returns the u that has a value, which mustn't be negative, by Halley's method. The first guess is
-// the curve's straight part or its exponential part, whichever gets there sooner.
-fn Biexponential.solve(self, value: F64) -> F64 {
-  var u = (value / (@p * @b + @q * @d)).min_ignoring_nan((value / @p).log1p() / @b)
-  while u.is_finite() {
-    rise = @p * (@b * u).expm1()
-    fall = @q * (-@d * u).expm1()
-    slope = @b * (rise + @p) + @d * (fall + @q)
-    bend = @b * @b * (rise + @p) - @d * @d * (fall + @q)
-    newton_step = (rise - fall - value) / slope
-    step = newton_step / (1 - newton_step * bend / (2 * slope))
-    u -= step
+// Solves for each value's u by Halley's method, some values side by side.
+simd fn Biexponential.offsets(self, values: [F32]) -> List<F64> {
+  var offsets = List<F64>()
+  for group in values.chunks(lanes) {
+    var sizes = [0.0; lanes], us = [0.0; lanes], steps = [F64.infinity(); lanes]
+    for k, value in group { sizes[k] = F64(value).abs() }
+    for k in 0..lanes { us[k] = @first_guess(sizes[k]) }
 
-    // Each step triples the digits that are right, so a small one was the last that's needed.
-    if (@b * step).abs() < 1e-5 { break }
+    // A value that has arrived stays put, so that its neighbors can't change its last bits.
+    while steps.any(step => @is_unsettled(step)) {
+      for k in 0..lanes {
+        step = @halley_step(us[k], sizes[k])
+        steps[k] = if @is_unsettled(steps[k]) & step.is_finite() { step } else { 0 }
+        us[k] -= steps[k]
+      }
+    }
+
+    for k, value in group { offsets.push(us[k].copysign(value)) }
   }
 
-  u
+  offsets
+}
+
+// Follows the curve's straight part or its exponential part, whichever reaches the value sooner.
+inline fn Biexponential.first_guess(self, value: F64) -> F64 {
+  (value / (@p * @b + @q * @d)).min_ignoring_nan((value / @p).log1p() / @b)
+}
+
+// The step isn't finite if the value isn't.
+inline fn Biexponential.halley_step(self, u: F64, value: F64) -> F64 {
+  rise = @p * (@b * u).expm1()
+  fall = @q * (-@d * u).expm1()
+  slope = @b * (rise + @p) + @d * (fall + @q)
+  bend = @b * @b * (rise + @p) - @d * @d * (fall + @q)
+  error = rise - fall - value
+  error * slope / (slope * slope - error * bend / 2)
+}
+
+// Each step triples the digits that are right, so a small one is the last that's needed.
+inline fn Biexponential.is_unsettled(self, last_step: F64) -> Bool {
+  (@b * last_step).abs() >= 1e-5
 }

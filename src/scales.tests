@@ -1,5 +1,9 @@
 fn curve(scale: Scale) -> Curve { Curve.of(scale) else panic("the test's scale is valid") }
 
+fn Curve.position(self, value: F32) -> F64 { @positions([value])[0] }
+
+fn Curve.offset(self, value: F32) -> F64 { @corner_offsets([value])[0] }
+
 fn logicle(top: F32, linear_decades: F32, decades: F32, extra_negative_decades: F32) -> Scale {
   :logicle(Logicle { top, linear_decades, decades, extra_negative_decades })
 }
@@ -108,5 +112,12 @@ test "a position is found for any value, on any logicle scale" (
 
   :biexponential(shape) = tested else panic("a logicle scale is biexponential")
   size = F64(value).abs()
-  expect (shape.value_at(shape.solve(size)) - size).abs() <= 1e-12 * size
+  expect (shape.value_at(tested.offset(value.abs())) - size).abs() <= 1e-12 * size
+}
+
+test "a value's position doesn't depend on its neighbors" (values: List<F32>) {
+  tested = curve(scales[each(0..scales.size)])
+  for i, position in tested.positions(values) {
+    expect position.bits() == tested.position(values[i]).bits()
+  }
 }
