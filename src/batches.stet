@@ -92,15 +92,21 @@ pub inline fn Batch.block(self, channel: Size, word: Size) -> [F32] {
   @tiles[word / words_per_tile][start..start + word_size]
 }
 
+pub fn Batch.value(self, channel: Size, cell: Size) -> F32 {
+  @tiles[cell / tile_size][channel * tile_size + cell % tile_size]
+}
+
 // Appends a channel's value for each cell of `words`, which are a cell set's from word `first` on.
 pub fn Batch.gather(self, edit values: List<F32>, words: [u64], first: Size, channel: Size) {
-  for i, word in words {
-    block = @block(channel, first + i)
-    var left = word
-    while left != 0 {
-      values.push(block[masks.first_set_bit(left)])
-      left = masks.clear_first_set_bit(left)
-    }
+  for i, word in words { gather_block(edit values, @block(channel, first + i), word) }
+}
+
+// Appends the values of a block whose bits are set in `word`.
+pub inline fn gather_block(edit values: List<F32>, block: [F32], word: u64) {
+  var left = word
+  while left != 0 {
+    values.push(block[masks.first_set_bit(left)])
+    left = masks.clear_first_set_bit(left)
   }
 }
 

@@ -1,6 +1,5 @@
 // Sends a batch's cells down the tree of gates.
 
-import parallel
 import ./batches { Batch }
 import ./cell_sets
 import ./medians
@@ -47,8 +46,7 @@ pub fn grow(steps: [Step], batch: Batch, curves: [Curve]) -> List<Population> {
 
 fn population(name: Str, parent: Size, take members: List<u64>, batch: Batch) -> Population {
   count = cell_sets.count(members)
-  middles =
-    parallel.filled_by(batch.channel_count, channel => medians.median(batch, channel, members))
+  middles = medians.of_each_channel(batch, members)
   Population { name, parent, members, count, medians: middles }
 }
 
