@@ -28,6 +28,18 @@ export fn Sorter.new(plan: Plan) -> Sorter fails PlanProblem {
 // Sorts a batch, whose readings are one cell's channels, then the next cell's, and so on.
 // Returns the population "all", and then each gate's, in the plan's order.
 export fn Sorter.sort(self, readings: [F32]) -> List<Population> fails BatchProblem {
+  claim if succeeds {
+    trees.is_nested(result) and result[0].count * @curves.size == readings.size
+  }
+
+  claim if succeeds {
+    every i, step in @steps {
+      if step.action is :split(_) {
+        trees.are_quadrants(result, steps.population_count(@steps[..i]))
+      }
+    }
+  }
+
   trees.grow(@steps, Batch.new(readings, @curves.size, @correction), @curves)
 }
 

@@ -31,6 +31,8 @@ pub fn Correction.new(table: BleedTable, numbers: Map<Text, Size>) -> Correction
   // A cell's readings, as a row, are its dyes times the table. So each dye is the readings times
   // one of the inverse's columns.
   rows = List.filled_by(n, dye => copy table.shares.chunk(dye, n))
+
+  // allow(slow-guard): testing that the rows are square takes far less time than inverting them.
   inverse = matrices.invert(rows) else fail :singular_bleed_table
   mixes = List.filled_by(n, dye => {
     terms = List.filled_by(n, i => Term { channel: channels[i], weight: inverse[i][dye] })

@@ -4,6 +4,8 @@ pub const word_size = 64
 
 // Returns the set of all of a batch's cells. The last word's spare bits are zero.
 pub fn full(cell_count: Size) -> List<u64> {
+  claim size_of(result) == cell_count
+
   var words = List.filled(cell_count / word_size, u64.max_value())
   rest = cell_count % word_size
   if rest > 0 { words.push((u64(1) << rest) - 1) }
@@ -16,10 +18,37 @@ pub fn has(cells: [u64], cell: Size) -> Bool {
   ((cells[cell / word_size] >> (cell % word_size)) & 1) == 1
 }
 
-pub simd fn count(cells: [u64]) -> Int { cells.sum(word => word.count_ones()) }
+// The number of bits that are set.
+pub spec fn size_of(cells: [u64]) -> Int { cells.sum(word => word.count_ones()) }
+
+// Every bit that is set in `part` is set in `whole`.
+pub spec fn is_subset(part: [u64], whole: [u64]) -> Bool {
+  part.size == whole.size and every i in 0..part.size { (part[i] & ~whole[i]) == 0 }
+}
+
+// Every bit of `whole` is set in exactly one of the parts, and they have no others.
+pub spec fn is_partition(whole: [u64], a: [u64], b: [u64], c: [u64], d: [u64]) -> Bool {
+  a.size == whole.size
+    and b.size == whole.size
+    and c.size == whole.size
+    and d.size == whole.size
+    and every i in 0..whole.size { is_word_partition(whole[i], a[i], b[i], c[i], d[i]) }
+}
+
+spec fn is_word_partition(whole: u64, a: u64, b: u64, c: u64, d: u64) -> Bool {
+  (a | b | c | d) == whole and (a & b) == 0 and (c & d) == 0 and ((a | b) & (c | d)) == 0
+}
+
+pub simd fn count(cells: [u64]) -> Int {
+  claim result == size_of(cells)
+
+  cells.sum(word => word.count_ones())
+}
 
 pub fn intersection(a: [u64], b: [u64]) -> List<u64> {
   require a.size == b.size
+
+  claim is_subset(result, a)
 
   List.filled_by(a.size, i => a[i] & b[i])
 }
@@ -42,12 +71,62 @@ pub fn difference(a: [u64], b: [u64]) -> List<u64> {
 pub fn quarter(cells: [u64], right: [u64], upper: [u64]) -> [List<u64>; 4] {
   require right.size == cells.size, upper.size == cells.size
 
-  below = difference(cells, upper)
-  above = intersection(cells, upper)
-  [
-    difference(below, right),
-    intersection(below, right),
-    difference(above, right),
-    intersection(above, right),
-  ]
+  claim every part in result { is_subset(part, cells) }
+  claim is_partition(cells, result[0], result[1], result[2], result[3])
+  claim size_of(result[0]) + size_of(result[1]) + size_of(result[2]) + size_of(result[3])
+    == size_of(cells)
+
+  (below, above) = halve(cells, upper)
+  (lower_left, lower_right) = halve(below, right)
+  (upper_left, upper_right) = halve(above, right)
+  prove every i in 0..cells.size {
+    is_word_partition(cells[i], lower_left[i], lower_right[i], upper_left[i], upper_right[i])
+  } by {
+    word_quarters(cells[i], right[i], upper[i])
+  }
+
+  [lower_left, lower_right, upper_left, upper_right]
+}
+
+// Returns the cells that aren't in `high_side`, and then those that are.
+fn halve(cells: [u64], high_side: [u64]) -> (List<u64>, List<u64>) {
+  require high_side.size == cells.size
+
+  claim result.0.size == cells.size and result.1.size == cells.size
+  claim every i in 0..cells.size {
+    result.0[i] == (cells[i] & ~high_side[i]) and result.1[i] == (cells[i] & high_side[i])
+  }
+
+  claim size_of(result.0) + size_of(result.1) == size_of(cells)
+
+  low = difference(cells, high_side)
+  high = intersection(cells, high_side)
+  prove every i in 0..cells.size {
+    low[i].count_ones() + high[i].count_ones() == cells[i].count_ones()
+  } by {
+    word_halves_add_up(cells[i], high_side[i])
+  }
+
+  proof sizes_add_up(cells, low, high)
+  (low, high)
+}
+
+proof fn word_quarters(word: u64, right: u64, upper: u64) {
+  spec below = word & ~upper
+  spec above = word & upper
+
+  claim is_word_partition(word, below & ~right, below & right, above & ~right, above & right)
+}
+
+proof fn word_halves_add_up(word: u64, mask: u64) {
+  claim (word & ~mask).count_ones() + (word & mask).count_ones() == word.count_ones()
+}
+
+proof fn sizes_add_up(whole: [u64], a: [u64], b: [u64]) {
+  require a.size == whole.size, b.size == whole.size
+  require every i in 0..whole.size {
+    a[i].count_ones() + b[i].count_ones() == whole[i].count_ones()
+  }
+
+  claim size_of(a) + size_of(b) == size_of(whole)
 }

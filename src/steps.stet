@@ -21,6 +21,11 @@ pub type Action = keep(Text, Test) | split(Split)
 // Populations are numbered in the order that steps make them, after the root, which is 0.
 pub data Step { parent: Size, action: Action }
 
+// How many populations some steps leave, with the root. So it's also the number of the next one.
+pub spec fn population_count(steps: [Step]) -> Int {
+  1 + steps.sum(step => if step.action is :split(_) { 4 } else { 1 })
+}
+
 // The numbers of the channels, and of the populations that have been made so far.
 type Names { channels: Map<Text, Size>, populations: Map<Text, Size> }
 

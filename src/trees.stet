@@ -5,7 +5,7 @@ import ./cell_sets
 import ./medians
 import ./plans
 import ./scales { Curve }
-import ./steps { Step, Test }
+import ./steps { Step, Test, population_count }
 
 pub data Population {
   name: Text,
@@ -18,30 +18,75 @@ pub data Population {
   medians: List<F64?>,
 }
 
+// Each population comes after its parent, has only cells that its parent has, and counts its own.
+pub spec fn is_nested(tree: [Population]) -> Bool {
+  every i, each in tree {
+    each.parent <= i
+      and cell_sets.is_subset(each.members, tree[each.parent].members)
+      and each.count == cell_sets.size_of(each.members)
+  }
+}
+
+// The four populations from `at` on have one parent, and share out its cells and its count.
+pub spec fn are_quadrants(tree: [Population], at: Int) -> Bool {
+  if at < 0 or at + 4 > tree.size or tree[at].parent >= at { return false }
+  (a, b, c, d) = (tree[at], tree[at + 1], tree[at + 2], tree[at + 3])
+  parent = tree[a.parent]
+  b.parent == a.parent
+    and c.parent == a.parent
+    and d.parent == a.parent
+    and a.count + b.count + c.count + d.count == parent.count
+    and cell_sets.is_partition(parent.members, a.members, b.members, c.members, d.members)
+}
+
 // Returns the root, and then each step's populations.
 pub fn grow(steps: [Step], batch: Batch, curves: [Curve]) -> List<Population> {
+  claim is_nested(result)
+  claim result[0].count == batch.cell_count
+  claim result.size == population_count(steps)
+  claim every i, step in steps {
+    if step.action is :split(_) { are_quadrants(result, population_count(steps[..i])) }
+  }
+
   var tree: List<Population> = [
     population(plans.root_name, 0, cell_sets.full(batch.cell_count), batch),
   ]
-  for step in steps {
-    parent = tree[step.parent].members
-    match step.action {
-      :keep(name, test) => {
-        members = cell_sets.intersection(parent, passing(test, parent, batch, curves, tree))
-        tree.push(population(name, step.parent, members, batch))
-      }
-      :split(split) => {
-        right = at_least(split.x_channel, split.center.x, parent, batch)
-        upper = at_least(split.y_channel, split.center.y, parent, batch)
-        quarters = cell_sets.quarter(parent, right, upper)
-        for i in 0..4 {
-          tree.push(population(split.names[i], step.parent, quarters[i], batch))
-        }
-      }
+  for done, step in steps {
+    invariant is_nested(tree) and tree.size == population_count(steps[..done])
+    invariant tree.size > 0 and tree[0].count == batch.cell_count
+    invariant every i in 0..done {
+      if steps[i].action is :split(_) { are_quadrants(tree, population_count(steps[..i])) }
     }
+
+    add_step(edit tree, step, batch, curves)
   }
 
   tree
+}
+
+fn add_step(edit tree: List<Population>, step: Step, batch: Batch, curves: [Curve]) {
+  proved require is_nested(tree)
+
+  claim is_nested(tree)
+  claim tree.size == (old tree).size + if step.action is :split(_) { 4 } else { 1 }
+  claim every i in 0..(old tree).size { identical(tree[i], (old tree)[i]) }
+  claim if step.action is :split(_) { are_quadrants(tree, (old tree).size) }
+
+  parent = tree[step.parent].members
+  match step.action {
+    :keep(name, test) => {
+      members = cell_sets.intersection(parent, passing(test, parent, batch, curves, tree))
+      tree.push(population(name, step.parent, members, batch))
+    }
+    :split(split) => {
+      right = at_least(split.x_channel, split.center.x, parent, batch)
+      upper = at_least(split.y_channel, split.center.y, parent, batch)
+      quarters = cell_sets.quarter(parent, right, upper)
+      for i in 0..4 {
+        tree.push(population(split.names[i], step.parent, quarters[i], batch))
+      }
+    }
+  }
 }
 
 fn population(name: Str, parent: Size, take members: List<u64>, batch: Batch) -> Population {
