@@ -2,6 +2,8 @@
 //
 // Compile a Plan once, and then give its Sorter any number of batches.
 
+part proofs/laws
+
 import ./src/batches { Batch, BatchProblem }
 import ./src/bleed { Correction }
 import ./src/plans { Plan, PlanProblem }
@@ -15,6 +17,9 @@ pub type Sorter { curves: List<Curve>, correction: Correction, steps: List<Step>
 
 // Checks a plan and compiles it.
 export fn Sorter.new(plan: Plan) -> Sorter fails PlanProblem {
+  claim if succeeds { steps.follow_gates(result.steps, plan.gates) }
+  claim if succeeds { result.curves.size == plan.channels.size }
+
   if plan.channels.is_empty() { fail :no_channels }
   numbers = plan.channel_numbers()
   curves = plan.channels.map(channel => {
@@ -32,13 +37,7 @@ export fn Sorter.sort(self, readings: [F32]) -> List<Population> fails BatchProb
     trees.is_nested(result) and result[0].count * @curves.size == readings.size
   }
 
-  claim if succeeds {
-    every i, step in @steps {
-      if step.action is :split(_) {
-        trees.are_quadrants(result, steps.population_count(@steps[..i]))
-      }
-    }
-  }
+  claim if succeeds { trees.follows_steps(result, @steps) }
 
   trees.grow(@steps, Batch.new(readings, @curves.size, @correction), @curves)
 }

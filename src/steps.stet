@@ -26,15 +26,48 @@ pub spec fn population_count(steps: [Step]) -> Int {
   1 + steps.sum(step => if step.action is :split(_) { 4 } else { 1 })
 }
 
+pub spec fn Action.names(self) -> [Text] {
+  match self {
+    :keep(name, _) => [name]
+    :split(split) => [split.names[0], split.names[1], split.names[2], split.names[3]]
+  }
+}
+
+// The names of the populations that some steps leave, in order.
+pub spec fn population_names(steps: [Step]) -> [Text] {
+  claim result.size == population_count(steps)
+
+  last = steps.last() else return [plans.root_name]
+  population_names(steps[..steps.size - 1]) + last.action.names()
+}
+
+// A step is of its gate's kind, and its parent is the population that the gate names.
+pub spec fn Step.follows(self, gate: Gate, names: [Text]) -> Bool {
+  @parent < names.size and names[@parent] == gate.parent and match @action {
+    :keep(name, _) => name == gate.name and gate.region is not :quadrants(_)
+    :split(_) => gate.region is :quadrants(_)
+  }
+}
+
+pub spec fn follow_gates(steps: [Step], gates: [Gate]) -> Bool {
+  steps.size == gates.size
+    and every i, step in steps { step.follows(gates[i], population_names(steps)) }
+}
+
 // The numbers of the channels, and of the populations that have been made so far.
 type Names { channels: Map<Text, Size>, populations: Map<Text, Size> }
 
 pub fn compile(gates: [Gate], channels: Map<Text, Size>, curves: [Curve]) -> List<Step>
     fails PlanProblem {
+  claim if succeeds { follow_gates(result, gates) }
+
   var names = Names { channels, populations: Map() }
   names.add_population(plans.root_name)
   var steps = List<Step>()
-  for gate in gates {
+  for done, gate in gates {
+    invariant steps.size == done and names.numbers(population_names(steps))
+    invariant every i, step in steps { step.follows(gates[i], population_names(steps)) }
+
     parent = names.population(gate, gate.parent)
     action = names.compile_region(gate, curves)
     match action {
@@ -48,6 +81,12 @@ pub fn compile(gates: [Gate], channels: Map<Text, Size>, curves: [Curve]) -> Lis
   }
 
   steps
+}
+
+// Each population's number is its place in `in_order`.
+spec fn Names.numbers(self, in_order: [Text]) -> Bool {
+  @populations.size == in_order.size
+    and every name, number in @populations { number < in_order.size and in_order[number] == name }
 }
 
 fn Names.add_population(edit self, name: Str) {

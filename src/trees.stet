@@ -5,7 +5,7 @@ import ./cell_sets
 import ./medians
 import ./plans
 import ./scales { Curve }
-import ./steps { Step, Test, population_count }
+import ./steps { Step, Test, population_count, population_names }
 
 pub data Population {
   name: Text,
@@ -39,24 +39,32 @@ pub spec fn are_quadrants(tree: [Population], at: Int) -> Bool {
     and cell_sets.is_partition(parent.members, a.members, b.members, c.members, d.members)
 }
 
+// Each step's populations are in their place, with their names and the step's parent.
+pub spec fn follows_steps(tree: [Population], steps: [Step]) -> Bool {
+  tree.size == population_count(steps)
+    and (every i, each in tree { each.name == population_names(steps)[i] })
+    and every i, step in steps { follows_step(tree, step, population_count(steps[..i])) }
+}
+
+pub spec fn follows_step(tree: [Population], step: Step, at: Int) -> Bool {
+  0 <= at < tree.size and tree[at].parent == step.parent and match step.action {
+    :keep(name, _) => tree[at].name == name
+    :split(_) => are_quadrants(tree, at)
+  }
+}
+
 // Returns the root, and then each step's populations.
 pub fn grow(steps: [Step], batch: Batch, curves: [Curve]) -> List<Population> {
   claim is_nested(result)
   claim result[0].count == batch.cell_count
-  claim result.size == population_count(steps)
-  claim every i, step in steps {
-    if step.action is :split(_) { are_quadrants(result, population_count(steps[..i])) }
-  }
+  claim follows_steps(result, steps)
 
   var tree: List<Population> = [
     population(plans.root_name, 0, cell_sets.full(batch.cell_count), batch),
   ]
   for done, step in steps {
-    invariant is_nested(tree) and tree.size == population_count(steps[..done])
-    invariant tree.size > 0 and tree[0].count == batch.cell_count
-    invariant every i in 0..done {
-      if steps[i].action is :split(_) { are_quadrants(tree, population_count(steps[..i])) }
-    }
+    invariant is_nested(tree) and tree.size > 0 and tree[0].count == batch.cell_count
+    invariant follows_steps(tree, steps[..done])
 
     add_step(edit tree, step, batch, curves)
   }
@@ -70,6 +78,10 @@ fn add_step(edit tree: List<Population>, step: Step, batch: Batch, curves: [Curv
   claim is_nested(tree)
   claim tree.size == (old tree).size + if step.action is :split(_) { 4 } else { 1 }
   claim every i in 0..(old tree).size { identical(tree[i], (old tree)[i]) }
+  claim every i in (old tree).size..tree.size {
+    tree[i].parent == step.parent and tree[i].name == step.action.names()[i - (old tree).size]
+  }
+
   claim if step.action is :split(_) { are_quadrants(tree, (old tree).size) }
 
   parent = tree[step.parent].members
