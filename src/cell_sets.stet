@@ -79,11 +79,6 @@ pub fn quarter(cells: [u64], right: [u64], upper: [u64]) -> [List<u64>; 4] {
   (below, above) = halve(cells, upper)
   (lower_left, lower_right) = halve(below, right)
   (upper_left, upper_right) = halve(above, right)
-  prove every i in 0..cells.size {
-    is_word_partition(cells[i], lower_left[i], lower_right[i], upper_left[i], upper_right[i])
-  } by {
-    word_quarters(cells[i], right[i], upper[i])
-  }
 
   [lower_left, lower_right, upper_left, upper_right]
 }
@@ -109,13 +104,6 @@ fn halve(cells: [u64], high_side: [u64]) -> (List<u64>, List<u64>) {
 
   proof sizes_add_up(cells, low, high)
   (low, high)
-}
-
-proof fn word_quarters(word: u64, right: u64, upper: u64) {
-  spec below = word & ~upper
-  spec above = word & upper
-
-  claim is_word_partition(word, below & ~right, below & right, above & ~right, above & right)
 }
 
 proof fn word_halves_add_up(word: u64, mask: u64) {

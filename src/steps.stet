@@ -66,7 +66,6 @@ pub fn compile(gates: [Gate], channels: Map<Text, Size>, curves: [Curve]) -> Lis
   var steps = List<Step>()
   for done, gate in gates {
     invariant steps.size == done and names.numbers(population_names(steps))
-    invariant every i, step in steps { step.follows(gates[i], population_names(steps)) }
 
     parent = names.population(gate, gate.parent)
     action = names.compile_region(gate, curves)

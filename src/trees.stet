@@ -64,6 +64,8 @@ pub fn grow(steps: [Step], batch: Batch, curves: [Curve]) -> List<Population> {
   ]
   for done, step in steps {
     invariant is_nested(tree) and tree.size > 0 and tree[0].count == batch.cell_count
+
+    // A step only appends, so the earlier steps' populations stay as they were.
     invariant follows_steps(tree, steps[..done])
 
     add_step(edit tree, step, batch, curves)
