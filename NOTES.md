@@ -14,3 +14,16 @@ SPEC.md is a brief, so these were decided here. Each would change a count if it 
 4. A gate holds the cells that I see inside it on my plot, and two gates that share an edge neither share a cell nor lose one.
 5. A population's count and medians describe exactly the cells that are listed as its members.
 6. A cell's populations don't depend on which other cells are in its batch, or on how many cores I have.
+
+## Other rules
+- A plan is refused if it has no channels, two channels with one name, a range that is backwards, a NaN anywhere, an infinite corner or center, or a polygon with fewer than three corners.
+- A range whose ends are equal is accepted and is empty, and so is a polygon with no area on its plot.
+- A part of a plot that a polygon's outline goes around twice is outside it.
+- `all_of`, `none_of` and `ranges` with an empty list take the whole parent, and `any_of` takes nothing.
+- A quadrant gate G on X and Y makes "G X- Y-", "G X+ Y-", "G X- Y+" and "G X+ Y+", in that order. G itself isn't a population, so another gate may have that name.
+- On a log scale, a polygon sees a cell that is below the floor as being at the floor, where it's drawn. Ranges, quadrants and medians use its real value. A polygon's corner may be below the floor, but must be above zero.
+- A log scale's floor and an arcsinh cofactor must be positive and finite. A logicle scale's settings must be in Gating-ML's ranges, and not have so many decades (hundreds) that they overflow.
+- A channel that the bleed table doesn't list isn't corrected, and no channel may be listed twice. The table's diagonal needn't be 1, so a table in percent gives values that are 100 times too small.
+- Corrected values are rounded to 32 bits before gates see them, and may be negative. A batch is refused if one overflows, or if its readings end partway through a cell.
+- The median of an even number of cells is the mean of the middle two. An empty population has no median.
+- In C++, running out of memory inside the library, a name that isn't UTF-8 or a channel number that's out of range throws `gating::Stopped`.
