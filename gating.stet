@@ -17,6 +17,7 @@ pub type Sorter { curves: List<Curve>, correction: Correction, steps: List<Step>
 
 // Checks a plan and compiles it.
 export fn Sorter.new(plan: Plan) -> Sorter fails PlanProblem {
+  claim terminates
   claim if succeeds { steps.follow_gates(result.steps, plan.gates) }
   claim if succeeds { result.curves.size == plan.channels.size }
 
@@ -52,12 +53,16 @@ export fn Sorter.correct(self, readings: [F32]) -> List<List<F32>> fails BatchPr
 export fn Sorter.positions(self, channel: Size, values: [F32]) -> List<F64> {
   require channel < @curves.size, "the plan has no such channel"
 
+  claim terminates
+
   @curves[channel].positions(values)
 }
 
 // Returns the value at a position on a channel's axis, which turns a click into a gate's corner.
 export fn Sorter.value_at(self, channel: Size, position: F64) -> F32 {
   require channel < @curves.size, "the plan has no such channel"
+
+  claim terminates
 
   @curves[channel].value_at(position)
 }

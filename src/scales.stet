@@ -3,6 +3,10 @@
 // How many positions are found side by side.
 const lanes = 32
 
+// No value on any scale is known to need more than 5 steps of Halley's method. One that needed more
+// than this would stop its call, and not hang the caller or be drawn in the wrong place.
+const most_halley_steps = 100
+
 // The scale of Parks, Roederer and Moore, with Gating-ML's T, W, M and A in that order. Position 1
 // is the value `top`. The usual settings for 18-bit readings are 262144, 0.5, 4.5 and 0.
 pub data Logicle { top: F32, linear_decades: F32, decades: F32, extra_negative_decades: F32 }
@@ -61,6 +65,8 @@ pub fn Curve.floor(self) -> F32 {
 // An offset is a position less zero's. Polygons use these, since adding zero's position would round
 // the values that are nearest to zero all to one place.
 pub fn Curve.cell_offsets(self, values: [F32]) -> List<F64> {
+  claim terminates
+
   floor = @floor()
   @corner_offsets(values.map(value => if value < floor { floor } else { value }))
 }
@@ -103,11 +109,15 @@ fn Biexponential.logicle(settings: Logicle) -> Biexponential? {
 // Returns d / b, which is the r between 0 and 1 that has 2 log10(r) + width (1 + r) = 0.
 fn logicle_rate_ratio(width: F64) -> F64 {
   var low = 0.0, high = 1.0
-  loop {
+
+  // After this many halvings, the gap would be less than any between two floats.
+  for _ in 0..1075 {
     middle = (low + high) / 2
-    if not (low < middle < high) { return high }
+    if not (low < middle < high) { break }
     if 2 * middle.log10() + width * (1 + middle) < 0 { low = middle } else { high = middle }
   }
+
+  high
 }
 
 // The two terms have the same sign, so nothing cancels near zero.
@@ -122,7 +132,10 @@ simd fn Biexponential.offsets(self, values: [F32]) -> List<F64> {
     for k in 0..lanes { us[k] = @first_guess(sizes[k]) }
 
     // A value that has arrived stays put, so that its neighbors can't change its last bits.
+    var steps_left = most_halley_steps
     while steps.any(step => @is_unsettled(step)) {
+      if steps_left == 0 { panic("Halley's method settles in a few steps") }
+      steps_left -= 1
       for k in 0..lanes {
         step = @halley_step(us[k], sizes[k])
         steps[k] = if @is_unsettled(steps[k]) & step.is_finite() { step } else { 0 }

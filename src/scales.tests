@@ -115,6 +115,19 @@ test "a position is found for any value, on any logicle scale" (
   expect (shape.value_at(tested.offset(value.abs())) - size).abs() <= 1e-12 * size
 }
 
+test "positions settle at the limits of logicle's settings" {
+  top = each(F32(1e-45), 1, 262144, 3e38)
+  decades = each(F32(1e-45), 0.01, 1, 2, 3, 4.5, 10, 50, 200, 300)
+  width = decades * each(F32(0), 0.125, 0.25, 0.5)
+  scale = logicle(top, width, decades, each(-width, 0, decades - 2 * width))
+  some(:biexponential(shape)) = Curve.of(scale) else return
+
+  values = List.filled_by(1020, i => F32.from_bits(u32(1 + i * 0x1f_ffff)))
+  for i, offset in shape.offsets(values) {
+    expect (shape.value_at(offset) - values[i]).abs() <= 1e-12 * F64(values[i])
+  }
+}
+
 test "a value's position doesn't depend on its neighbors" (values: List<F32>) {
   tested = curve(scales[each(0..scales.size)])
   for i, position in tested.positions(values) {
