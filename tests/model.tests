@@ -1,24 +1,62 @@
 // Compares the library with a plain version that takes one cell at a time, on random plans.
 //
 // Channels a and b are linear, bleed into one another, and hold few values, so that many cells are
-// exactly on a line. Channels c and d have curved scales, and hold values that seldom repeat.
+// exactly on a line. Channels c, d and e have curved scales, and hold values that seldom repeat.
 
 import random { Rng }
 import ../gating { Sorter }
 import ../src/plans { BleedTable, Channel, Gate, Plan, Point, Polygon, Quadrants, Range, Region }
+import ../src/scales { Logicle }
 import ./helpers { cells_of, infinity }
 
-const names: List<Text> = ["a", "b", "c", "d"]
+const names: List<Text> = ["a", "b", "c", "d", "e"]
+
+// The cells reach from below zero, through this scale's straight part, to its logarithmic part.
+const logicle = Logicle { top: 30, linear_decades: 0.5, decades: 2.5, extra_negative_decades: 0.5 }
 
 // A cell's true values, by the channel's name.
 type Cell = Map<Text, F32>
 
 data Expected { parent: Text, cells: Set<Int> }
 
+// Returns where a rising function crosses zero.
+fn bisect(from: F64, to: F64, rising: fn(F64) -> F64) -> F64 {
+  var low = from, high = to
+  for _ in 0..55 {
+    middle = (low + high) / 2
+    if rising(middle) < 0 { low = middle } else { high = middle }
+  }
+
+  high
+}
+
+// Gating-ML's constants for a logicle scale, under its names. Zero is drawn at x1.
+data Standard { a: F64, b: F64, c: F64, d: F64, f: F64, x1: F64 }
+
+fn Standard.of(scale: Logicle) -> Standard {
+  span = F64(scale.decades + scale.extra_negative_decades)
+  w = scale.linear_decades / span
+  x1 = scale.extra_negative_decades / span + w
+  b = span * F64(10).ln()
+  d = bisect(0, b, guess => 2 * (guess.ln() - b.ln()) + w * (b + guess))
+  c_over_a = ((x1 + w) * (b + d)).exp()
+  f_over_a = (b * x1).exp() - c_over_a / (d * x1).exp()
+  a = scale.top / (b.exp() - f_over_a - c_over_a / d.exp())
+  Standard { a, b, c: c_over_a * a, d, f: f_over_a * a, x1 }
+}
+
+const standard = Standard.of(logicle)
+
+fn Standard.position(self, value: F64) -> F64 {
+  above = bisect(@x1, 2, y => @a * (@b * y).exp() - @c * (-@d * y).exp() - @f - value.abs())
+  if value < 0 { 2 * @x1 - above } else { above }
+}
+
 fn drawn_at(channel: Str, value: F32) -> F64 {
   match channel {
     "c" => (F64(value) / 2).asinh()
     "d" => F64(value).log10()
+    "e" => standard.position(value)
     else => value
   }
 }
@@ -140,6 +178,7 @@ fn random_plan(edit rng: Rng) -> Plan {
     Channel { name: "b" },
     Channel { name: "c", scale: :arcsinh(2) },
     Channel { name: "d", scale: :log(1) },
+    Channel { name: "e", scale: :logicle(logicle) },
   ]
 
   // This table's inverse is exact in binary, so correcting gives back the true values exactly.
@@ -147,7 +186,7 @@ fn random_plan(edit rng: Rng) -> Plan {
 }
 
 fn measure(cell: Cell) -> List<F32> {
-  [cell["a"] + 0.25 * cell["b"], cell["b"] + 2 * cell["a"], cell["c"], cell["d"]]
+  [cell["a"] + 0.25 * cell["b"], cell["b"] + 2 * cell["a"], cell["c"], cell["d"], cell["e"]]
 }
 
 fn random_cells(edit rng: Rng, count: Size) -> List<Cell> {
@@ -183,7 +222,7 @@ test "a cell's populations don't depend on the rest of its batch" (seed: u64, sk
   sorter = Sorter.new(random_plan(edit rng))
   readings = random_cells(edit rng, Int(skipped) + 40).flat_map(measure)
   whole = sorter.sort(readings)
-  for i, part in sorter.sort(readings[4 * Int(skipped)..]) {
+  for i, part in sorter.sort(readings[names.size * Int(skipped)..]) {
     expect cells_of(part).map(cell => cell + skipped)
       == cells_of(whole[i]).filter(cell => cell >= skipped)
   }
