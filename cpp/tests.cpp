@@ -85,6 +85,27 @@ void triangles_share_an_edge() {
   }
 }
 
+// The built library finds positions in vectors, and a cell's has to be the same in every lane.
+void triangles_share_an_edge_on_curved_scales() {
+  for (auto scale : {gating::log_scale(1), gating::arcsinh_scale(150), gating::logicle_scale(262144)}) {
+    Plan plan = Plan().channel("x", scale).channel("y", scale);
+    plan.polygon("under", "all", "x", "y", {{1, 1}, {2e5, 1}, {2e5, 2e5}});
+    plan.polygon("over", "all", "x", "y", {{1, 1}, {2e5, 2e5}, {1, 2e5}});
+
+    // Each cell is on the diagonal, or one float away from it.
+    std::vector<float> readings;
+    for (float x = 1.5; x < 1.9e5; x *= 1.0001f)
+      for (float y : {std::nextafter(x, 0.f), x, std::nextafter(x, INFINITY)})
+        readings.insert(readings.end(), {x, y});
+
+    auto tree = Sorter(plan).sort(readings);
+    for (size_t cell = 0; cell < readings.size() / 2; cell++) {
+      bool is_under = readings[2 * cell + 1] <= readings[2 * cell];
+      EXPECT(tree[1].has(cell) == is_under && tree[2].has(cell) == !is_under);
+    }
+  }
+}
+
 void scales() {
   Plan plan = Plan().channel("a", gating::log_scale(1)).channel("b", gating::arcsinh_scale(150));
   Sorter sorter(plan.channel("c", gating::logicle_scale(1000, 1, 4, 1)));
@@ -147,6 +168,7 @@ int main() {
   quadrants_add_up();
   combinations();
   triangles_share_an_edge();
+  triangles_share_an_edge_on_curved_scales();
   scales();
   bleed();
   refusals();
