@@ -6,6 +6,7 @@ part proofs/laws
 
 import ./src/batches { Batch, BatchProblem }
 import ./src/bleed { Correction }
+import ./src/cell_sets
 import ./src/plans { Plan, PlanProblem }
 import ./src/scales { Curve }
 import ./src/steps { Step }
@@ -38,6 +39,7 @@ export fn Sorter.sort(self, readings: [F32]) -> List<Population> fails BatchProb
     trees.is_nested(result) and result[0].count * @curves.size == readings.size
   }
 
+  claim if succeeds { cell_sets.is_full(result[0].members, result[0].count) }
   claim if succeeds { trees.follows_steps(result, @steps) }
 
   trees.grow(@steps, Batch.new(readings, @curves.size, @correction), @curves)

@@ -23,6 +23,7 @@ spec fn follows_gate(tree: [Population], gate: plans.Gate, at: Int) -> Bool {
 // Nothing calls this. It makes the two calls that a host does, so that claims can span both.
 pub fn compile_and_sort(plan: Plan, readings: [F32]) -> List<Population> {
   claim if succeeds { result[0].count * plan.channels.size == readings.size }
+  claim if succeeds { cell_sets.is_full(result[0].members, result[0].count) }
   claim if succeeds { trees.is_nested(result) }
   claim if succeeds {
     every i, gate in plan.gates { follows_gate(result, gate, position_after(plan.gates[..i])) }

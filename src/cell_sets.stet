@@ -5,6 +5,7 @@ pub const word_size = 64
 // Returns the set of all of a batch's cells. The last word's spare bits are zero.
 pub fn full(cell_count: Size) -> List<u64> {
   claim size_of(result) == cell_count
+  claim is_full(result, cell_count)
 
   var words = List.filled(cell_count / word_size, u64.max_value())
   rest = cell_count % word_size
@@ -15,7 +16,20 @@ pub fn full(cell_count: Size) -> List<u64> {
 pub fn has(cells: [u64], cell: Size) -> Bool {
   require cell / word_size < cells.size
 
+  claim result == holds(cells, cell)
+
   ((cells[cell / word_size] >> (cell % word_size)) & 1) == 1
+}
+
+// Like `has`, but it takes any number.
+pub spec fn holds(cells: [u64], cell: Int) -> Bool {
+  0 <= cell < cells.size * word_size and has_bit(cells[cell / word_size], cell % word_size)
+}
+
+// The set has each of a batch's cells, and no spare bit.
+pub spec fn is_full(cells: [u64], cell_count: Int) -> Bool {
+  cell_count <= cells.size * word_size < cell_count + word_size
+    and every cell in 0..cells.size * word_size { holds(cells, cell) == (cell < cell_count) }
 }
 
 // The number of bits that are set.

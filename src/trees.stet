@@ -57,6 +57,7 @@ pub spec fn follows_step(tree: [Population], step: Step, at: Int) -> Bool {
 pub fn grow(steps: [Step], batch: Batch, curves: [Curve]) -> List<Population> {
   claim is_nested(result)
   claim result[0].count == batch.cell_count
+  claim cell_sets.is_full(result[0].members, batch.cell_count)
   claim follows_steps(result, steps)
 
   var tree: List<Population> = [
@@ -64,6 +65,7 @@ pub fn grow(steps: [Step], batch: Batch, curves: [Curve]) -> List<Population> {
   ]
   for done, step in steps {
     invariant is_nested(tree) and tree.size > 0 and tree[0].count == batch.cell_count
+    invariant cell_sets.is_full(tree[0].members, batch.cell_count)
 
     // A step only appends, so the earlier steps' populations stay as they were.
     invariant follows_steps(tree, steps[..done])
