@@ -3,7 +3,7 @@
 import masks
 import parallel
 import ./bleed { Correction }
-import ./cell_sets { word_size }
+import ./cell_sets { holds, word_size }
 
 // A tile is one job for a core, and is small enough to stay in its cache.
 pub const words_per_tile = 64
@@ -35,6 +35,22 @@ pub type Batch {
   pub readonly cell_count: Size,
   pub readonly channel_count: Size,
   tiles: List<List<F32>>,
+}
+  claim @tiles.size == @cell_count.ceil_div(tile_size)
+  claim every tile in @tiles { is_tile(tile, @channel_count) }
+
+spec fn is_tile(tile: [F32], channel_count: Int) -> Bool {
+  tile.size == tile_size * channel_count and every value in tile { value.is_finite() }
+}
+
+// A cell's corrected value in a channel. Like `value`, but it takes any numbers.
+pub spec fn Batch.at(self, channel: Int, cell: Int) -> F32 {
+  opaque
+
+  claim result.is_finite()
+
+  tile = @tiles.get(cell / tile_size) else return 0
+  tile.get(channel * tile_size + cell % tile_size) else 0
 }
 
 // The readings are one cell's channels, then the next cell's, and so on.
@@ -80,14 +96,26 @@ fn to_columns(rows: [F32], channel_count: Size) -> List<F32> {
 
 // Returns a channel's value for every cell.
 pub fn Batch.column(self, channel: Size) -> List<F32> {
+  claim result.size == @cell_count
+  claim every cell, value in result { identical(value, @at(channel, cell)) }
+
   var values = List<F32>()
-  for tile in @tiles { values.extend(tile.chunk(channel, tile_size)) }
+  for done, tile in @tiles {
+    invariant values.size == done * tile_size
+    invariant every cell, value in values { identical(value, @at(channel, cell)) }
+
+    values.extend(tile.chunk(channel, tile_size))
+  }
+
   values.truncate(@cell_count)
   values
 }
 
 // Returns a channel's values for the 64 cells that one word of a cell set stands for.
 pub inline fn Batch.block(self, channel: Size, word: Size) -> [F32] {
+  claim result.size == word_size
+  claim every lane, value in result { identical(value, @at(channel, word * word_size + lane)) }
+
   start = channel * tile_size + word % words_per_tile * word_size
   @tiles[word / words_per_tile][start..start + word_size]
 }
@@ -112,7 +140,18 @@ pub inline fn gather_block(edit values: List<F32>, block: [F32], word: u64) {
 
 // Removes from `cells` those that don't have low <= value < high in a channel.
 pub fn Batch.keep_between(self, edit cells: [u64], channel: Size, low: F32, high: F32) {
+  claim cells.size == (old cells).size
+  claim every cell in 0..cells.size * word_size {
+    holds(cells, cell) == (holds(old cells, cell) and low <= @at(channel, cell) < high)
+  }
+
   cells.parallel_chunks(words_per_tile, (first, edit words) => {
+    invariant every i in 0..min(first, cells.size) {
+      @is_kept_between(cells[i], (old cells)[i], i, channel, low, high)
+    }
+
+    invariant every i in first..cells.size { cells[i] == (old cells)[i] }
+
     @keep_words_between(edit words, first, channel, low, high)
   })
 }
@@ -125,9 +164,35 @@ simd fn Batch.keep_words_between(
   low: F32,
   high: F32,
 ) {
+  claim every i, word in words {
+    @is_kept_between(word, (old words)[i], first + i, channel, low, high)
+  }
+
   for i in 0..words.size {
+    invariant every j in 0..i {
+      @is_kept_between(words[j], (old words)[j], first + j, channel, low, high)
+    }
+
+    invariant every j in i..words.size { words[j] == (old words)[j] }
+
     if words[i] == 0 { continue }
     values = @block(channel, first + i)
     words[i] &= masks.bitmask_x64(lane => (low <= values[lane]) & (values[lane] < high))
+  }
+}
+
+// `kept` has those cells of `word`, which is a set's word number `at`, that are in a range.
+spec fn Batch.is_kept_between(
+  self,
+  kept: u64,
+  word: u64,
+  at: Int,
+  channel: Int,
+  low: F32,
+  high: F32,
+) -> Bool {
+  every lane in 0..word_size {
+    has_bit(kept, lane)
+      == (has_bit(word, lane) and low <= @at(channel, at * word_size + lane) < high)
   }
 }

@@ -63,6 +63,9 @@ pub fn intersection(a: [u64], b: [u64]) -> List<u64> {
   require a.size == b.size
 
   claim is_subset(result, a)
+  claim every cell in 0..a.size * word_size {
+    holds(result, cell) == (holds(a, cell) and holds(b, cell))
+  }
 
   List.filled_by(a.size, i => a[i] & b[i])
 }
@@ -70,12 +73,22 @@ pub fn intersection(a: [u64], b: [u64]) -> List<u64> {
 pub fn union(a: [u64], b: [u64]) -> List<u64> {
   require a.size == b.size
 
+  claim result.size == a.size
+  claim every cell in 0..a.size * word_size {
+    holds(result, cell) == (holds(a, cell) or holds(b, cell))
+  }
+
   List.filled_by(a.size, i => a[i] | b[i])
 }
 
 // Returns the cells of `a` that aren't in `b`.
 pub fn difference(a: [u64], b: [u64]) -> List<u64> {
   require a.size == b.size
+
+  claim result.size == a.size
+  claim every cell in 0..a.size * word_size {
+    holds(result, cell) == (holds(a, cell) and not holds(b, cell))
+  }
 
   List.filled_by(a.size, i => a[i] & ~b[i])
 }
@@ -89,6 +102,14 @@ pub fn quarter(cells: [u64], right: [u64], upper: [u64]) -> [List<u64>; 4] {
   claim is_partition(cells, result[0], result[1], result[2], result[3])
   claim size_of(result[0]) + size_of(result[1]) + size_of(result[2]) + size_of(result[3])
     == size_of(cells)
+  claim every i, part in result {
+    every cell in 0..cells.size * word_size {
+      holds(part, cell)
+        == (holds(cells, cell)
+          and holds(right, cell) == (i % 2 == 1)
+          and holds(upper, cell) == (i >= 2))
+    }
+  }
 
   (below, above) = halve(cells, upper)
   (lower_left, lower_right) = halve(below, right)
