@@ -1,5 +1,7 @@
 // A batch's corrected values, arranged so that a channel's values can be compared 64 at a time.
 
+part proofs/batches
+
 import masks
 import parallel
 import ./bleed { Correction }
@@ -124,18 +126,57 @@ pub fn Batch.value(self, channel: Size, cell: Size) -> F32 {
   @tiles[cell / tile_size][channel * tile_size + cell % tile_size]
 }
 
-// Appends a channel's value for each cell of `words`, which are a cell set's from word `first` on.
-pub fn Batch.gather(self, edit values: List<F32>, words: [u64], first: Size, channel: Size) {
-  for i, word in words { gather_block(edit values, @block(channel, first + i), word) }
+// Returns a channel's value for each cell of `words`, which are a cell set's from word `first` on.
+pub fn Batch.gather(self, words: [u64], first: Size, channel: Size) -> List<F32> {
+  claim identical(result, @values_of(channel, first, cell_sets.listed(words)))
+
+  var values = List<F32>()
+  for i, word in words {
+    invariant identical(
+      values,
+      @values_of(channel, first, cell_sets.listed_below(words, i * word_size)),
+    )
+
+    gather_block(edit values, @block(channel, first + i), word)
+    proof word_is_gathered(self, channel, first, words, i, @block(channel, first + i), word_size)
+  }
+
+  values
+}
+
+// Some cells' values in a channel. The cells are numbered from the start of word `first`.
+pub spec fn Batch.values_of(self, channel: Int, first: Int, cells: [Int]) -> [F32] {
+  cells.map(cell => @at(channel, first * word_size + cell))
+}
+
+// The values in a block's lanes below `end` whose bits are set in `word`.
+pub spec fn picked(block: [F32], word: u64, end: Int) -> [F32] {
+  if end <= 0 or end > block.size { return [] }
+  picked(block, word, end - 1) + if has_bit(word, end - 1) { [block[end - 1]] } else { [] }
 }
 
 // Appends the values of a block whose bits are set in `word`.
 pub inline fn gather_block(edit values: List<F32>, block: [F32], word: u64) {
+  proved require block.size == word_size
+
+  claim identical(values, old values + picked(block, word, word_size))
+
   var left = word
+  spec var done = 0
   while left != 0 {
-    values.push(block[masks.first_set_bit(left)])
+    invariant 0 <= done <= word_size and identical(values, old values + picked(block, word, done))
+    invariant every lane in 0..word_size {
+      has_bit(left, lane) == (lane >= done and has_bit(word, lane))
+    }
+
+    lane = masks.first_set_bit(left)
+    proof none_are_picked(block, word, done, lane)
+    spec done = lane + 1
+    values.push(block[lane])
     left = masks.clear_first_set_bit(left)
   }
+
+  proof none_are_picked(block, word, done, word_size)
 }
 
 // Removes from `cells` those that don't have low <= value < high in a channel.

@@ -1,5 +1,7 @@
 // Sets of a batch's cells, as one bit for each. Cell i is bit i % 64 of word i / 64.
 
+part proofs/cell_sets
+
 pub const word_size = 64
 
 // Returns the set of all of a batch's cells. The last word's spare bits are zero.
@@ -25,6 +27,15 @@ pub fn has(cells: [u64], cell: Size) -> Bool {
 pub spec fn holds(cells: [u64], cell: Int) -> Bool {
   0 <= cell < cells.size * word_size and has_bit(cells[cell / word_size], cell % word_size)
 }
+
+// The set's cells that are below `end`, in order.
+pub spec fn listed_below(cells: [u64], end: Int) -> [Int] {
+  if end <= 0 { return [] }
+  listed_below(cells, end - 1) + if holds(cells, end - 1) { [end - 1] } else { [] }
+}
+
+// All of the set's cells, in order.
+pub spec fn listed(cells: [u64]) -> [Int] { listed_below(cells, cells.size * word_size) }
 
 // The set has each of a batch's cells, and no spare bit.
 pub spec fn is_full(cells: [u64], cell_count: Int) -> Bool {
@@ -55,6 +66,7 @@ spec fn is_word_partition(whole: u64, a: u64, b: u64, c: u64, d: u64) -> Bool {
 
 pub simd fn count(cells: [u64]) -> Int {
   claim result == size_of(cells)
+  claim result == listed(cells).size by { each_bit_is_listed(cells, cells.size) }
 
   cells.sum(word => word.count_ones())
 }
@@ -139,17 +151,4 @@ fn halve(cells: [u64], high_side: [u64]) -> (List<u64>, List<u64>) {
 
   proof sizes_add_up(cells, low, high)
   (low, high)
-}
-
-proof fn word_halves_add_up(word: u64, mask: u64) {
-  claim (word & ~mask).count_ones() + (word & mask).count_ones() == word.count_ones()
-}
-
-proof fn sizes_add_up(whole: [u64], a: [u64], b: [u64]) {
-  require a.size == whole.size, b.size == whole.size
-  require every i in 0..whole.size {
-    a[i].count_ones() + b[i].count_ones() == whole[i].count_ones()
-  }
-
-  claim size_of(a) + size_of(b) == size_of(whole)
 }

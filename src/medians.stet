@@ -32,8 +32,7 @@ pub fn of_each_channel(batch: Batch, cells: [u64]) -> List<F64?> {
 }
 
 fn search_all(batch: Batch, channel: Size, cells: [u64]) -> F64 {
-  var values = List<F32>()
-  batch.gather(edit values, cells, 0, channel)
+  var values = batch.gather(cells, 0, channel)
   mean_at_ranks(edit values, (values.size - 1) / 2, values.size / 2)
 }
 

@@ -72,8 +72,7 @@ pub fn Outline.keep_inside(self, edit cells: [u64], batch: Batch, curves: [Curve
 
 // Returns where the cells of `words` are along this axis, padded to a multiple of 64.
 fn Axis.positions(self, words: [u64], first: Size, batch: Batch, curve: Curve) -> List<F64> {
-  var values = List<F32>()
-  batch.gather(edit values, words, first, @channel)
+  values = batch.gather(words, first, @channel)
   var positions = curve.cell_offsets(values)
   positions.grow_to(values.size.round_up(word_size), 0)
   positions
