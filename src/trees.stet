@@ -53,12 +53,18 @@ pub spec fn follows_step(tree: [Population], step: Step, at: Int) -> Bool {
   }
 }
 
+// Each population's medians are of its own members.
+pub spec fn has_true_medians(tree: [Population], batch: Batch) -> Bool {
+  every each in tree { medians.describe(each.medians, batch, each.members) }
+}
+
 // Returns the root, and then each step's populations.
 pub fn grow(steps: [Step], batch: Batch, curves: [Curve]) -> List<Population> {
   claim is_nested(result)
   claim result[0].count == batch.cell_count
   claim cell_sets.is_full(result[0].members, batch.cell_count)
   claim follows_steps(result, steps)
+  claim has_true_medians(result, batch)
 
   var tree: List<Population> = [
     population(plans.root_name, 0, cell_sets.full(batch.cell_count), batch),
@@ -66,6 +72,7 @@ pub fn grow(steps: [Step], batch: Batch, curves: [Curve]) -> List<Population> {
   for done, step in steps {
     invariant is_nested(tree) and tree.size > 0 and tree[0].count == batch.cell_count
     invariant cell_sets.is_full(tree[0].members, batch.cell_count)
+    invariant has_true_medians(tree, batch)
 
     // A step only appends, so the earlier steps' populations stay as they were.
     invariant follows_steps(tree, steps[..done])
@@ -80,6 +87,7 @@ fn add_step(edit tree: List<Population>, step: Step, batch: Batch, curves: [Curv
   proved require is_nested(tree)
 
   claim is_nested(tree)
+  claim if has_true_medians(old tree, batch) { has_true_medians(tree, batch) }
   claim tree.size == (old tree).size + if step.action is :split(_) { 4 } else { 1 }
   claim every i in 0..(old tree).size { identical(tree[i], (old tree)[i]) }
   claim every i in (old tree).size..tree.size {

@@ -41,7 +41,7 @@ proof fn word_is_listed(cells: [u64], at: Int, lane: Int) {
   if lane + 1 < word_size { word_is_listed(cells, at, lane + 1) }
 }
 
-proof fn lowest_bit_counts(word: u64, lane: Int) {
+pub proof fn lowest_bit_counts(word: u64, lane: Int) {
   require 0 <= lane < word_size
 
   claim (word >> lane).count_ones()
