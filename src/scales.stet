@@ -66,6 +66,8 @@ pub fn Curve.floor(self) -> F32 {
 // the values that are nearest to zero all to one place.
 pub fn Curve.cell_offsets(self, values: [F32]) -> List<F64> {
   claim terminates
+  claim result.size == values.size
+  claim every i, offset in result { identical(offset, @cell_offset(values[i])) }
 
   floor = @floor()
   @corner_offsets(values.map(value => if value < floor { floor } else { value }))
@@ -73,11 +75,29 @@ pub fn Curve.cell_offsets(self, values: [F32]) -> List<F64> {
 
 // A corner, unlike a cell, may be below the floor.
 pub simd fn Curve.corner_offsets(self, values: [F32]) -> List<F64> {
+  claim result.size == values.size
+  claim every i, offset in result { identical(offset, @corner_offset(values[i])) }
+
   match self {
     :linear => values.map(value => F64(value))
     :log(_) => values.map(value => F64(value).log10())
     :biexponential(curve) => curve.offsets(values)
   }
+}
+
+// A value's offset when it's worked out alone, with no others beside it.
+pub spec fn Curve.corner_offset(self, value: F32) -> F64 {
+  opaque
+
+  match self {
+    :linear => F64(value)
+    :log(_) => F64(value).log10()
+    :biexponential(curve) => curve.offset(value)
+  }
+}
+
+pub spec fn Curve.cell_offset(self, value: F32) -> F64 {
+  @corner_offset(if value < @floor() { @floor() } else { value })
 }
 
 fn Biexponential.arcsinh(cofactor: F32) -> Biexponential? {
@@ -125,8 +145,15 @@ fn Biexponential.value_at(self, u: F64) -> F64 { @p * (@b * u).expm1() - @q * (-
 
 // Solves for each value's u by Halley's method, some values side by side.
 simd fn Biexponential.offsets(self, values: [F32]) -> List<F64> {
+  claim result.size == values.size
+  claim every i, offset in result { identical(offset, @offset(values[i])) }
+
   var offsets = List<F64>()
-  for group in values.chunks(lanes) {
+  for start in 0..values.size by lanes {
+    invariant offsets.size == min(start, values.size)
+    invariant every i, offset in offsets { identical(offset, @offset(values[i])) }
+
+    group = values[start..].first_items(lanes)
     var sizes = [0.0; lanes], us = [0.0; lanes], steps = [F64.infinity(); lanes]
     for k, value in group { sizes[k] = F64(value).abs() }
     for k in 0..lanes { us[k] = @first_guess(sizes[k]) }
@@ -134,12 +161,34 @@ simd fn Biexponential.offsets(self, values: [F32]) -> List<F64> {
     // A value that has arrived stays put, so that its neighbors can't change its last bits.
     var steps_left = most_halley_steps
     while steps.any(step => @is_unsettled(step)) {
+      invariant every k in 0..lanes {
+        identical(@settle(sizes[k], us[k], steps[k], steps_left), @distance(sizes[k]))
+      }
+
       if steps_left == 0 { panic("Halley's method settles in a few steps") }
       steps_left -= 1
+      spec (old_us, old_steps) = (us, steps)
       for k in 0..lanes {
-        step = @halley_step(us[k], sizes[k])
-        steps[k] = if @is_unsettled(steps[k]) & step.is_finite() { step } else { 0 }
+        invariant every j in 0..k {
+          identical(steps[j], @next_step(sizes[j], old_us[j], old_steps[j]))
+            and identical(us[j], old_us[j] - steps[j])
+        }
+
+        invariant every j in k..lanes {
+          identical(steps[j], old_steps[j]) and identical(us[j], old_us[j])
+        }
+
+        steps[k] = @next_step(sizes[k], us[k], steps[k])
         us[k] -= steps[k]
+      }
+
+      prove every k in 0..lanes {
+        identical(
+          @settle(sizes[k], us[k], steps[k], steps_left),
+          @settle(sizes[k], old_us[k], old_steps[k], steps_left + 1),
+        )
+      } by {
+        step_keeps_answer(self, sizes[k], old_us[k], old_steps[k], steps_left)
       }
     }
 
@@ -147,6 +196,47 @@ simd fn Biexponential.offsets(self, values: [F32]) -> List<F64> {
   }
 
   offsets
+}
+
+spec fn Biexponential.offset(self, value: F32) -> F64 {
+  @distance(F64(value).abs()).copysign(value)
+}
+
+spec fn Biexponential.distance(self, size: F64) -> F64 {
+  @settle(size, @first_guess(size), F64.infinity(), most_halley_steps)
+}
+
+// Halley's method for one value.
+spec fn Biexponential.settle(self, size: F64, u: F64, last_step: F64, steps_left: Int) -> F64 {
+  if steps_left <= 0 or not @is_unsettled(last_step) { return u }
+  step = @next_step(size, u, last_step)
+  @settle(size, u - step, step, steps_left - 1)
+}
+
+// So a value can take more steps than it needs, while its neighbors settle.
+proof fn step_keeps_answer(
+  curve: Biexponential,
+  size: F64,
+  u: F64,
+  last_step: F64,
+  steps_left: Int,
+) {
+  require steps_left >= 0
+
+  spec step = curve.next_step(size, u, last_step)
+
+  claim identical(
+    curve.settle(size, u - step, step, steps_left),
+    curve.settle(size, u, last_step, steps_left + 1),
+  )
+
+  prove identical(u - 0.0, u)
+  prove not curve.is_unsettled(0)
+}
+
+inline fn Biexponential.next_step(self, size: F64, u: F64, last_step: F64) -> F64 {
+  step = @halley_step(u, size)
+  if @is_unsettled(last_step) & step.is_finite() { step } else { 0 }
 }
 
 // Follows the curve's straight part or its exponential part, whichever reaches the value sooner.
