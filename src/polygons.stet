@@ -8,7 +8,7 @@
 import masks
 import math
 import ./batches { Batch, words_per_tile }
-import ./cell_sets { word_size }
+import ./cell_sets { holds, listed_below, word_size }
 import ./plans { Point }
 import ./scales { Curve }
 
@@ -58,20 +58,116 @@ fn Axis.spanning(channel: Size, curve: Curve, values: [F32]) -> Axis {
   Axis { channel, low: ends[0], high: ends[ends.size - 1] }
 }
 
+// Whether one cell is inside, given its values.
+pub spec fn Outline.has(self, x: F32, y: F32, x_curve: Curve, y_curve: Curve) -> Bool {
+  @x.low <= x < @x.high
+    and @y.low <= y < @y.high
+    and is_enclosed(@edges, x_curve.cell_offset(x), y_curve.cell_offset(y))
+}
+
+pub spec fn Outline.has_cell(self, cell: Int, batch: Batch, curves: [Curve]) -> Bool {
+  @has(
+    batch.at(@x.channel, cell),
+    batch.at(@y.channel, cell),
+    curve_of(curves, @x.channel),
+    curve_of(curves, @y.channel),
+  )
+}
+
+pub spec fn curve_of(curves: [Curve], channel: Int) -> Curve { curves.get(channel) else :linear }
+
+spec fn is_enclosed(edges: [Edge], x: F64, y: F64) -> Bool {
+  opaque
+
+  edges.count(edge => edge.is_crossed(x, y)) % 2 == 1
+}
+
+// The ray from a position crosses this edge.
+spec fn Edge.is_crossed(self, x: F64, y: F64) -> Bool {
+  opaque
+
+  a = (x - @lower.x) * (@upper.y - @lower.y)
+  b = (y - @lower.y) * (@upper.x - @lower.x)
+  is_doubtful = (a - b).abs() < rounding_bound * (a.abs() + b.abs())
+  @lower.y <= y < @upper.y and if is_doubtful { @has_on_left(x, y) } else { a < b }
+}
+
 // Removes from `cells` those that are outside.
 pub fn Outline.keep_inside(self, edit cells: [u64], batch: Batch, curves: [Curve]) {
+  claim cells.size == (old cells).size
+  claim every cell in 0..cells.size * word_size {
+    holds(cells, cell) == (holds(old cells, cell) and @has_cell(cell, batch, curves))
+  }
+
   // The bounding box rules out most cells at little cost.
   batch.keep_between(edit cells, @x.channel, @x.low, @x.high)
   batch.keep_between(edit cells, @y.channel, @y.low, @y.high)
+  spec boxed = cells
   cells.parallel_chunks(words_per_tile, (first, edit words) => {
-    xs = @x.positions(words, first, batch, curves[@x.channel])
-    ys = @y.positions(words, first, batch, curves[@y.channel])
-    retain(edit words, enclosed(@edges, xs, ys))
+    invariant every i in 0..min(first, cells.size) {
+      @is_kept_enclosed(cells[i], boxed[i], i, batch, curves)
+    }
+
+    invariant every i in first..cells.size { cells[i] == boxed[i] }
+
+    @keep_words_enclosed(edit words, first, batch, curves)
   })
+}
+
+fn Outline.keep_words_enclosed(
+  self,
+  edit words: [u64],
+  first: Size,
+  batch: Batch,
+  curves: [Curve],
+) {
+  claim every i, word in words {
+    @is_kept_enclosed(word, (old words)[i], first + i, batch, curves)
+  }
+
+  xs = @x.positions(words, first, batch, curves[@x.channel])
+  ys = @y.positions(words, first, batch, curves[@y.channel])
+  kept = enclosed(@edges, xs, ys)
+  prove every cell in 0..words.size * word_size {
+    if holds(words, cell) {
+      holds(kept, listed_below(words, cell).size)
+        == @encloses_cell(first * word_size + cell, batch, curves)
+    }
+  } by {
+    cell_sets.member_is_listed(words, cell, words.size * word_size)
+  }
+
+  retain(edit words, kept)
+}
+
+spec fn Outline.encloses_cell(self, cell: Int, batch: Batch, curves: [Curve]) -> Bool {
+  x = curve_of(curves, @x.channel).cell_offset(batch.at(@x.channel, cell))
+  y = curve_of(curves, @y.channel).cell_offset(batch.at(@y.channel, cell))
+  is_enclosed(@edges, x, y)
+}
+
+// `kept` has those cells of `word`, which is a set's word number `at`, that the edges enclose.
+spec fn Outline.is_kept_enclosed(
+  self,
+  kept: u64,
+  word: u64,
+  at: Int,
+  batch: Batch,
+  curves: [Curve],
+) -> Bool {
+  every lane in 0..word_size {
+    has_bit(kept, lane)
+      == (has_bit(word, lane) and @encloses_cell(at * word_size + lane, batch, curves))
+  }
 }
 
 // Returns where the cells of `words` are along this axis, padded to a multiple of 64.
 fn Axis.positions(self, words: [u64], first: Size, batch: Batch, curve: Curve) -> List<F64> {
+  claim result.size == cell_sets.listed(words).size.round_up(word_size)
+  claim every n, cell in cell_sets.listed(words) {
+    identical(result[n], curve.cell_offset(batch.at(@channel, first * word_size + cell)))
+  }
+
   values = batch.gather(words, first, @channel)
   var positions = curve.cell_offsets(values)
   positions.grow_to(values.size.round_up(word_size), 0)
@@ -80,14 +176,45 @@ fn Axis.positions(self, words: [u64], first: Size, batch: Batch, curve: Curve) -
 
 // Keeps the nth cell of `words` only if n is in `kept`.
 fn retain(edit words: [u64], kept: [u64]) {
+  claim every i, word in words { is_retained(word, old words, i, kept, word_size) }
+
   var n: Size = 0
-  for edit word in words {
-    var left = word
+  for i in 0..words.size {
+    invariant n == listed_below(old words, i * word_size).size
+    invariant every j in 0..i { is_retained(words[j], old words, j, kept, word_size) }
+    invariant every j in i..words.size { words[j] == (old words)[j] }
+
+    var word = words[i], left = word
+    spec var done = 0
     while left != 0 {
-      word ^= u64(not cell_sets.has(kept, n)) << masks.first_set_bit(left)
+      invariant 0 <= done <= word_size and n == listed_below(old words, i * word_size + done).size
+      invariant every lane in 0..word_size {
+        has_bit(left, lane) == (lane >= done and has_bit((old words)[i], lane))
+      }
+
+      invariant is_retained(word, old words, i, kept, done)
+
+      lane = masks.first_set_bit(left)
+      proof cell_sets.gap_lists_nothing(old words, i, done, lane)
+      prove listed_below(old words, i * word_size + lane + 1).size == n + 1
+      spec done = lane + 1
+      word ^= u64(not cell_sets.has(kept, n)) << lane
       left = masks.clear_first_set_bit(left)
       n += 1
     }
+
+    proof cell_sets.gap_lists_nothing(old words, i, done, word_size)
+    words[i] = word
+  }
+}
+
+// `word` is word number `at` of `cells`, with each cell in a lane below `end` left only if its
+// place among them is in `kept`.
+spec fn is_retained(word: u64, cells: [u64], at: Int, kept: [u64], end: Int) -> Bool {
+  0 <= at < cells.size and every lane in 0..word_size {
+    has_bit(word, lane)
+      == (has_bit(cells[at], lane)
+        and (lane >= end or holds(kept, listed_below(cells, at * word_size + lane).size)))
   }
 }
 
@@ -95,11 +222,33 @@ fn retain(edit words: [u64], kept: [u64]) {
 simd fn enclosed(edges: [Edge], xs: [F64], ys: [F64]) -> List<u64> {
   require xs.size == ys.size
 
+  claim result.size == xs.size / word_size
+  claim every n in 0..result.size * word_size {
+    holds(result, n) == is_enclosed(edges, xs[n], ys[n])
+  }
+
   var words = List.filled(xs.size / word_size, u64(0))
   for i in 0..words.size {
+    invariant words.size == xs.size / word_size
+    invariant every n in 0..i * word_size { holds(words, n) == is_enclosed(edges, xs[n], ys[n]) }
+
     block_xs = xs.chunk(i, word_size)
     block_ys = ys.chunk(i, word_size)
-    for edge in edges { words[i] ^= edge.crossings(block_xs, block_ys) }
+    var word = u64(0)
+    for done, edge in edges {
+      invariant every lane in 0..word_size {
+        has_bit(word, lane) == is_enclosed(edges[..done], block_xs[lane], block_ys[lane])
+      }
+
+      word ^= edge.crossings(block_xs, block_ys)
+      prove every lane in 0..word_size {
+        has_bit(word, lane) == is_enclosed(edges[..done + 1], block_xs[lane], block_ys[lane])
+      } by {
+        crossing_flips(edges, done, block_xs[lane], block_ys[lane])
+      }
+    }
+
+    words[i] = word
   }
 
   words
@@ -108,6 +257,8 @@ simd fn enclosed(edges: [Edge], xs: [F64], ys: [F64]) -> List<u64> {
 // Returns a bit for each of 64 positions, which is set if its ray crosses this edge.
 inline fn Edge.crossings(self, xs: [F64], ys: [F64]) -> u64 {
   require xs.size == word_size, ys.size == word_size
+
+  claim every lane in 0..word_size { has_bit(result, lane) == @is_crossed(xs[lane], ys[lane]) }
 
   beside = masks.bitmask_x64(i => (@lower.y <= ys[i]) & (ys[i] < @upper.y))
   if beside == 0 { return 0 }
@@ -122,6 +273,15 @@ inline fn Edge.crossings(self, xs: [F64], ys: [F64]) -> u64 {
   })
 
   while doubtful != 0 {
+    invariant every lane in 0..word_size {
+      if has_bit(doubtful, lane) {
+        has_bit(beside, lane)
+          and @is_crossed(xs[lane], ys[lane]) == @has_on_left(xs[lane], ys[lane])
+      } else {
+        @is_crossed(xs[lane], ys[lane]) == (has_bit(beside, lane) and has_bit(left, lane))
+      }
+    }
+
     i = masks.first_set_bit(doubtful)
     left = (left & ~(u64(1) << i)) | (u64(@has_on_left(xs[i], ys[i])) << i)
     doubtful = masks.clear_first_set_bit(doubtful)
@@ -132,8 +292,18 @@ inline fn Edge.crossings(self, xs: [F64], ys: [F64]) -> u64 {
 
 // Works out the cross product with no rounding, for a position that is on the edge or very near it.
 fn Edge.has_on_left(self, x: F64, y: F64) -> Bool {
+  claim never panics
+  claim terminates
+
   var cross = math.ExactSum.new()
   cross.add_dot([@lower.x, @upper.x, x], [@upper.y, y, @lower.y])
   cross.add_dot([@lower.x, @upper.x, x], [-y, -@lower.y, -@upper.y])
   cross.value() > 0
+}
+
+proof fn crossing_flips(edges: [Edge], at: Int, x: F64, y: F64) {
+  require 0 <= at < edges.size
+
+  claim is_enclosed(edges[..at + 1], x, y)
+    == (is_enclosed(edges[..at], x, y) != edges[at].is_crossed(x, y))
 }

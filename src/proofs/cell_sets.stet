@@ -47,3 +47,24 @@ pub proof fn lowest_bit_counts(word: u64, lane: Int) {
   claim (word >> lane).count_ones()
     == Int(has_bit(word, lane)) + if lane < 63 { (word >> (lane + 1)).count_ones() } else { 0 }
 }
+
+// A member's place in the list is the number of members below it.
+pub proof fn member_is_listed(cells: [u64], cell: Int, end: Int) {
+  require 0 <= cell < end
+  decreases end
+
+  claim if holds(cells, cell) {
+    listed_below(cells, end).get(listed_below(cells, cell).size) == cell
+  }
+
+  if cell + 1 < end { member_is_listed(cells, cell, end - 1) }
+}
+
+pub proof fn gap_lists_nothing(cells: [u64], at: Int, from: Int, to: Int) {
+  require 0 <= at < cells.size, 0 <= from <= to <= word_size
+  require every lane in from..to { not has_bit(cells[at], lane) }
+
+  claim listed_below(cells, at * word_size + to) == listed_below(cells, at * word_size + from)
+
+  if from < to { gap_lists_nothing(cells, at, from, to - 1) }
+}
