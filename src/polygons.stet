@@ -5,6 +5,8 @@
 // and bottom are inside, as a range's low end is, and a cell on an edge that two polygons share is
 // in exactly one of them.
 
+part proofs/polygons
+
 import masks
 import math
 import ./batches { Batch, words_per_tile }
@@ -27,9 +29,41 @@ data Axis { channel: Size, low: F32, high: F32 }
 
 pub type Outline { x: Axis, y: Axis, edges: List<Edge> }
 
+// Whether a cell with these values is inside the polygon that has these corners. Being within their
+// span should follow from the crossings, but that rests on a scale's rounding, so it's said too.
+pub spec fn is_inside(corners: [Point], x_curve: Curve, y_curve: Curve, x: F32, y: F32) -> Bool {
+  opaque
+
+  positions = drawn(corners, x_curve, y_curve)
+  is_spanned(corners.map(at => at.x), x_curve, x)
+    and is_spanned(corners.map(at => at.y), y_curve, y)
+    and sides_crossed(positions, positions.size, x_curve.cell_offset(x), y_curve.cell_offset(y)) % 2
+      == 1
+}
+
+spec fn drawn(corners: [Point], x_curve: Curve, y_curve: Curve) -> [Position] {
+  corners.map(at => Position { x: x_curve.corner_offset(at.x), y: y_curve.corner_offset(at.y) })
+}
+
+// One of the corners is drawn at or before the value, and one after it.
+spec fn is_spanned(corners: [F32], curve: Curve, value: F32) -> Bool {
+  opaque
+
+  (any corner in corners { corner <= curve.floor() or corner <= value })
+    and any corner in corners { not (corner <= curve.floor()) and value < corner }
+}
+
+// How many of a polygon's first `count` sides the ray from a position crosses.
+spec fn sides_crossed(corners: [Position], count: Int, x: F64, y: F64) -> Int {
+  if not (0 < count <= corners.size) { return 0 }
+  (from, to) = (corners[count - 1], corners[count % corners.size])
+  sides_crossed(corners, count - 1, x, y)
+    + Int(is_crossed(from, to, x, y) or is_crossed(to, from, x, y))
+}
+
 // Returns none if a corner has no place on the plot. `curves` has each channel's scale.
 pub fn Outline.of(x_channel: Size, y_channel: Size, corners: [Point], curves: [Curve]) -> Outline? {
-  require corners.size > 0
+  claim if result is some(outline) { outline.draws(x_channel, y_channel, corners, curves) }
 
   x_values = corners.map(corner => corner.x)
   y_values = corners.map(corner => corner.y)
@@ -38,24 +72,96 @@ pub fn Outline.of(x_channel: Size, y_channel: Size, corners: [Point], curves: [C
   positions = List.filled_by(corners.size, i => Position { x: xs[i], y: ys[i] })
   if not positions.all(each => each.x.is_finite() and each.y.is_finite()) { return none }
 
+  prove identical(positions, drawn(corners, curves[x_channel], curves[y_channel]))
+
+  x = Axis.spanning(x_channel, curves[x_channel], x_values)
+  y = Axis.spanning(y_channel, curves[y_channel], y_values)
+  outline = Outline { x, y, edges: edges_between(positions) }
+  prove identical(x_values, corners.map(at => at.x))
+    and identical(y_values, corners.map(at => at.y))
+  prove every cell_x: F32 {
+    every cell_y: F32 {
+      if cell_x.is_finite() and cell_y.is_finite() {
+        outline.has(cell_x, cell_y, curves[x_channel], curves[y_channel])
+          == is_inside(corners, curves[x_channel], curves[y_channel], cell_x, cell_y)
+      }
+    }
+  } by {
+    outline_matches(outline, corners, curves[x_channel], curves[y_channel], cell_x, cell_y)
+  }
+
+  outline
+}
+
+// The outline is on these channels, and has just the cells that are inside these corners.
+pub spec fn Outline.draws(
+  self,
+  x_channel: Int,
+  y_channel: Int,
+  corners: [Point],
+  curves: [Curve],
+) -> Bool {
+  (x_curve, y_curve) = (curve_of(curves, x_channel), curve_of(curves, y_channel))
+  @x.channel == x_channel and @y.channel == y_channel and every x: F32 {
+    every y: F32 {
+      if x.is_finite() and y.is_finite() {
+        @has(x, y, x_curve, y_curve) == is_inside(corners, x_curve, y_curve, x, y)
+      }
+    }
+  }
+}
+
+fn edges_between(corners: [Position]) -> List<Edge> {
+  claim every x: F64 {
+    every y: F64 {
+      result.count(edge => is_crossed(edge.lower, edge.upper, x, y))
+        == sides_crossed(corners, corners.size, x, y)
+    }
+  }
+
   var edges = List<Edge>()
-  for i, from in positions {
-    to = positions[(i + 1) % positions.size]
+  for i, from in corners {
+    invariant every x: F64 {
+      every y: F64 {
+        edges.count(edge => is_crossed(edge.lower, edge.upper, x, y))
+          == sides_crossed(corners, i, x, y)
+      }
+    }
+
+    to = corners[(i + 1) % corners.size]
     if from.y < to.y { edges.push(Edge { lower: from, upper: to }) }
     if to.y < from.y { edges.push(Edge { lower: to, upper: from }) }
   }
 
-  x = Axis.spanning(x_channel, curves[x_channel], x_values)
-  y = Axis.spanning(y_channel, curves[y_channel], y_values)
-  Outline { x, y, edges }
+  edges
 }
 
 fn Axis.spanning(channel: Size, curve: Curve, values: [F32]) -> Axis {
-  require values.size > 0
+  claim result.channel == channel
+  claim every value: F32 {
+    if value.is_finite() {
+      (result.low <= value < result.high) == is_spanned(values, curve, value)
+    }
+  }
 
-  // No cell is drawn below the floor, so each is on the high side of a corner that's there.
-  ends = values.sorted().map(value => if value <= curve.floor() { -F32.infinity() } else { value })
-  Axis { channel, low: ends[0], high: ends[ends.size - 1] }
+  var low = F32.infinity(), high = -F32.infinity()
+  for done, corner in values {
+    invariant not low.is_nan() and not high.is_nan()
+    invariant every value: F32 {
+      if value.is_finite() {
+        (low <= value) == (any each in values[..done] { each <= curve.floor() or each <= value })
+          and (value < high)
+            == (any each in values[..done] { not (each <= curve.floor()) and value < each })
+      }
+    }
+
+    // No cell is drawn below the floor, so each is on the high side of a corner that's there.
+    end = if corner <= curve.floor() { -F32.infinity() } else { corner }
+    if end < low { low = end }
+    if end > high { high = end }
+  }
+
+  Axis { channel, low, high }
 }
 
 // Whether one cell is inside, given its values.
@@ -79,17 +185,20 @@ pub spec fn curve_of(curves: [Curve], channel: Int) -> Curve { curves.get(channe
 spec fn is_enclosed(edges: [Edge], x: F64, y: F64) -> Bool {
   opaque
 
-  edges.count(edge => edge.is_crossed(x, y)) % 2 == 1
+  edges.count(edge => is_crossed(edge.lower, edge.upper, x, y)) % 2 == 1
 }
 
-// The ray from a position crosses this edge.
-spec fn Edge.is_crossed(self, x: F64, y: F64) -> Bool {
+// The ray from a position crosses the edge that rises from `lower` to `upper`.
+spec fn is_crossed(lower: Position, upper: Position, x: F64, y: F64) -> Bool {
   opaque
 
-  a = (x - @lower.x) * (@upper.y - @lower.y)
-  b = (y - @lower.y) * (@upper.x - @lower.x)
+  claim if result { lower.y < upper.y }
+
+  if not (lower.y <= y < upper.y) { return false }
+  a = (x - lower.x) * (upper.y - lower.y)
+  b = (y - lower.y) * (upper.x - lower.x)
   is_doubtful = (a - b).abs() < rounding_bound * (a.abs() + b.abs())
-  @lower.y <= y < @upper.y and if is_doubtful { @has_on_left(x, y) } else { a < b }
+  if is_doubtful { Edge { lower, upper }.has_on_left(x, y) } else { a < b }
 }
 
 // Removes from `cells` those that are outside.
@@ -258,7 +367,9 @@ simd fn enclosed(edges: [Edge], xs: [F64], ys: [F64]) -> List<u64> {
 inline fn Edge.crossings(self, xs: [F64], ys: [F64]) -> u64 {
   require xs.size == word_size, ys.size == word_size
 
-  claim every lane in 0..word_size { has_bit(result, lane) == @is_crossed(xs[lane], ys[lane]) }
+  claim every lane in 0..word_size {
+    has_bit(result, lane) == is_crossed(@lower, @upper, xs[lane], ys[lane])
+  }
 
   beside = masks.bitmask_x64(i => (@lower.y <= ys[i]) & (ys[i] < @upper.y))
   if beside == 0 { return 0 }
@@ -276,9 +387,10 @@ inline fn Edge.crossings(self, xs: [F64], ys: [F64]) -> u64 {
     invariant every lane in 0..word_size {
       if has_bit(doubtful, lane) {
         has_bit(beside, lane)
-          and @is_crossed(xs[lane], ys[lane]) == @has_on_left(xs[lane], ys[lane])
+          and is_crossed(@lower, @upper, xs[lane], ys[lane]) == @has_on_left(xs[lane], ys[lane])
       } else {
-        @is_crossed(xs[lane], ys[lane]) == (has_bit(beside, lane) and has_bit(left, lane))
+        is_crossed(@lower, @upper, xs[lane], ys[lane])
+          == (has_bit(beside, lane) and has_bit(left, lane))
       }
     }
 
@@ -299,11 +411,4 @@ fn Edge.has_on_left(self, x: F64, y: F64) -> Bool {
   cross.add_dot([@lower.x, @upper.x, x], [@upper.y, y, @lower.y])
   cross.add_dot([@lower.x, @upper.x, x], [-y, -@lower.y, -@upper.y])
   cross.value() > 0
-}
-
-proof fn crossing_flips(edges: [Edge], at: Int, x: F64, y: F64) {
-  require 0 <= at < edges.size
-
-  claim is_enclosed(edges[..at + 1], x, y)
-    == (is_enclosed(edges[..at], x, y) != edges[at].is_crossed(x, y))
 }
