@@ -1,11 +1,11 @@
 // Sends a batch's cells down the tree of gates.
 
 import ./batches { Batch }
-import ./cell_sets
+import ./cell_sets { holds, word_size }
 import ./medians
 import ./plans
 import ./scales { Curve }
-import ./steps { Step, Test, population_count, population_names }
+import ./steps { Split, Step, Test, population_count, population_names }
 
 pub data Population {
   name: Text,
@@ -53,6 +53,71 @@ pub spec fn follows_step(tree: [Population], step: Step, at: Int) -> Bool {
   }
 }
 
+// Each step's populations have just the cells that it asks for.
+pub spec fn has_true_members(
+  tree: [Population],
+  steps: [Step],
+  batch: Batch,
+  curves: [Curve],
+) -> Bool {
+  every i, step in steps {
+    takes_its_cells(tree, step, population_count(steps[..i]), batch, curves)
+  }
+}
+
+// The step's populations begin at `at`.
+pub spec fn takes_its_cells(
+  tree: [Population],
+  step: Step,
+  at: Int,
+  batch: Batch,
+  curves: [Curve],
+) -> Bool {
+  opaque
+
+  step.parent < at
+    and at + step.action.names().size <= tree.size
+    and every cell in 0..tree[step.parent].members.size * word_size {
+      match step.action {
+        :keep(_, test) => has_cell(tree, at, cell)
+          == (has_cell(tree, step.parent, cell) and passes(test, cell, batch, curves, tree[..at]))
+        :split(split) => every i in 0..4 {
+          has_cell(tree, at + i, cell)
+            == (has_cell(tree, step.parent, cell) and i == quadrant(split, cell, batch))
+        }
+      }
+    }
+}
+
+pub spec fn has_cell(tree: [Population], at: Int, cell: Int) -> Bool {
+  0 <= at < tree.size and holds(tree[at].members, cell)
+}
+
+pub spec fn passes(
+  test: Test,
+  cell: Int,
+  batch: Batch,
+  curves: [Curve],
+  earlier: [Population],
+) -> Bool {
+  opaque
+
+  match test {
+    :intervals(intervals) => every each in intervals {
+      each.low <= batch.at(each.channel, cell) < each.high
+    }
+    :polygon(outline) => outline.has_cell(cell, batch, curves)
+    :all_of(operands) => every each in operands { has_cell(earlier, each, cell) }
+    :any_of(operands) => any each in operands { has_cell(earlier, each, cell) }
+    :none_of(operands) => every each in operands { not has_cell(earlier, each, cell) }
+  }
+}
+
+pub spec fn quadrant(split: Split, cell: Int, batch: Batch) -> Int {
+  Int(split.center.x <= batch.at(split.x_channel, cell))
+    + 2 * Int(split.center.y <= batch.at(split.y_channel, cell))
+}
+
 // Each population's medians are of its own members.
 pub spec fn has_true_medians(tree: [Population], batch: Batch) -> Bool {
   every each in tree { medians.describe(each.medians, batch, each.members) }
@@ -64,6 +129,7 @@ pub fn grow(steps: [Step], batch: Batch, curves: [Curve]) -> List<Population> {
   claim result[0].count == batch.cell_count
   claim cell_sets.is_full(result[0].members, batch.cell_count)
   claim follows_steps(result, steps)
+  claim has_true_members(result, steps, batch, curves)
   claim has_true_medians(result, batch)
 
   var tree: List<Population> = [
@@ -76,8 +142,15 @@ pub fn grow(steps: [Step], batch: Batch, curves: [Curve]) -> List<Population> {
 
     // A step only appends, so the earlier steps' populations stay as they were.
     invariant follows_steps(tree, steps[..done])
+    invariant has_true_members(tree, steps[..done], batch, curves)
 
+    spec before = tree
     add_step(edit tree, step, batch, curves)
+    prove every i in 0..done {
+      takes_its_cells(tree, steps[i], population_count(steps[..i]), batch, curves)
+    } by {
+      growth_keeps_cells(before, tree, steps[i], population_count(steps[..i]), batch, curves)
+    }
   }
 
   tree
@@ -95,12 +168,14 @@ fn add_step(edit tree: List<Population>, step: Step, batch: Batch, curves: [Curv
   }
 
   claim if step.action is :split(_) { are_quadrants(tree, (old tree).size) }
+  claim takes_its_cells(tree, step, (old tree).size, batch, curves)
 
   parent = tree[step.parent].members
   match step.action {
     :keep(name, test) => {
       members = cell_sets.intersection(parent, passing(test, parent, batch, curves, tree))
       tree.push(population(name, step.parent, members, batch))
+      prove identical(tree[..(old tree).size], old tree)
     }
     :split(split) => {
       right = at_least(split.x_channel, split.center.x, parent, batch)
@@ -127,23 +202,57 @@ fn passing(
   curves: [Curve],
   tree: [Population],
 ) -> List<u64> {
+  claim result.size == cells.size
+  claim every cell in 0..cells.size * word_size {
+    if holds(cells, cell) {
+      holds(result, cell) == passes(test, cell, batch, curves, tree)
+    }
+  }
+
   var kept = copy cells
   match test {
     :intervals(intervals) => {
-      for each in intervals {
+      for done, each in intervals {
+        invariant kept.size == cells.size and every cell in 0..cells.size * word_size {
+          holds(kept, cell)
+            == (holds(cells, cell)
+              and every it in intervals[..done] { it.low <= batch.at(it.channel, cell) < it.high })
+        }
+
         batch.keep_between(edit kept, each.channel, each.low, each.high)
       }
     }
     :polygon(outline) => outline.keep_inside(edit kept, batch, curves)
     :all_of(operands) => {
-      for each in operands { kept = cell_sets.intersection(kept, tree[each].members) }
+      for done, each in operands {
+        invariant kept.size == cells.size and every cell in 0..cells.size * word_size {
+          holds(kept, cell)
+            == (holds(cells, cell) and every it in operands[..done] { has_cell(tree, it, cell) })
+        }
+
+        kept = cell_sets.intersection(kept, tree[each].members)
+      }
     }
     :any_of(operands) => {
       kept.fill(0)
-      for each in operands { kept = cell_sets.union(kept, tree[each].members) }
+      for done, each in operands {
+        invariant kept.size == cells.size and every cell in 0..cells.size * word_size {
+          holds(kept, cell) == (any it in operands[..done] { has_cell(tree, it, cell) })
+        }
+
+        kept = cell_sets.union(kept, tree[each].members)
+      }
     }
     :none_of(operands) => {
-      for each in operands { kept = cell_sets.difference(kept, tree[each].members) }
+      for done, each in operands {
+        invariant kept.size == cells.size and every cell in 0..cells.size * word_size {
+          holds(kept, cell)
+            == (holds(cells, cell)
+              and every it in operands[..done] { not has_cell(tree, it, cell) })
+        }
+
+        kept = cell_sets.difference(kept, tree[each].members)
+      }
     }
   }
 
@@ -151,7 +260,28 @@ fn passing(
 }
 
 fn at_least(channel: Size, low: F32, cells: [u64], batch: Batch) -> List<u64> {
+  claim result.size == cells.size
+  claim every cell in 0..cells.size * word_size {
+    holds(result, cell) == (holds(cells, cell) and low <= batch.at(channel, cell))
+  }
+
   var kept = copy cells
   batch.keep_between(edit kept, channel, low, F32.infinity())
   kept
+}
+
+proof fn growth_keeps_cells(
+  before: [Population],
+  after: [Population],
+  step: Step,
+  at: Int,
+  batch: Batch,
+  curves: [Curve],
+) {
+  require before.size <= after.size, every i, each in before { identical(after[i], each) }
+  require takes_its_cells(before, step, at, batch, curves)
+
+  claim takes_its_cells(after, step, at, batch, curves)
+
+  prove identical(after[..at], before[..at])
 }
