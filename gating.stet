@@ -2,12 +2,14 @@
 //
 // Compile a Plan once, and then give its Sorter any number of batches.
 
-part proofs/laws
+part proofs/laws, proofs/lemmas
 
 import ./src/batches { Batch, BatchProblem }
 import ./src/bleed { Correction }
 import ./src/cell_sets
+import ./src/medians
 import ./src/plans { Plan, PlanProblem }
+import ./src/polygons
 import ./src/scales { Curve }
 import ./src/steps { Step }
 import ./src/trees { Population }
@@ -20,7 +22,12 @@ pub type Sorter { curves: List<Curve>, correction: Correction, steps: List<Step>
 export fn Sorter.new(plan: Plan) -> Sorter fails PlanProblem {
   claim terminates
   claim if succeeds { steps.follow_gates(result.steps, plan.gates) }
+  claim if succeeds { steps.match_regions(result.steps, plan, result.curves) }
+  claim if succeeds { plans.are_distinct(steps.population_names(result.steps)) }
   claim if succeeds { result.curves.size == plan.channels.size }
+  claim if succeeds {
+    every i, curve in result.curves { identical(Curve.of(plan.channels[i].scale), some(curve)) }
+  }
 
   if plan.channels.is_empty() { fail :no_channels }
   numbers = plan.channel_numbers()
@@ -29,7 +36,7 @@ export fn Sorter.new(plan: Plan) -> Sorter fails PlanProblem {
   })
 
   correction = Correction.new(plan.bleed, numbers)
-  Sorter { steps: steps.compile(plan.gates, numbers, curves), correction, curves }
+  Sorter { steps: steps.compile(plan, numbers, curves), correction, curves }
 }
 
 // Sorts a batch, whose readings are one cell's channels, then the next cell's, and so on.
@@ -41,12 +48,21 @@ export fn Sorter.sort(self, readings: [F32]) -> List<Population> fails BatchProb
 
   claim if succeeds { cell_sets.is_full(result[0].members, result[0].count) }
   claim if succeeds { trees.follows_steps(result, @steps) }
+  claim if succeeds {
+    Batch.new(readings, @curves.size, @correction) returns batch
+      and trees.has_true_members(result, @steps, batch, @curves)
+      and trees.has_true_medians(result, batch)
+  }
 
   trees.grow(@steps, Batch.new(readings, @curves.size, @correction), @curves)
 }
 
 // Returns the values that the gates see in a batch, as a list for each channel, ready to plot.
 export fn Sorter.correct(self, readings: [F32]) -> List<List<F32>> fails BatchProblem {
+  claim if succeeds {
+    Batch.new(readings, @curves.size, @correction) returns batch and batch.has_columns(result)
+  }
+
   batch = Batch.new(readings, @curves.size, @correction)
   List.filled_by(@curves.size, channel => batch.column(channel))
 }

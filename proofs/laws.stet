@@ -25,6 +25,7 @@ pub fn compile_and_sort(plan: Plan, readings: [F32]) -> List<Population> {
   claim if succeeds { result[0].count * plan.channels.size == readings.size }
   claim if succeeds { cell_sets.is_full(result[0].members, result[0].count) }
   claim if succeeds { trees.is_nested(result) }
+  claim if succeeds { plans.are_distinct(result.map(each => each.name)) }
   claim if succeeds {
     every i, gate in plan.gates { follows_gate(result, gate, position_after(plan.gates[..i])) }
   }
@@ -35,4 +36,79 @@ pub fn compile_and_sort(plan: Plan, readings: [F32]) -> List<Population> {
   }
 
   sorter.sort(readings)
+}
+
+// What a host gets from one plan and one batch: the values that it plots, and the populations.
+pub data Analysis { columns: List<List<F32>>, tree: List<Population> }
+
+// A cell's corrected value in the channel that has this name, as `correct` gives it.
+spec fn Analysis.value(self, plan: Plan, channel: [u8], cell: Int) -> F32 {
+  column = @columns.get(plans.place_of(plan.channel_names(), channel)) else return F32.nan()
+  column.get(cell) else F32.nan()
+}
+
+// The population that has this name has the cell.
+spec fn Analysis.is_in(self, population: [u8], cell: Int) -> Bool {
+  any each in @tree {
+    each.name == population and cell_sets.holds(each.members, cell)
+  }
+}
+
+spec fn curve_of(plan: Plan, channel: [u8]) -> Curve {
+  found = plan.channels.get(plans.place_of(plan.channel_names(), channel)) else return :linear
+  Curve.of(found.scale) else :linear
+}
+
+// A gate's population has the cell just if its parent does, and the cell is in its region.
+spec fn Analysis.obeys(self, plan: Plan, gate: plans.Gate, cell: Int) -> Bool {
+  opaque
+
+  is_in_parent = @is_in(gate.parent, cell)
+  is_in_region = match gate.region {
+    :ranges(ranges) => every range in ranges {
+      range.low <= @value(plan, range.channel, cell) < range.high
+    }
+    :polygon(shape) => polygons.is_inside(
+      shape.corners,
+      curve_of(plan, shape.x_channel),
+      curve_of(plan, shape.y_channel),
+      @value(plan, shape.x_channel, cell),
+      @value(plan, shape.y_channel, cell),
+    )
+    :all_of(names) => every name in names { @is_in(name, cell) }
+    :any_of(names) => any name in names { @is_in(name, cell) }
+    :none_of(names) => every name in names { not @is_in(name, cell) }
+    :quadrants(lines) => {
+      is_right = lines.center.x <= @value(plan, lines.x_channel, cell)
+      is_above = lines.center.y <= @value(plan, lines.y_channel, cell)
+      (x, y) = (gate.name + " " + lines.x_channel, " " + lines.y_channel)
+      return @is_in(x + "-" + y + "-", cell) == (is_in_parent and not is_right and not is_above)
+        and @is_in(x + "+" + y + "-", cell) == (is_in_parent and is_right and not is_above)
+        and @is_in(x + "-" + y + "+", cell) == (is_in_parent and not is_right and is_above)
+        and @is_in(x + "+" + y + "+", cell) == (is_in_parent and is_right and is_above)
+    }
+  }
+
+  @is_in(gate.name, cell) == (is_in_parent and is_in_region)
+}
+
+// Nothing calls this either. It also asks for the values that a host would plot.
+pub fn analyze(plan: Plan, readings: [F32]) -> Analysis {
+  claim if succeeds {
+    every gate in plan.gates {
+      every cell in 0..readings.size / plan.channels.size { result.obeys(plan, gate, cell) }
+    }
+  }
+
+  sorter = Sorter.new(plan)
+  analysis = Analysis { columns: sorter.correct(readings), tree: sorter.sort(readings) }
+  batch = Batch.new(readings, sorter.curves.size, sorter.correction)
+  prove is_analysis(analysis, plan, sorter, batch)
+  prove every i, gate in plan.gates {
+    every cell in 0..batch.cell_count { analysis.obeys(plan, gate, cell) }
+  } by {
+    gate_is_obeyed(analysis, plan, sorter, batch, i, cell)
+  }
+
+  analysis
 }

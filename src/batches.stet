@@ -96,6 +96,13 @@ fn to_columns(rows: [F32], channel_count: Size) -> List<F32> {
   columns
 }
 
+pub spec fn Batch.has_columns(self, columns: [List<F32>]) -> Bool {
+  columns.size == @channel_count and every channel, column in columns {
+    column.size == @cell_count
+      and every cell, value in column { identical(value, @at(channel, cell)) }
+  }
+}
+
 // Returns a channel's value for every cell.
 pub fn Batch.column(self, channel: Size) -> List<F32> {
   claim result.size == @cell_count

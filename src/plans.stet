@@ -85,13 +85,37 @@ PlanProblem is Shown {
   }
 }
 
+pub spec fn Plan.channel_names(self) -> [Text] { @channels.map(channel => channel.name) }
+
+// Where a name first comes in a list, or the list's size if it isn't there.
+pub spec fn place_of(names: [Text], name: [u8]) -> Int {
+  names.find_where(each => each == name) else names.size
+}
+
+// The map has just these names, each with its place among them.
+pub spec fn has_places(numbers: Map<Text, Size>, names: [Text]) -> Bool {
+  numbers.keys() == names
+    and (every name, number in numbers { number < names.size and names[number] == name })
+    and every i, name in names { numbers.get(name) == i }
+}
+
 // Returns each channel's position among a cell's readings.
 pub fn Plan.channel_numbers(self) -> Map<Text, Size> fails PlanProblem {
+  claim if succeeds { has_places(result, @channel_names()) }
+
   var numbers = Map<Text, Size>()
   for number, channel in @channels {
+    invariant has_places(numbers, @channel_names()[..number])
+
     if numbers.has(channel.name) { fail :duplicate_channel(channel.name) }
     numbers[channel.name] = number
   }
 
   numbers
+}
+
+pub spec fn are_distinct(names: [Text]) -> Bool {
+  every i, name in names {
+    every j in 0..i { names[j] != name }
+  }
 }

@@ -1,6 +1,8 @@
 // Checks a plan's gates, and turns them into steps that use numbers in place of names.
 
-import ./plans { Gate, PlanProblem, Point, Polygon, Quadrants, Range, Reference }
+import ./plans {
+  Gate, Plan, PlanProblem, Point, Polygon, Quadrants, Range, Reference, has_places, place_of,
+}
 import ./polygons { Outline }
 import ./scales { Curve }
 
@@ -54,21 +56,95 @@ pub spec fn follow_gates(steps: [Step], gates: [Gate]) -> Bool {
     and every i, step in steps { step.follows(gates[i], population_names(steps)) }
 }
 
+// Each step asks for its gate's region.
+pub spec fn match_regions(steps: [Step], plan: Plan, curves: [Curve]) -> Bool {
+  steps.size == plan.gates.size and every i, step in steps {
+    step.action.matches(plan.gates[i], plan.channel_names(), population_names(steps[..i]), curves)
+  }
+}
+
+// `earlier` has the names of the populations that come before the gate's.
+pub spec fn Action.matches(
+  self,
+  gate: Gate,
+  channels: [Text],
+  earlier: [Text],
+  curves: [Curve],
+) -> Bool {
+  opaque
+
+  match gate.region {
+    :ranges(ranges) => self is :keep(_, :intervals(intervals))
+      and intervals.size == ranges.size
+      and every i, range in ranges {
+        is_at(channels, intervals[i].channel, range.channel)
+          and identical(intervals[i].low, range.low)
+          and identical(intervals[i].high, range.high)
+      }
+    :polygon(shape) => self is :keep(_, :polygon(outline))
+      and channels.has(shape.x_channel)
+      and channels.has(shape.y_channel)
+      and outline.draws(
+        place_of(channels, shape.x_channel),
+        place_of(channels, shape.y_channel),
+        shape.corners,
+        curves,
+      )
+    :quadrants(lines) => self is :split(split)
+      and is_at(channels, split.x_channel, lines.x_channel)
+      and is_at(channels, split.y_channel, lines.y_channel)
+      and identical(split.center, lines.center)
+      and every i in 0..4 { split.names[i] == quadrant_name(gate.name, lines, i) }
+    :all_of(names) => self is :keep(_, :all_of(operands)) and are_at(earlier, operands, names)
+    :any_of(names) => self is :keep(_, :any_of(operands)) and are_at(earlier, operands, names)
+    :none_of(names) => self is :keep(_, :none_of(operands)) and are_at(earlier, operands, names)
+  }
+}
+
+pub spec fn is_at(names: [Text], place: Int, name: [u8]) -> Bool {
+  place < names.size and place == place_of(names, name)
+}
+
+pub spec fn are_at(names: [Text], places: [Size], wanted: [Text]) -> Bool {
+  places.size == wanted.size and every i, name in wanted { is_at(names, places[i], name) }
+}
+
+pub spec fn quadrant_name(gate: [u8], lines: Quadrants, i: Int) -> [u8] {
+  gate
+    + " "
+    + lines.x_channel
+    + (if i % 2 == 1 { "+" } else { "-" })
+    + " "
+    + lines.y_channel
+    + (if i >= 2 { "+" } else { "-" })
+}
+
 // The numbers of the channels, and of the populations that have been made so far.
 type Names { channels: Map<Text, Size>, populations: Map<Text, Size> }
 
-pub fn compile(gates: [Gate], channels: Map<Text, Size>, curves: [Curve]) -> List<Step>
+pub fn compile(plan: Plan, channels: Map<Text, Size>, curves: [Curve]) -> List<Step>
     fails PlanProblem {
-  claim if succeeds { follow_gates(result, gates) }
+  proved require has_places(channels, plan.channel_names())
+
+  claim if succeeds {
+    follow_gates(result, plan.gates) and match_regions(result, plan, curves)
+  }
+
+  claim if succeeds { plans.are_distinct(population_names(result)) }
 
   var names = Names { channels, populations: Map() }
   names.add_population(plans.root_name)
   var steps = List<Step>()
-  for done, gate in gates {
-    invariant steps.size == done and names.numbers(population_names(steps))
+  for done, gate in plan.gates {
+    invariant steps.size == done and has_places(names.populations, population_names(steps))
+    invariant identical(names.channels, channels)
+    invariant every i, step in steps {
+      step.action.matches(plan.gates[i], plan.channel_names(), population_names(steps[..i]), curves)
+    }
 
     parent = names.population(gate, gate.parent)
     action = names.compile_region(gate, curves)
+    prove action.matches(gate, plan.channel_names(), population_names(steps), curves)
     match action {
       :keep(name, _) => names.add_population(name)
       :split(split) => {
@@ -80,12 +156,6 @@ pub fn compile(gates: [Gate], channels: Map<Text, Size>, curves: [Curve]) -> Lis
   }
 
   steps
-}
-
-// Each population's number is its place in `in_order`.
-spec fn Names.numbers(self, in_order: [Text]) -> Bool {
-  @populations.size == in_order.size
-    and every name, number in @populations { number < in_order.size and in_order[number] == name }
 }
 
 fn Names.add_population(edit self, name: Str) {
@@ -108,6 +178,19 @@ fn Names.channel(self, gate: Gate, name: Str) -> Size {
 }
 
 fn Names.compile_region(self, gate: Gate, curves: [Curve]) -> Action {
+  proved require has_places(@channels, @channels.keys()),
+    has_places(@populations, @populations.keys())
+
+  claim if succeeds {
+    result.matches(gate, @channels.keys(), @populations.keys(), curves)
+  }
+
+  claim if succeeds {
+    if result is :keep(name, _) { name == gate.name }
+  }
+
+  claim if succeeds { (result is :split(_)) == (gate.region is :quadrants(_)) }
+
   match gate.region {
     :ranges(ranges) =>
       :keep(gate.name, :intervals(ranges.map(range => @compile_range(gate, range))))

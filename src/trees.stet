@@ -21,7 +21,8 @@ pub data Population {
 // Each population comes after its parent, has only cells that its parent has, and counts its own.
 pub spec fn is_nested(tree: [Population]) -> Bool {
   every i, each in tree {
-    each.parent <= i
+    each.parent < max(i, 1)
+      and cell_sets.is_subset(each.members, tree[0].members)
       and cell_sets.is_subset(each.members, tree[each.parent].members)
       and each.count == cell_sets.size_of(each.members)
   }
