@@ -92,12 +92,29 @@ spec fn Analysis.obeys(self, plan: Plan, gate: plans.Gate, cell: Int) -> Bool {
   @is_in(gate.name, cell) == (is_in_parent and is_in_region)
 }
 
+// A population's count and medians are of the cells that it lists, whose values `correct` gives.
+spec fn Analysis.summarizes(self, population: Population) -> Bool {
+  members = cell_sets.listed(population.members)
+  population.count == members.size
+    and population.medians.size == @columns.size
+    and every channel, column in @columns {
+      medians.is_median(
+        members.map(cell => column.get(cell) else F32.nan()),
+        population.medians[channel],
+      )
+    }
+}
+
 // Nothing calls this either. It also asks for the values that a host would plot.
 pub fn analyze(plan: Plan, readings: [F32]) -> Analysis {
   claim if succeeds {
     every gate in plan.gates {
       every cell in 0..readings.size / plan.channels.size { result.obeys(plan, gate, cell) }
     }
+  }
+
+  claim if succeeds {
+    every population in result.tree { result.summarizes(population) }
   }
 
   sorter = Sorter.new(plan)
@@ -108,6 +125,10 @@ pub fn analyze(plan: Plan, readings: [F32]) -> Analysis {
     every cell in 0..batch.cell_count { analysis.obeys(plan, gate, cell) }
   } by {
     gate_is_obeyed(analysis, plan, sorter, batch, i, cell)
+  }
+
+  prove every population in analysis.tree { analysis.summarizes(population) } by {
+    is_summarized(analysis, batch, population)
   }
 
   analysis

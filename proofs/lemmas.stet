@@ -137,3 +137,23 @@ proof fn names_in_order(all: [Step], i: Int) {
 
   if i + 1 < all.size { names_in_order(all[..all.size - 1], i) }
 }
+
+proof fn is_summarized(analysis: Analysis, batch: Batch, population: Population) {
+  require batch.has_columns(analysis.columns), analysis.tree.size > 0
+  require cell_sets.is_full(analysis.tree[0].members, batch.cell_count)
+  require cell_sets.is_subset(population.members, analysis.tree[0].members)
+  require population.count == cell_sets.size_of(population.members)
+  require medians.describe(population.medians, batch, population.members)
+
+  claim analysis.summarizes(population)
+
+  members = cell_sets.listed(population.members)
+  cell_sets.each_bit_is_listed(population.members, population.members.size)
+  prove every cell in members { cell_sets.holds(analysis.tree[0].members, cell) }
+  prove every channel, column in analysis.columns {
+    identical(
+      members.map(cell => column.get(cell) else F32.nan()),
+      batch.values_of(channel, 0, members),
+    )
+  }
+}

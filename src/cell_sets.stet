@@ -30,6 +30,8 @@ pub spec fn holds(cells: [u64], cell: Int) -> Bool {
 
 // The set's cells that are below `end`, in order.
 pub spec fn listed_below(cells: [u64], end: Int) -> [Int] {
+  claim every cell in result { holds(cells, cell) }
+
   if end <= 0 { return [] }
   listed_below(cells, end - 1) + if holds(cells, end - 1) { [end - 1] } else { [] }
 }

@@ -15,7 +15,7 @@ proof fn sizes_add_up(whole: [u64], a: [u64], b: [u64]) {
   claim size_of(a) + size_of(b) == size_of(whole)
 }
 
-proof fn each_bit_is_listed(cells: [u64], words: Int) {
+pub proof fn each_bit_is_listed(cells: [u64], words: Int) {
   require 0 <= words <= cells.size
 
   claim listed_below(cells, words * word_size).size == size_of(cells[..words])
