@@ -6,9 +6,70 @@ const reading_precision = F64(F32.epsilon())
 // A matrix is a list of rows.
 fn is_square(matrix: [List<F64>]) -> Bool { matrix.all(row => row.size == matrix.size) }
 
+// Each entry of matrix * inverse is within 2^-23 of the identity's, and no term in it reaches 2^23.
+pub spec fn is_inverse(matrix: [List<F64>], inverse: [List<F64>]) -> Bool {
+  opaque
+
+  every row in 0..matrix.size {
+    every column in 0..matrix.size { is_entry_right(matrix, inverse, row, column) }
+  }
+}
+
+spec fn is_entry_right(matrix: [List<F64>], inverse: [List<F64>], row: Int, column: Int) -> Bool {
+  wanted = if row == column { 1.0 } else { 0.0 }
+  (product_at(matrix, inverse, row, column, matrix.size) - wanted).abs() < 1.0 / 8_388_608
+    and every k in 0..matrix.size {
+      (entry(matrix, row, k) * entry(inverse, k, column)).abs() < 8_388_608
+    }
+}
+
+// The sum of the first `count` terms of an entry of a * b.
+spec fn product_at(a: [List<F64>], b: [List<F64>], row: Int, column: Int, count: Int) -> F64 {
+  if count <= 0 { return 0 }
+  product_at(a, b, row, column, count - 1) + entry(a, row, count - 1) * entry(b, count - 1, column)
+}
+
+pub spec fn entry(matrix: [List<F64>], row: Int, column: Int) -> F64 {
+  numbers = matrix.get(row) else return F64.nan()
+  numbers.get(column) else F64.nan()
+}
+
+// Two dyes that look the same can't be told apart, and a dye that shows nowhere can't be measured.
+pub proof fn plainly_singular_has_no_inverse(
+  matrix: [List<F64>],
+  inverse: [List<F64>],
+  a: Int,
+  b: Int,
+) {
+  require 0 <= a < matrix.size, 0 <= b < matrix.size
+
+  claim if a != b and identical(matrix[a], matrix[b]) { not is_inverse(matrix, inverse) }
+  claim if matrix[a].all(share => share == 0) { not is_inverse(matrix, inverse) }
+
+  if identical(matrix[a], matrix[b]) {
+    prove every count in 0..matrix.size + 1 {
+      identical(product_at(matrix, inverse, a, a, count), product_at(matrix, inverse, b, a, count))
+    }
+
+    prove a == b
+      or not (is_entry_right(matrix, inverse, a, a) and is_entry_right(matrix, inverse, b, a))
+  }
+
+  if matrix[a].all(share => share == 0) {
+    prove every count in 0..matrix.size + 1 {
+      product_at(matrix, inverse, a, a, count) == 0
+        or product_at(matrix, inverse, a, a, count).is_nan()
+    }
+
+    prove not is_entry_right(matrix, inverse, a, a)
+  }
+}
+
 // Returns none if the matrix has no inverse, or is too near to having none.
 pub fn invert(matrix: [List<F64>]) -> List<List<F64>>? {
   require is_square(matrix)
+
+  claim if result is some(inverse) { is_inverse(matrix, inverse) }
 
   // Rounding often hides a zero pivot, so it's the check that decides and not the elimination.
   inverse = try eliminate(matrix)
@@ -22,11 +83,31 @@ pub fn invert(matrix: [List<F64>]) -> List<List<F64>>? {
 // at least 1 from the identity's, and the limit on the terms keeps this function's own rounding far
 // below 1. A NaN fails both comparisons.
 fn is_usable_inverse(matrix: [List<F64>], inverse: [List<F64>]) -> Bool {
+  claim if result { is_inverse(matrix, inverse) }
+
   for column in 0..matrix.size {
+    invariant every done in 0..column {
+      every row in 0..matrix.size { is_entry_right(matrix, inverse, row, done) }
+    }
+
     var error = 0.0, terms = 0.0
     for row in 0..matrix.size {
+      invariant not (error < 0) and not (terms < 0)
+      invariant if error < reading_precision and terms < 8_388_608 {
+        every done in 0..row { is_entry_right(matrix, inverse, done, column) }
+      }
+
+      spec terms_before = terms
       var product = 0.0
       for k in 0..matrix.size {
+        invariant identical(product, product_at(matrix, inverse, row, column, k))
+          and not (terms < 0)
+        invariant if terms < 8_388_608 {
+          terms_before < 8_388_608 and every j in 0..k {
+            (entry(matrix, row, j) * entry(inverse, j, column)).abs() < 8_388_608
+          }
+        }
+
         term = matrix[row][k] * inverse[k][column]
         product += term
         terms += term.abs()
