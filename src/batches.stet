@@ -9,7 +9,7 @@ import ./cell_sets { holds, word_size }
 
 // A tile is one job for a core, and is small enough to stay in its cache.
 pub const words_per_tile = 64
-const tile_size = words_per_tile * word_size
+pub const tile_size = words_per_tile * word_size
 
 // Where a reading is in a batch. Both numbers count from 0.
 pub data Place { cell: Int, channel: Int }
@@ -60,26 +60,128 @@ pub fn Batch.new(readings: [F32], channel_count: Size, correction: Correction) -
     fails BatchProblem {
   require channel_count > 0
 
+  claim if succeeds {
+    result.is_corrected(readings, correction) and result.channel_count == channel_count
+  }
+
   if readings.size % channel_count != 0 { fail :partial_cell }
   cell_count = readings.size / channel_count
   tiles = parallel.filled_by(cell_count.ceil_div(tile_size), tile => {
-    rows = readings.chunk_up_to(tile, tile_size * channel_count)
-    if find_not_finite(rows) is some(at) {
-      cell = tile * tile_size + at / channel_count
-      fail BatchProblem.not_finite(Place { cell, channel: at % channel_count })
-    }
-
-    var columns = to_columns(rows, channel_count)
-    correction.apply(edit columns, tile_size)
-    if find_not_finite(columns) is some(at) {
-      cell = tile * tile_size + at % tile_size
-      fail BatchProblem.overflow(Place { cell, channel: at / tile_size })
-    }
-
-    columns
+    corrected_tile(readings, tile, channel_count, correction)
   })
 
-  Batch { cell_count, channel_count, tiles }
+  batch = Batch { cell_count, channel_count, tiles }
+  prove every cell in 0..cell_count {
+    every channel in 0..channel_count {
+      identical(
+        batch.at(channel, cell),
+        correction.corrected(readings_of(readings, channel_count, cell), channel),
+      )
+    }
+  } by {
+    prove is_tile_of(
+      batch.tiles[cell / tile_size],
+      readings,
+      cell / tile_size,
+      channel_count,
+      correction,
+    )
+    prove identical(
+      batch.at(channel, cell),
+      bleed.in_tile(batch.tiles[cell / tile_size], channel, cell % tile_size),
+    )
+  }
+
+  batch
+}
+
+// Each value comes from its own cell's readings, and from no others.
+pub spec fn Batch.is_corrected(self, readings: [F32], correction: Correction) -> Bool {
+  @cell_count * @channel_count == readings.size and every cell in 0..@cell_count {
+    every channel in 0..@channel_count {
+      identical(
+        @at(channel, cell),
+        correction.corrected(readings_of(readings, @channel_count, cell), channel),
+      )
+    }
+  }
+}
+
+pub spec fn readings_of(readings: [F32], channel_count: Int, cell: Int) -> [F32] {
+  start = cell * channel_count
+  if 0 <= start <= start + channel_count <= readings.size {
+    readings[start..start + channel_count]
+  } else {
+    []
+  }
+}
+
+spec fn is_tile_of(
+  columns: [F32],
+  readings: [F32],
+  tile: Int,
+  channel_count: Int,
+  correction: Correction,
+) -> Bool {
+  every cell in 0..tile_size {
+    every channel in 0..channel_count {
+      if (tile * tile_size + cell + 1) * channel_count <= readings.size {
+        identical(
+          bleed.in_tile(columns, channel, cell),
+          correction.corrected(
+            readings_of(readings, channel_count, tile * tile_size + cell),
+            channel,
+          ),
+        )
+      }
+    }
+  }
+}
+
+fn corrected_tile(
+  readings: [F32],
+  tile: Size,
+  channel_count: Size,
+  correction: Correction,
+) -> List<F32> fails BatchProblem {
+  require channel_count > 0
+
+  claim if succeeds {
+    is_tile(result, channel_count) and is_tile_of(result, readings, tile, channel_count, correction)
+  }
+
+  rows = readings.chunk_up_to(tile, tile_size * channel_count)
+  if find_not_finite(rows) is some(at) {
+    cell = tile * tile_size + at / channel_count
+    fail :not_finite(Place { cell, channel: at % channel_count })
+  }
+
+  var columns = to_columns(rows, channel_count)
+  prove every cell in 0..tile_size {
+    if (tile * tile_size + cell + 1) * channel_count <= readings.size {
+      identical(
+        bleed.cell_of(columns, cell),
+        readings_of(readings, channel_count, tile * tile_size + cell),
+      )
+    }
+  } by {
+    prove (cell + 1) * channel_count <= rows.size
+    prove cell < rows.size / channel_count
+    prove every channel in 0..channel_count {
+      identical(
+        bleed.in_tile(columns, channel, cell),
+        readings[(tile * tile_size + cell) * channel_count + channel],
+      )
+    }
+  }
+
+  correction.apply(edit columns)
+  if find_not_finite(columns) is some(at) {
+    cell = tile * tile_size + at % tile_size
+    fail :overflow(Place { cell, channel: at / tile_size })
+  }
+
+  columns
 }
 
 simd fn find_not_finite(values: [F32]) -> Int? { values.find_where(value => not value.is_finite()) }
@@ -87,13 +189,43 @@ simd fn find_not_finite(values: [F32]) -> Int? { values.find_where(value => not 
 fn to_columns(rows: [F32], channel_count: Size) -> List<F32> {
   require channel_count > 0
 
+  claim result.size == tile_size * channel_count
+  claim every channel in 0..channel_count {
+    every cell in 0..rows.size / channel_count {
+      identical(bleed.in_tile(result, channel, cell), rows[cell * channel_count + channel])
+    }
+  }
+
   var columns = List.filled(tile_size * channel_count, F32(0))
   for channel in 0..channel_count {
-    edit column = columns.chunk(channel, tile_size)
-    for cell in 0..rows.size / channel_count { column[cell] = rows[cell * channel_count + channel] }
+    invariant columns.size == tile_size * channel_count
+    invariant every done in 0..channel {
+      every cell in 0..rows.size / channel_count {
+        identical(bleed.in_tile(columns, done, cell), rows[cell * channel_count + done])
+      }
+    }
+
+    copy_channel(edit columns.chunk(channel, tile_size), rows, channel, channel_count)
   }
 
   columns
+}
+
+inline fn copy_channel(edit column: [F32], rows: [F32], channel: Size, channel_count: Size) {
+  require channel < channel_count
+
+  claim rows.size / channel_count <= column.size
+  claim every cell in 0..rows.size / channel_count {
+    identical(column[cell], rows[cell * channel_count + channel])
+  }
+
+  for cell in 0..rows.size / channel_count {
+    invariant cell <= column.size and every done in 0..cell {
+      identical(column[done], rows[done * channel_count + channel])
+    }
+
+    column[cell] = rows[cell * channel_count + channel]
+  }
 }
 
 pub spec fn Batch.has_columns(self, columns: [List<F32>]) -> Bool {

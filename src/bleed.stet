@@ -1,5 +1,6 @@
 // Undoes the bleed of dyes into one another's channels, which is also called compensation.
 
+import ./batches { tile_size }
 import ./matrices
 import ./plans { BleedTable, PlanProblem }
 
@@ -13,11 +14,54 @@ data Mix { channel: Size, terms: List<Term> }
 
 // A channel that the table leaves out has no mix, and keeps its readings.
 pub type Correction { mixes: List<Mix> }
+  claim every i, mix in @mixes {
+    every j in 0..i { @mixes[j].channel != mix.channel }
+  }
+  claim every mix in @mixes {
+    every term in mix.terms {
+      any other in @mixes { other.channel == term.channel }
+    }
+  }
+
+// One cell's corrected value in a channel, given its readings.
+pub spec fn Correction.corrected(self, cell: [F32], channel: Int) -> F32 {
+  opaque
+
+  mix = @mixes.first_where(each => each.channel == channel) else return reading(cell, channel)
+  F32(total(mix.terms, cell, mix.terms.size))
+}
+
+spec fn reading(cell: [F32], channel: Int) -> F32 { cell.get(channel) else F32.nan() }
+
+// The sum of the first `count` terms.
+spec fn total(terms: [Term], cell: [F32], count: Int) -> F64 {
+  if not (0 < count <= terms.size) { return 0 }
+  total(terms, cell, count - 1)
+    + F64(reading(cell, terms[count - 1].channel)) * terms[count - 1].weight
+}
+
+// One cell's readings, from a tile's columns.
+pub spec fn cell_of(columns: [F32], cell: Int) -> [F32] {
+  opaque
+
+  claim result.size == columns.size / tile_size
+  claim every channel, value in result { identical(value, in_tile(columns, channel, cell)) }
+
+  range_list(0, columns.size / tile_size).map(channel => in_tile(columns, channel, cell))
+}
+
+pub spec fn in_tile(columns: [F32], channel: Int, cell: Int) -> F32 {
+  columns.get(channel * tile_size + cell) else F32.nan()
+}
 
 // `numbers` has each channel's position among a cell's readings.
 pub fn Correction.new(table: BleedTable, numbers: Map<Text, Size>) -> Correction fails PlanProblem {
   var channels = List<Size>()
   for name in table.channels {
+    invariant every i, channel in channels {
+      every j in 0..i { channels[j] != channel }
+    }
+
     channel = numbers.get(name) else fail :unknown_bleed_channel(name)
     if channels.has(channel) { fail :duplicate_channel(name) }
     channels.push(channel)
@@ -39,31 +83,115 @@ pub fn Correction.new(table: BleedTable, numbers: Map<Text, Size>) -> Correction
     Mix { channel: channels[dye], terms: terms.filter(term => term.weight != 0) }
   })
 
+  prove every dye, mix in mixes { mix.channel == channels[dye] }
   Correction { mixes }
 }
 
-// Corrects some cells, which have a column of `height` values for each channel. Each sum is taken
-// in 64 bits and then rounded, so one that's too large for a reading becomes infinite.
-pub simd fn Correction.apply(self, edit columns: [F32], height: Size) {
-  require height > 0, height % lanes == 0
+// Corrects a tile, which has a column of values for each channel. Each sum is taken in 64 bits and
+// then rounded, so one that's too large for a reading becomes infinite.
+pub simd fn Correction.apply(self, edit columns: [F32]) {
+  proved require columns.size % tile_size == 0
 
-  var readings = List.filled(columns.size / height, [0.0; lanes])
-  for start in 0..height by lanes {
-    for mix in @mixes {
-      column = columns[mix.channel * height + start..][..lanes]
-      edit row = readings[mix.channel]
-      for k in 0..lanes { row[k] = column[k] }
+  claim every at, value in columns {
+    identical(value, @corrected(cell_of(old columns, at % tile_size), at / tile_size))
+  }
+
+  var readings = List.filled(columns.size / tile_size, [0.0; lanes])
+  for group in 0..tile_size / lanes {
+    invariant readings.size == columns.size / tile_size
+    invariant every at, value in columns {
+      identical(
+        value,
+        if at % tile_size < group * lanes {
+          @corrected(cell_of(old columns, at % tile_size), at / tile_size)
+        } else {
+          (old columns)[at]
+        },
+      )
     }
 
-    for mix in @mixes {
-      var sums = [0.0; lanes]
-      for term in mix.terms {
-        row = readings[term.channel]
-        for k in 0..lanes { sums[k] += row[k] * term.weight }
+    start = group * lanes
+    @read_lanes(edit readings, columns, start)
+    prove @has_read(readings, old columns, start)
+    @write_lanes(edit columns, readings, start, proof_only(old columns))
+  }
+}
+
+// `readings` has the values of some cells from `start` on, in each channel that has a mix.
+spec fn Correction.has_read(self, readings: [[F64; lanes]], columns: [F32], start: Int) -> Bool {
+  every mix in @mixes { has_row(readings, columns, start, mix.channel) }
+}
+
+spec fn has_row(readings: [[F64; lanes]], columns: [F32], start: Int, channel: Int) -> Bool {
+  0 <= channel < readings.size and every k in 0..lanes {
+    identical(readings[channel][k], F64(in_tile(columns, channel, start + k)))
+  }
+}
+
+inline fn Correction.read_lanes(self, edit readings: [[F64; lanes]], columns: [F32], start: Size) {
+  claim @has_read(readings, columns, start)
+
+  for done, mix in @mixes {
+    invariant every earlier in @mixes[..done] { has_row(readings, columns, start, earlier.channel) }
+
+    column = columns[mix.channel * tile_size + start..][..lanes]
+    edit row = readings[mix.channel]
+    for k in 0..lanes { row[k] = column[k] }
+  }
+}
+
+inline fn Correction.write_lanes(
+  self,
+  edit columns: [F32],
+  readings: [[F64; lanes]],
+  start: Size,
+  raw: ProofOnly<List<F32>>,
+) {
+  proved require start + lanes <= tile_size,
+    raw.size == columns.size,
+    readings.size * tile_size == columns.size
+  proved require @has_read(readings, raw, start)
+  proved require every at, value in columns {
+    if at % tile_size >= start { identical(value, raw[at]) }
+  }
+
+  claim every at, value in columns {
+    identical(
+      value,
+      if start <= at % tile_size < start + lanes {
+        @corrected(cell_of(raw, at % tile_size), at / tile_size)
+      } else {
+        (old columns)[at]
+      },
+    )
+  }
+
+  for done, mix in @mixes {
+    invariant every at, value in columns {
+      if start <= at % tile_size < start + lanes
+          and @mixes[..done].any(each => each.channel == at / tile_size) {
+        identical(value, @corrected(cell_of(raw, at % tile_size), at / tile_size))
+      } else {
+        identical(value, (old columns)[at])
+      }
+    }
+
+    var sums = [0.0; lanes]
+    for added, term in mix.terms {
+      invariant every k in 0..lanes {
+        identical(sums[k], total(mix.terms, cell_of(raw, start + k), added))
       }
 
-      edit column = columns[mix.channel * height + start..][..lanes]
-      for k in 0..lanes { column[k] = F32(sums[k]) }
+      prove has_row(readings, raw, start, term.channel)
+      row = readings[term.channel]
+      for k in 0..lanes { sums[k] += row[k] * term.weight }
     }
+
+    prove every k in 0..lanes {
+      identical(F32(sums[k]), @corrected(cell_of(raw, start + k), mix.channel))
+    }
+
+    edit column = columns[mix.channel * tile_size + start..][..lanes]
+    for k in 0..lanes { column[k] = F32(sums[k]) }
   }
 }
