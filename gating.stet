@@ -7,6 +7,7 @@ part proofs/laws, proofs/lemmas
 import ./src/batches { Batch, BatchProblem }
 import ./src/bleed { Correction }
 import ./src/cell_sets
+import ./src/matrices
 import ./src/medians
 import ./src/plans { Plan, PlanProblem }
 import ./src/polygons
@@ -21,6 +22,8 @@ pub type Sorter { curves: List<Curve>, correction: Correction, steps: List<Step>
 // Checks a plan and compiles it.
 export fn Sorter.new(plan: Plan) -> Sorter fails PlanProblem {
   claim terminates
+  claim if succeeds { result.correction.undoes(plan.bleed, plan.channel_names()) }
+  claim if matrices.is_plainly_singular(plan.bleed.rows()) { fails }
   claim if succeeds { steps.follow_gates(result.steps, plan.gates) }
   claim if succeeds { steps.match_regions(result.steps, plan, result.curves) }
   claim if succeeds { plans.are_distinct(steps.population_names(result.steps)) }
@@ -36,6 +39,7 @@ export fn Sorter.new(plan: Plan) -> Sorter fails PlanProblem {
   })
 
   correction = Correction.new(plan.bleed, numbers)
+  proof matrices.plainly_singular_has_no_inverse(plan.bleed.rows(), correction.inverse)
   Sorter { steps: steps.compile(plan, numbers, curves), correction, curves }
 }
 

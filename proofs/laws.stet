@@ -39,7 +39,12 @@ pub fn compile_and_sort(plan: Plan, readings: [F32]) -> List<Population> {
 }
 
 // What a host gets from one plan and one batch: the values that it plots, and the populations.
-pub data Analysis { columns: List<List<F32>>, tree: List<Population> }
+// It never sees the bleed table's inverse, which is here for the claims.
+pub data Analysis {
+  columns: List<List<F32>>,
+  tree: List<Population>,
+  inverse: ProofOnly<List<List<F64>>>,
+}
 
 // A cell's corrected value in the channel that has this name, as `correct` gives it.
 spec fn Analysis.value(self, plan: Plan, channel: [u8], cell: Int) -> F32 {
@@ -105,6 +110,26 @@ spec fn Analysis.summarizes(self, population: Population) -> Bool {
     }
 }
 
+// The inverse passes the check against the plan's table, and is what corrects each cell's readings.
+spec fn Analysis.is_corrected(self, plan: Plan, readings: [F32]) -> Bool {
+  matrices.is_inverse(plan.bleed.rows(), @inverse)
+    and @columns.size == plan.channels.size
+    and every channel, column in @columns {
+      column.size * @columns.size == readings.size and every cell, value in column {
+        identical(
+          value,
+          bleed.unmixed(
+            batches.readings_of(readings, @columns.size, cell),
+            channel,
+            plan.channel_names(),
+            plan.bleed,
+            @inverse,
+          ),
+        )
+      }
+    }
+}
+
 // Nothing calls this either. It also asks for the values that a host would plot.
 pub fn analyze(plan: Plan, readings: [F32]) -> Analysis {
   claim if succeeds {
@@ -117,8 +142,15 @@ pub fn analyze(plan: Plan, readings: [F32]) -> Analysis {
     every population in result.tree { result.summarizes(population) }
   }
 
+  claim if succeeds { result.is_corrected(plan, readings) }
+
   sorter = Sorter.new(plan)
-  analysis = Analysis { columns: sorter.correct(readings), tree: sorter.sort(readings) }
+  analysis = Analysis {
+    columns: sorter.correct(readings),
+    tree: sorter.sort(readings),
+    inverse: sorter.correction.inverse,
+  }
+
   batch = Batch.new(readings, sorter.curves.size, sorter.correction)
   prove is_analysis(analysis, plan, sorter, batch)
   prove every i, gate in plan.gates {

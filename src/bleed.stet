@@ -2,7 +2,7 @@
 
 import ./batches { tile_size }
 import ./matrices
-import ./plans { BleedTable, PlanProblem }
+import ./plans { BleedTable, PlanProblem, has_places, place_of }
 
 // How many cells are corrected side by side.
 const lanes = 32
@@ -13,7 +13,7 @@ data Term { channel: Size, weight: F64 }
 data Mix { channel: Size, terms: List<Term> }
 
 // A channel that the table leaves out has no mix, and keeps its readings.
-pub type Correction { mixes: List<Mix> }
+pub type Correction { mixes: List<Mix>, pub readonly inverse: ProofOnly<List<List<F64>>> }
   claim every i, mix in @mixes {
     every j in 0..i { @mixes[j].channel != mix.channel }
   }
@@ -28,16 +28,14 @@ pub spec fn Correction.corrected(self, cell: [F32], channel: Int) -> F32 {
   opaque
 
   mix = @mixes.first_where(each => each.channel == channel) else return reading(cell, channel)
-  F32(total(mix.terms, cell, mix.terms.size))
+  F32(total(mix.terms, cell))
 }
 
 spec fn reading(cell: [F32], channel: Int) -> F32 { cell.get(channel) else F32.nan() }
 
-// The sum of the first `count` terms.
-spec fn total(terms: [Term], cell: [F32], count: Int) -> F64 {
-  if not (0 < count <= terms.size) { return 0 }
-  total(terms, cell, count - 1)
-    + F64(reading(cell, terms[count - 1].channel)) * terms[count - 1].weight
+spec fn total(terms: [Term], cell: [F32]) -> F64 {
+  last = terms.last() else return 0
+  total(terms[..terms.size - 1], cell) + F64(reading(cell, last.channel)) * last.weight
 }
 
 // One cell's readings, from a tile's columns.
@@ -54,10 +52,56 @@ pub spec fn in_tile(columns: [F32], channel: Int, cell: Int) -> F32 {
   columns.get(channel * tile_size + cell) else F32.nan()
 }
 
+// What one cell's corrected value in a channel should be. `channels` has the plan's channels'
+// names.
+pub spec fn unmixed(
+  cell: [F32],
+  channel: Int,
+  channels: [Text],
+  table: BleedTable,
+  inverse: [List<F64>],
+) -> F32 {
+  places = table.channels.map(name => place_of(channels, name))
+  dye = places.find(channel) else return reading(cell, channel)
+  F32(times_column(cell, places, inverse, dye, places.size))
+}
+
+// The readings at the first `count` places, times one of the inverse's columns.
+spec fn times_column(
+  cell: [F32],
+  places: [Int],
+  inverse: [List<F64>],
+  dye: Int,
+  count: Int,
+) -> F64 {
+  if not (0 < count <= places.size) { return 0 }
+  before = times_column(cell, places, inverse, dye, count - 1)
+  weight = matrices.entry(inverse, count - 1, dye)
+  if weight == 0 { before } else { before + F64(reading(cell, places[count - 1])) * weight }
+}
+
+// The table passed the check, and it's the inverse that was checked that corrects each cell.
+pub spec fn Correction.undoes(self, table: BleedTable, channels: [Text]) -> Bool {
+  table.shares.size == table.channels.size * table.channels.size
+    and (every name in table.channels { channels.has(name) })
+    and matrices.is_inverse(table.rows(), @inverse)
+    and every cell: List<F32> {
+      every channel in 0..channels.size {
+        identical(@corrected(cell, channel), unmixed(cell, channel, channels, table, @inverse))
+      }
+    }
+}
+
 // `numbers` has each channel's position among a cell's readings.
 pub fn Correction.new(table: BleedTable, numbers: Map<Text, Size>) -> Correction fails PlanProblem {
+  proved require has_places(numbers, numbers.keys())
+
+  claim if succeeds { result.undoes(table, numbers.keys()) }
+
   var channels = List<Size>()
-  for name in table.channels {
+  for done, name in table.channels {
+    invariant channels.size == done
+      and every i, channel in channels { numbers.get(table.channels[i]) == channel }
     invariant every i, channel in channels {
       every j in 0..i { channels[j] != channel }
     }
@@ -78,13 +122,54 @@ pub fn Correction.new(table: BleedTable, numbers: Map<Text, Size>) -> Correction
 
   // allow(slow-guard): testing that the rows are square takes far less time than inverting them.
   inverse = matrices.invert(rows) else fail :singular_bleed_table
-  mixes = List.filled_by(n, dye => {
-    terms = List.filled_by(n, i => Term { channel: channels[i], weight: inverse[i][dye] })
-    Mix { channel: channels[dye], terms: terms.filter(term => term.weight != 0) }
+  prove identical(rows, table.rows())
+  mixes = List.filled_by(n, dye => Mix {
+    channel: channels[dye],
+    terms: terms_of(dye, channels, inverse),
   })
 
   prove every dye, mix in mixes { mix.channel == channels[dye] }
-  Correction { mixes }
+  correction = Correction { mixes, inverse: proof_only(inverse) }
+  prove every cell: List<F32> {
+    every channel in 0..numbers.size {
+      identical(
+        correction.corrected(cell, channel),
+        unmixed(cell, channel, numbers.keys(), table, inverse),
+      )
+    }
+  } by {
+    prove channels.map(each => Int(each))
+      == table.channels.map(name => place_of(numbers.keys(), name))
+  }
+
+  correction
+}
+
+// Returns one of the inverse's columns, without its zeros.
+fn terms_of(dye: Size, channels: [Size], inverse: [List<F64>]) -> List<Term> {
+  claim every term in result { channels.has(term.channel) }
+  claim every cell: List<F32> {
+    identical(
+      total(result, cell),
+      times_column(cell, channels.map(each => Int(each)), inverse, dye, channels.size),
+    )
+  }
+
+  var terms = List<Term>()
+  for i, channel in channels {
+    invariant every term in terms { channels.has(term.channel) }
+    invariant every cell: List<F32> {
+      identical(
+        total(terms, cell),
+        times_column(cell, channels.map(each => Int(each)), inverse, dye, i),
+      )
+    }
+
+    weight = inverse[i][dye]
+    if weight != 0 { terms.push(Term { channel, weight }) }
+  }
+
+  terms
 }
 
 // Corrects a tile, which has a column of values for each channel. Each sum is taken in 64 bits and
@@ -179,7 +264,7 @@ inline fn Correction.write_lanes(
     var sums = [0.0; lanes]
     for added, term in mix.terms {
       invariant every k in 0..lanes {
-        identical(sums[k], total(mix.terms, cell_of(raw, start + k), added))
+        identical(sums[k], total(mix.terms[..added], cell_of(raw, start + k)))
       }
 
       prove has_row(readings, raw, start, term.channel)

@@ -1,5 +1,7 @@
 // Inverts a square matrix, if that can be done well enough to correct 32-bit readings.
 
+part proofs/matrices
+
 // Rounding a reading changes it by up to half of this, as a share of its size.
 const reading_precision = F64(F32.epsilon())
 
@@ -34,34 +36,10 @@ pub spec fn entry(matrix: [List<F64>], row: Int, column: Int) -> F64 {
   numbers.get(column) else F64.nan()
 }
 
-// Two dyes that look the same can't be told apart, and a dye that shows nowhere can't be measured.
-pub proof fn plainly_singular_has_no_inverse(
-  matrix: [List<F64>],
-  inverse: [List<F64>],
-  a: Int,
-  b: Int,
-) {
-  require 0 <= a < matrix.size, 0 <= b < matrix.size
-
-  claim if a != b and identical(matrix[a], matrix[b]) { not is_inverse(matrix, inverse) }
-  claim if matrix[a].all(share => share == 0) { not is_inverse(matrix, inverse) }
-
-  if identical(matrix[a], matrix[b]) {
-    prove every count in 0..matrix.size + 1 {
-      identical(product_at(matrix, inverse, a, a, count), product_at(matrix, inverse, b, a, count))
-    }
-
-    prove a == b
-      or not (is_entry_right(matrix, inverse, a, a) and is_entry_right(matrix, inverse, b, a))
-  }
-
-  if matrix[a].all(share => share == 0) {
-    prove every count in 0..matrix.size + 1 {
-      product_at(matrix, inverse, a, a, count) == 0
-        or product_at(matrix, inverse, a, a, count).is_nan()
-    }
-
-    prove not is_entry_right(matrix, inverse, a, a)
+// A dye that shows in no channel can't be measured, and two that look the same can't be told apart.
+pub spec fn is_plainly_singular(matrix: [List<F64>]) -> Bool {
+  any i, row in matrix {
+    row.all(share => share == 0) or any j in 0..i { identical(matrix[j], row) }
   }
 }
 

@@ -13,6 +13,16 @@ pub data Channel { name: Text, scale: Scale = :linear }
 // unit of dye i, so the diagonal is usually 1. A channel that isn't listed isn't corrected.
 pub data BleedTable { channels: List<Text> = [], shares: List<F64> = [] }
 
+// The shares, as a row for each dye.
+pub spec fn BleedTable.rows(self) -> [List<F64>] {
+  n = @channels.size
+  range_list(0, n).map(dye => if 0 <= dye * n and dye * n + n <= @shares.size {
+    @shares[dye * n..dye * n + n]
+  } else {
+    []
+  })
+}
+
 // The cells with low <= value < high in a channel. An infinite end leaves that side open.
 pub data Range { channel: Text, low: F32, high: F32 }
 
