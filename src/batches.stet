@@ -146,6 +146,7 @@ fn corrected_tile(
 ) -> List<F32> fails BatchProblem {
   require channel_count > 0
 
+  claim terminates
   claim if succeeds {
     is_tile(result, channel_count) and is_tile_of(result, readings, tile, channel_count, correction)
   }
@@ -344,6 +345,7 @@ simd fn Batch.keep_words_between(
   low: F32,
   high: F32,
 ) {
+  claim terminates
   claim every i, word in words {
     @is_kept_between(word, (old words)[i], first + i, channel, low, high)
   }

@@ -66,6 +66,7 @@ pub fn of_each_channel(batch: Batch, cells: [u64]) -> List<F64?> {
 }
 
 fn search_all(batch: Batch, channel: Size, cells: [u64]) -> F64 {
+  claim terminates
   claim is_median(batch.values_of(channel, 0, cell_sets.listed(cells)), result)
 
   values = batch.gather(cells, 0, channel)
@@ -75,6 +76,8 @@ fn search_all(batch: Batch, channel: Size, cells: [u64]) -> F64 {
 // Returns every `stride`th one of the cells.
 fn spread_evenly(cells: [u64], stride: Size) -> List<Size> {
   require stride > 0
+
+  claim terminates
 
   var sample = List<Size>(), to_skip = stride / 2
   for i, word in cells {
@@ -93,6 +96,8 @@ fn spread_evenly(cells: [u64], stride: Size) -> List<Size> {
 
 // The median's rank in a sample of n has a standard deviation of sqrt(n) / 2. This allows three.
 fn guess_bracket(take sample: List<F32>) -> Bracket {
+  claim terminates
+
   margin = 3 * sample.size.isqrt() / 2
   low = sample.size / 2 - margin
   high = sample.size / 2 + margin
@@ -112,6 +117,7 @@ simd fn search_bracket(
   proved require count == cell_sets.listed(cells).size and count > 0
   spec all = batch.values_of(channel, 0, cell_sets.listed(cells))
 
+  claim terminates
   claim if result is not none { is_median(all, result) }
 
   var below = 0, values = List<F32>()

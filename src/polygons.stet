@@ -230,6 +230,7 @@ fn Outline.keep_words_enclosed(
   batch: Batch,
   curves: [Curve],
 ) {
+  claim terminates
   claim every i, word in words {
     @is_kept_enclosed(word, (old words)[i], first + i, batch, curves)
   }
