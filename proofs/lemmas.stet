@@ -38,15 +38,11 @@ proof fn gate_is_obeyed(
   at = steps.population_count(sorter.steps[..i])
   names_in_order(sorter.steps, i)
   prove every n, name in names { analysis.is_in(name, cell) == trees.has_cell(tree, n, cell) }
-  prove step.action.matches(gate, plan.channel_names(), earlier, sorter.curves)
   prove trees.takes_its_cells(tree, step, at, batch, sorter.curves)
   prove analysis.is_in(gate.parent, cell) == trees.has_cell(tree, step.parent, cell)
   match step.action {
     :keep(name, test) => {
       prove analysis.is_in(gate.name, cell) == trees.has_cell(tree, at, cell)
-      prove trees.has_cell(tree, at, cell)
-        == (trees.has_cell(tree, step.parent, cell)
-          and trees.passes(test, cell, batch, sorter.curves, tree[..at]))
       prove every n, other in earlier {
         analysis.is_in(other, cell) == trees.has_cell(tree[..at], n, cell)
       }

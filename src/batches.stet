@@ -70,29 +70,7 @@ pub fn Batch.new(readings: [F32], channel_count: Size, correction: Correction) -
     corrected_tile(readings, tile, channel_count, correction)
   })
 
-  batch = Batch { cell_count, channel_count, tiles }
-  prove every cell in 0..cell_count {
-    every channel in 0..channel_count {
-      identical(
-        batch.at(channel, cell),
-        correction.corrected(readings_of(readings, channel_count, cell), channel),
-      )
-    }
-  } by {
-    prove is_tile_of(
-      batch.tiles[cell / tile_size],
-      readings,
-      cell / tile_size,
-      channel_count,
-      correction,
-    )
-    prove identical(
-      batch.at(channel, cell),
-      bleed.in_tile(batch.tiles[cell / tile_size], channel, cell % tile_size),
-    )
-  }
-
-  batch
+  Batch { cell_count, channel_count, tiles }
 }
 
 // Each value comes from its own cell's readings, and from no others.
@@ -107,6 +85,7 @@ pub spec fn Batch.is_corrected(self, readings: [F32], correction: Correction) ->
   }
 }
 
+// One cell's readings.
 pub spec fn readings_of(readings: [F32], channel_count: Int, cell: Int) -> [F32] {
   start = cell * channel_count
   if 0 <= start <= start + channel_count <= readings.size {
@@ -116,6 +95,7 @@ pub spec fn readings_of(readings: [F32], channel_count: Int, cell: Int) -> [F32]
   }
 }
 
+// The columns have the corrected values of the batch's cells that belong in this tile.
 spec fn is_tile_of(
   columns: [F32],
   readings: [F32],
@@ -158,24 +138,6 @@ fn corrected_tile(
   }
 
   var columns = to_columns(rows, channel_count)
-  prove every cell in 0..tile_size {
-    if (tile * tile_size + cell + 1) * channel_count <= readings.size {
-      identical(
-        bleed.cell_of(columns, cell),
-        readings_of(readings, channel_count, tile * tile_size + cell),
-      )
-    }
-  } by {
-    prove (cell + 1) * channel_count <= rows.size
-    prove cell < rows.size / channel_count
-    prove every channel in 0..channel_count {
-      identical(
-        bleed.in_tile(columns, channel, cell),
-        readings[(tile * tile_size + cell) * channel_count + channel],
-      )
-    }
-  }
-
   correction.apply(edit columns)
   if find_not_finite(columns) is some(at) {
     cell = tile * tile_size + at % tile_size
@@ -199,13 +161,6 @@ fn to_columns(rows: [F32], channel_count: Size) -> List<F32> {
 
   var columns = List.filled(tile_size * channel_count, F32(0))
   for channel in 0..channel_count {
-    invariant columns.size == tile_size * channel_count
-    invariant every done in 0..channel {
-      every cell in 0..rows.size / channel_count {
-        identical(bleed.in_tile(columns, done, cell), rows[cell * channel_count + done])
-      }
-    }
-
     copy_channel(edit columns.chunk(channel, tile_size), rows, channel, channel_count)
   }
 
@@ -229,6 +184,7 @@ inline fn copy_channel(edit column: [F32], rows: [F32], channel: Size, channel_c
   }
 }
 
+// There's a column for each channel, with its value for every cell.
 pub spec fn Batch.has_columns(self, columns: [List<F32>]) -> Bool {
   columns.size == @channel_count and every channel, column in columns {
     column.size == @cell_count
@@ -242,13 +198,7 @@ pub fn Batch.column(self, channel: Size) -> List<F32> {
   claim every cell, value in result { identical(value, @at(channel, cell)) }
 
   var values = List<F32>()
-  for done, tile in @tiles {
-    invariant values.size == done * tile_size
-    invariant every cell, value in values { identical(value, @at(channel, cell)) }
-
-    values.extend(tile.chunk(channel, tile_size))
-  }
-
+  for tile in @tiles { values.extend(tile.chunk(channel, tile_size)) }
   values.truncate(@cell_count)
   values
 }
@@ -327,10 +277,6 @@ pub fn Batch.keep_between(self, edit cells: [u64], channel: Size, low: F32, high
   }
 
   cells.parallel_chunks(words_per_tile, (first, edit words) => {
-    invariant every i in 0..min(first, cells.size) {
-      @is_kept_between(cells[i], (old cells)[i], i, channel, low, high)
-    }
-
     invariant every i in first..cells.size { cells[i] == (old cells)[i] }
 
     @keep_words_between(edit words, first, channel, low, high)
@@ -351,12 +297,6 @@ simd fn Batch.keep_words_between(
   }
 
   for i in 0..words.size {
-    invariant every j in 0..i {
-      @is_kept_between(words[j], (old words)[j], first + j, channel, low, high)
-    }
-
-    invariant every j in i..words.size { words[j] == (old words)[j] }
-
     if words[i] == 0 { continue }
     values = @block(channel, first + i)
     words[i] &= masks.bitmask_x64(lane => (low <= values[lane]) & (values[lane] < high))

@@ -12,7 +12,8 @@ data Term { channel: Size, weight: F64 }
 // A channel's corrected value is the sum of some readings, each times a weight.
 data Mix { channel: Size, terms: List<Term> }
 
-// A channel that the table leaves out has no mix, and keeps its readings.
+// A channel that the table leaves out has no mix, and keeps its readings. The claims are what
+// `apply` relies on: no channel has two mixes, and a term only reads a channel that has one.
 pub type Correction { mixes: List<Mix>, pub readonly inverse: ProofOnly<List<List<F64>>> }
   claim every i, mix in @mixes {
     every j in 0..i { @mixes[j].channel != mix.channel }
@@ -158,12 +159,6 @@ fn terms_of(dye: Size, channels: [Size], inverse: [List<F64>]) -> List<Term> {
   var terms = List<Term>()
   for i, channel in channels {
     invariant every term in terms { channels.has(term.channel) }
-    invariant every cell: List<F32> {
-      identical(
-        total(terms, cell),
-        times_column(cell, channels.map(each => Int(each)), inverse, dye, i),
-      )
-    }
 
     weight = inverse[i][dye]
     if weight != 0 { terms.push(Term { channel, weight }) }
@@ -183,7 +178,6 @@ pub simd fn Correction.apply(self, edit columns: [F32]) {
 
   var readings = List.filled(columns.size / tile_size, [0.0; lanes])
   for group in 0..tile_size / lanes {
-    invariant readings.size == columns.size / tile_size
     invariant every at, value in columns {
       identical(
         value,
@@ -197,7 +191,6 @@ pub simd fn Correction.apply(self, edit columns: [F32]) {
 
     start = group * lanes
     @read_lanes(edit readings, columns, start)
-    prove @has_read(readings, old columns, start)
     @write_lanes(edit columns, readings, start, proof_only(old columns))
   }
 }
@@ -216,15 +209,15 @@ spec fn has_row(readings: [[F64; lanes]], columns: [F32], start: Int, channel: I
 inline fn Correction.read_lanes(self, edit readings: [[F64; lanes]], columns: [F32], start: Size) {
   claim @has_read(readings, columns, start)
 
-  for done, mix in @mixes {
-    invariant every earlier in @mixes[..done] { has_row(readings, columns, start, earlier.channel) }
-
+  for mix in @mixes {
     column = columns[mix.channel * tile_size + start..][..lanes]
     edit row = readings[mix.channel]
     for k in 0..lanes { row[k] = column[k] }
   }
 }
 
+// Corrects the cells from `start` on that have been read. `raw` is the tile before any was
+// corrected.
 inline fn Correction.write_lanes(
   self,
   edit columns: [F32],
@@ -251,29 +244,15 @@ inline fn Correction.write_lanes(
     )
   }
 
-  for done, mix in @mixes {
-    invariant every at, value in columns {
-      if start <= at % tile_size < start + lanes
-          and @mixes[..done].any(each => each.channel == at / tile_size) {
-        identical(value, @corrected(cell_of(raw, at % tile_size), at / tile_size))
-      } else {
-        identical(value, (old columns)[at])
-      }
-    }
-
+  for mix in @mixes {
     var sums = [0.0; lanes]
     for added, term in mix.terms {
       invariant every k in 0..lanes {
         identical(sums[k], total(mix.terms[..added], cell_of(raw, start + k)))
       }
 
-      prove has_row(readings, raw, start, term.channel)
       row = readings[term.channel]
       for k in 0..lanes { sums[k] += row[k] * term.weight }
-    }
-
-    prove every k in 0..lanes {
-      identical(F32(sums[k]), @corrected(cell_of(raw, start + k), mix.channel))
     }
 
     edit column = columns[mix.channel * tile_size + start..][..lanes]

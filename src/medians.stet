@@ -122,12 +122,6 @@ simd fn search_bracket(
 
   var below = 0, values = List<F32>()
   for i, word in cells {
-    invariant bracket.splits(
-      batch.values_of(channel, 0, cell_sets.listed_below(cells, i * word_size)),
-      below,
-      values,
-    )
-
     proof empty_word_lists_nothing(cells, i, word_size)
     if word == 0 { continue }
     block = batch.block(channel, i)

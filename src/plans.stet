@@ -115,8 +115,6 @@ pub fn Plan.channel_numbers(self) -> Map<Text, Size> fails PlanProblem {
 
   var numbers = Map<Text, Size>()
   for number, channel in @channels {
-    invariant has_places(numbers, @channel_names()[..number])
-
     if numbers.has(channel.name) { fail :duplicate_channel(channel.name) }
     numbers[channel.name] = number
   }

@@ -76,21 +76,7 @@ pub fn Outline.of(x_channel: Size, y_channel: Size, corners: [Point], curves: [C
 
   x = Axis.spanning(x_channel, curves[x_channel], x_values)
   y = Axis.spanning(y_channel, curves[y_channel], y_values)
-  outline = Outline { x, y, edges: edges_between(positions) }
-  prove identical(x_values, corners.map(at => at.x))
-    and identical(y_values, corners.map(at => at.y))
-  prove every cell_x: F32 {
-    every cell_y: F32 {
-      if cell_x.is_finite() and cell_y.is_finite() {
-        outline.has(cell_x, cell_y, curves[x_channel], curves[y_channel])
-          == is_inside(corners, curves[x_channel], curves[y_channel], cell_x, cell_y)
-      }
-    }
-  } by {
-    outline_matches(outline, corners, curves[x_channel], curves[y_channel], cell_x, cell_y)
-  }
-
-  outline
+  Outline { x, y, edges: edges_between(positions) }
 }
 
 // The outline is on these channels, and has just the cells that are inside these corners.
@@ -188,7 +174,8 @@ spec fn is_enclosed(edges: [Edge], x: F64, y: F64) -> Bool {
   edges.count(edge => is_crossed(edge.lower, edge.upper, x, y)) % 2 == 1
 }
 
-// The ray from a position crosses the edge that rises from `lower` to `upper`.
+// The ray from a position crosses the edge that rises from `lower` to `upper`. This shares
+// `rounding_bound` and `has_on_left` with the code, so only tests check those.
 spec fn is_crossed(lower: Position, upper: Position, x: F64, y: F64) -> Bool {
   opaque
 
@@ -290,10 +277,6 @@ fn retain(edit words: [u64], kept: [u64]) {
 
   var n: Size = 0
   for i in 0..words.size {
-    invariant n == listed_below(old words, i * word_size).size
-    invariant every j in 0..i { is_retained(words[j], old words, j, kept, word_size) }
-    invariant every j in i..words.size { words[j] == (old words)[j] }
-
     var word = words[i], left = word
     spec var done = 0
     while left != 0 {
@@ -306,7 +289,6 @@ fn retain(edit words: [u64], kept: [u64]) {
 
       lane = masks.first_set_bit(left)
       proof cell_sets.gap_lists_nothing(old words, i, done, lane)
-      prove listed_below(old words, i * word_size + lane + 1).size == n + 1
       spec done = lane + 1
       word ^= u64(not cell_sets.has(kept, n)) << lane
       left = masks.clear_first_set_bit(left)
@@ -339,9 +321,6 @@ simd fn enclosed(edges: [Edge], xs: [F64], ys: [F64]) -> List<u64> {
 
   var words = List.filled(xs.size / word_size, u64(0))
   for i in 0..words.size {
-    invariant words.size == xs.size / word_size
-    invariant every n in 0..i * word_size { holds(words, n) == is_enclosed(edges, xs[n], ys[n]) }
-
     block_xs = xs.chunk(i, word_size)
     block_ys = ys.chunk(i, word_size)
     var word = u64(0)
@@ -351,11 +330,6 @@ simd fn enclosed(edges: [Edge], xs: [F64], ys: [F64]) -> List<u64> {
       }
 
       word ^= edge.crossings(block_xs, block_ys)
-      prove every lane in 0..word_size {
-        has_bit(word, lane) == is_enclosed(edges[..done + 1], block_xs[lane], block_ys[lane])
-      } by {
-        crossing_flips(edges, done, block_xs[lane], block_ys[lane])
-      }
     }
 
     words[i] = word

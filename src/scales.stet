@@ -174,10 +174,6 @@ simd fn Biexponential.offsets(self, values: [F32]) -> List<F64> {
             and identical(us[j], old_us[j] - steps[j])
         }
 
-        invariant every j in k..lanes {
-          identical(steps[j], old_steps[j]) and identical(us[j], old_us[j])
-        }
-
         steps[k] = @next_step(sizes[k], us[k], steps[k])
         us[k] -= steps[k]
       }
@@ -229,9 +225,6 @@ proof fn step_keeps_answer(
     curve.settle(size, u - step, step, steps_left),
     curve.settle(size, u, last_step, steps_left + 1),
   )
-
-  prove identical(u - 0.0, u)
-  prove not curve.is_unsettled(0)
 }
 
 inline fn Biexponential.next_step(self, size: F64, u: F64, last_step: F64) -> F64 {

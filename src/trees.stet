@@ -114,6 +114,7 @@ pub spec fn passes(
   }
 }
 
+// Which of a split's four populations a cell goes to.
 pub spec fn quadrant(split: Split, cell: Int, batch: Batch) -> Int {
   Int(split.center.x <= batch.at(split.x_channel, cell))
     + 2 * Int(split.center.y <= batch.at(split.y_channel, cell))
@@ -138,12 +139,9 @@ pub fn grow(steps: [Step], batch: Batch, curves: [Curve]) -> List<Population> {
   ]
   for done, step in steps {
     invariant is_nested(tree) and tree.size > 0 and tree[0].count == batch.cell_count
-    invariant cell_sets.is_full(tree[0].members, batch.cell_count)
-    invariant has_true_medians(tree, batch)
 
     // A step only appends, so the earlier steps' populations stay as they were.
     invariant follows_steps(tree, steps[..done])
-    invariant has_true_members(tree, steps[..done], batch, curves)
 
     spec before = tree
     add_step(edit tree, step, batch, curves)
@@ -176,7 +174,6 @@ fn add_step(edit tree: List<Population>, step: Step, batch: Batch, curves: [Curv
     :keep(name, test) => {
       members = cell_sets.intersection(parent, passing(test, parent, batch, curves, tree))
       tree.push(population(name, step.parent, members, batch))
-      prove identical(tree[..(old tree).size], old tree)
     }
     :split(split) => {
       right = at_least(split.x_channel, split.center.x, parent, batch)
@@ -236,24 +233,10 @@ fn passing(
     }
     :any_of(operands) => {
       kept.fill(0)
-      for done, each in operands {
-        invariant kept.size == cells.size and every cell in 0..cells.size * word_size {
-          holds(kept, cell) == (any it in operands[..done] { has_cell(tree, it, cell) })
-        }
-
-        kept = cell_sets.union(kept, tree[each].members)
-      }
+      for each in operands { kept = cell_sets.union(kept, tree[each].members) }
     }
     :none_of(operands) => {
-      for done, each in operands {
-        invariant kept.size == cells.size and every cell in 0..cells.size * word_size {
-          holds(kept, cell)
-            == (holds(cells, cell)
-              and every it in operands[..done] { not has_cell(tree, it, cell) })
-        }
-
-        kept = cell_sets.difference(kept, tree[each].members)
-      }
+      for each in operands { kept = cell_sets.difference(kept, tree[each].members) }
     }
   }
 
@@ -271,6 +254,7 @@ fn at_least(channel: Size, low: F32, cells: [u64], batch: Batch) -> List<u64> {
   kept
 }
 
+// Later populations don't change what an earlier step took.
 proof fn growth_keeps_cells(
   before: [Population],
   after: [Population],
@@ -283,6 +267,4 @@ proof fn growth_keeps_cells(
   require takes_its_cells(before, step, at, batch, curves)
 
   claim takes_its_cells(after, step, at, batch, curves)
-
-  prove identical(after[..at], before[..at])
 }

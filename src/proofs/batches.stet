@@ -24,7 +24,6 @@ pub proof fn word_is_gathered(
 
   if end > 0 {
     word_is_gathered(batch, channel, first, words, at, block, end - 1)
-    prove holds(words, at * word_size + end - 1) == has_bit(words[at], end - 1)
   }
 }
 

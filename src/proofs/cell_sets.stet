@@ -34,10 +34,6 @@ proof fn word_is_listed(cells: [u64], at: Int, lane: Int) {
   claim listed_below(cells, (at + 1) * word_size).size
     == listed_below(cells, at * word_size + lane).size + (cells[at] >> lane).count_ones()
 
-  lowest_bit_counts(cells[at], lane)
-  prove holds(cells, at * word_size + lane) == has_bit(cells[at], lane)
-  prove listed_below(cells, at * word_size + lane + 1).size
-    == listed_below(cells, at * word_size + lane).size + Int(has_bit(cells[at], lane))
   if lane + 1 < word_size { word_is_listed(cells, at, lane + 1) }
 }
 

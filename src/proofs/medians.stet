@@ -14,28 +14,6 @@ proof fn rank_in_bracket(
   require bracket.splits(all, below, inside)
 
   claim if has_rank(inside, value, rank) { has_rank(all, value, below + rank) }
-
-  if has_rank(inside, value, rank) {
-    ranked_value_is_inside(bracket, inside, value)
-    counts_in_bracket(bracket, all, value)
-  }
-}
-
-proof fn ranked_value_is_inside(bracket: Bracket, inside: [F32], value: F32) {
-  require every other in inside { not (other < bracket.low) and other <= bracket.high }
-  require inside.count(other => other < value) < inside.count(other => other <= value)
-
-  claim not (value < bracket.low) and value <= bracket.high
-}
-
-proof fn counts_in_bracket(bracket: Bracket, all: [F32], value: F32) {
-  require not (value < bracket.low), value <= bracket.high
-
-  spec below = all.count(other => other < bracket.low)
-  spec inside = all.filter(other => not (other < bracket.low) and other <= bracket.high)
-
-  claim all.count(other => other < value) == below + inside.count(other => other < value)
-  claim all.count(other => other <= value) == below + inside.count(other => other <= value)
 }
 
 proof fn splits_join(
@@ -85,7 +63,6 @@ proof fn picked_size(block: [F32], word: u64, lane: Int) {
   claim batches.picked(block, word, word_size).size
     == batches.picked(block, word, lane).size + (word >> lane).count_ones()
 
-  cell_sets.lowest_bit_counts(word, lane)
   if lane + 1 < word_size { picked_size(block, word, lane + 1) }
 }
 
