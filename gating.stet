@@ -76,6 +76,8 @@ export fn Sorter.positions(self, channel: Size, values: [F32]) -> List<F64> {
   require channel < @curves.size, "the plan has no such channel"
 
   claim terminates
+  claim result.size == values.size
+  claim every i, position in result { identical(position, @curves[channel].drawn_at(values[i])) }
 
   @curves[channel].positions(values)
 }

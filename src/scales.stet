@@ -41,8 +41,16 @@ fn is_positive(x: F32) -> Bool { x > 0 and x.is_finite() }
 
 // Returns where cells with these values are drawn.
 pub fn Curve.positions(self, values: [F32]) -> List<F64> {
+  claim result.size == values.size
+  claim every i, position in result { identical(position, @drawn_at(values[i])) }
+
   zero = if self is :biexponential(curve) { curve.zero_position } else { 0 }
   @cell_offsets(values).map(offset => zero + offset)
+}
+
+// A cell is drawn at the offset that polygons use for it, from where zero is drawn.
+pub spec fn Curve.drawn_at(self, value: F32) -> F64 {
+  (if self is :biexponential(curve) { curve.zero_position } else { 0.0 }) + @cell_offset(value)
 }
 
 // Returns the value that is drawn at a position. A log scale goes on below its floor.
