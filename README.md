@@ -49,13 +49,31 @@ Build cpp/demo.cpp the same way to sort a million made-up blood cells, through p
 On four cores, the demo's million cells, with 8 channels and 11 populations, take about 40 ms. With 30 channels and 49 populations they take about 450 ms, and ten million take 4.4 s. A call needs about as much memory again as its readings. `gating_limit_threads(n)` limits the cores.
 
 ## What's proved
-For any plan and batch that give a result (proofs/laws.stet):
+For any plan and batch that give a result (proofs/laws.stet). A cell's values are those that `correct` returns.
+- The root's members are exactly the batch's cells, and no two populations share a name.
 - A population has a cell only if the parent that its gate names has it too.
-- Each of a parent's cells is in exactly one of its four quadrants, and their counts add up to the parent's.
-- A population's count is the number of its members, and the root's is the number of cells in the batch.
+- A range gate or a combination takes exactly the parent's cells that the table above says.
+- Each of a parent's cells is in exactly one of its four quadrants, the one whose name has the cell's signs, and their counts add up to the parent's.
+- A polygon takes exactly the parent's cells that are within its corners' span, and whose ray to the right crosses an odd number of its sides. Where a scale draws a value, and which side of a slanted edge that is on, are only tested. On linear scales, a rectangle that's drawn as a polygon takes the same cells as two ranges, for values up to 10^20.
+- A population's count is the number of its members, and its medians are the middle of just their values, given the second check below.
+- A cell's values are its own readings times the inverse that passed the first check below, summed in 64 bits and rounded to 32. A channel that the table leaves out keeps its readings.
+- So a cell's populations don't depend on the rest of its batch. The prover takes it as given that several cores give the same result as one.
+
+For any call:
+- A bleed table with a row of zeros, or with two identical rows, is refused.
+- Compiling a plan, `positions` and `value_at` always end. So does the work on each piece of a batch in `sort` and `correct`, which includes finding positions. The loops that hand out those pieces have fixed counts, but no claim.
 
 ## What's checked at run time
-A bleed table is accepted only if multiplying it by the inverse that was found gives the identity, which no singular table can do. That's checked each time a plan is compiled.
+- A bleed table is accepted only if multiplying it by the inverse that was found gives the identity, to within 2^-23 and without terms large enough to swamp a reading. It's proved that no accepted plan skips that check. That it stops every other singular table is argued in src/matrices.stet, and tested.
+- The values that a median is made from are checked to be the middle ones, on every call.
+- The search for a position on a curved scale is limited to 100 steps. No value is known to need more than 5.
+
+If either of the last two ever failed, the call would throw `gating::Stopped`.
 
 ## What's only tested
-Which of a parent's cells a gate takes, and which quadrant a cell goes to. Also the scales, the correction, the medians, which plans and batches are refused, that a call doesn't panic or hang, and the C++ header. Random plans are compared with a plain version that takes one cell at a time, and refused tables with exact determinants. The tests use made-up cells, and not files from a real instrument.
+- That a good plan or batch is accepted, which others are refused and why, and that a call doesn't panic.
+- The scales' formulas, and that two polygons with a shared edge neither share a cell nor lose one, on straight and curved scales.
+- How near corrected values are to the true dyes, and which tables are too near to singular, on panels of up to 40 dyes.
+- The C++ header, and several threads sharing a Sorter.
+
+Random plans, with all four scales, are compared with a plain version that takes one cell at a time, and small tables' refusals with exact determinants. The tests use made-up cells, and not files from a real instrument.
