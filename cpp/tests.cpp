@@ -52,6 +52,13 @@ void nested_ranges() {
   EXPECT(empty.count == 0 && !empty.medians.at(1));
 }
 
+void population_outlives_its_tree() {
+  Sorter sorter(two_channels().ranges("right", "all", {{"x", 5}}));
+  const auto &right = gating::find(sorter.sort({9, 1, 7, 1, 0, 1}), "right");
+  auto next_batch = sorter.sort({0, 1, 0, 1, 9, 1});
+  EXPECT(right.count == 2 && right.has(0) && right.medians[0] == 8);
+}
+
 void quadrants_add_up() {
   Sorter sorter(two_channels().ranges("P", "all", {{"x", 10, 90}}).quadrants("Q", "P", "x", "y", {50, 30}));
   auto readings = random_readings(2'000'000);
@@ -165,6 +172,7 @@ void threads_share_a_sorter() {
 
 int main() {
   nested_ranges();
+  population_outlives_its_tree();
   quadrants_add_up();
   combinations();
   triangles_share_an_edge();
