@@ -3,6 +3,7 @@
 #include <cstdlib>
 #include <random>
 #include <thread>
+#include <type_traits>
 
 #include "gating.hpp"
 
@@ -32,6 +33,23 @@ Error thrown(Action action) {
 }
 
 Plan two_channels() { return Plan().channel("x").channel("y"); }
+
+// A reference into a temporary would dangle, so whatever is called on one has to return a value.
+#define RETURNS_A_VALUE(...) static_assert(!std::is_reference_v<decltype(__VA_ARGS__)>)
+
+RETURNS_A_VALUE(Plan().channel("x"));
+RETURNS_A_VALUE(Plan().bleed({}, {}));
+RETURNS_A_VALUE(Plan().ranges("G", "all", {}));
+RETURNS_A_VALUE(Plan().polygon("G", "all", "x", "y", {}));
+RETURNS_A_VALUE(Plan().quadrants("G", "all", "x", "y", {}));
+RETURNS_A_VALUE(Plan().all_of("G", "all", {}));
+RETURNS_A_VALUE(Plan().any_of("G", "all", {}));
+RETURNS_A_VALUE(Plan().none_of("G", "all", {}));
+RETURNS_A_VALUE(Sorter(Plan()).sort({}));
+RETURNS_A_VALUE(Sorter(Plan()).correct({}));
+RETURNS_A_VALUE(Sorter(Plan()).positions(0, {}));
+RETURNS_A_VALUE(gating::find(Sorter(Plan()).sort({}), "G"));
+RETURNS_A_VALUE(gating::find(std::declval<const std::vector<gating::Population>>(), "G"));
 
 // Whole numbers from 0 to 99, so that many cells are on a line.
 std::vector<float> random_readings(size_t size) {
