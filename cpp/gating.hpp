@@ -8,6 +8,7 @@
 #include <optional>
 #include <stdexcept>
 #include <string>
+#include <utility>
 #include <vector>
 
 #include "gating.h"
@@ -92,6 +93,11 @@ inline const Population &find(const std::vector<Population> &populations, const 
   throw std::out_of_range("no population is named '" + name + "'");
 }
 
+// A temporary's population is copied, since a reference to it would dangle.
+inline Population find(const std::vector<Population> &&populations, const std::string &name) {
+  return find(populations, name);
+}
+
 namespace detail {
 
 inline std::string to_string(const gating_Text &text) { return {text.data, text.data + text.size}; }
@@ -131,20 +137,21 @@ class Heap {
 class Plan {
  public:
   // Add the channels in the order of each cell's readings.
-  Plan &channel(const std::string &name, Scale scale = linear_scale()) {
+  Plan &channel(const std::string &name, Scale scale = linear_scale()) & {
     channels_.push_back({text(name), scale});
     return *this;
   }
 
   // Sets the bleed table. With n channels, shares[i * n + j] is what channel j reads from one unit of
   // channel i's dye, as in an FCS file's $SPILLOVER.
-  Plan &bleed(const Names &channels, const std::vector<double> &shares) {
+  Plan &bleed(const Names &channels, const std::vector<double> &shares) & {
     bleed_ = {texts(channels), list<gating_F64List>(shares)};
     return *this;
   }
 
   // The parent's cells that are in every one of the ranges. The root is named "all".
-  Plan &ranges(const std::string &name, const std::string &parent, const std::vector<Range> &ranges) {
+  Plan &ranges(const std::string &name, const std::string &parent,
+               const std::vector<Range> &ranges) & {
     std::vector<gating_Range> sides;
     for (const Range &each : ranges) sides.push_back({text(each.channel), each.low, each.high});
     add_gate(name, parent, gating_Region_ranges).ranges = list<gating_RangeList>(sides);
@@ -153,7 +160,7 @@ class Plan {
 
   // The parent's cells that are inside an outline, whose corners are corrected values.
   Plan &polygon(const std::string &name, const std::string &parent, const std::string &x_channel,
-                const std::string &y_channel, const std::vector<Point> &corners) {
+                const std::string &y_channel, const std::vector<Point> &corners) & {
     add_gate(name, parent, gating_Region_polygon).polygon = {text(x_channel), text(y_channel),
                                                              list<gating_PointList>(corners)};
     return *this;
@@ -161,25 +168,53 @@ class Plan {
 
   // Makes four populations, such as "name CD4+ CD8-". A cell on a line is on its + side.
   Plan &quadrants(const std::string &name, const std::string &parent, const std::string &x_channel,
-                  const std::string &y_channel, Point center) {
+                  const std::string &y_channel, Point center) & {
     add_gate(name, parent, gating_Region_quadrants).quadrants = {text(x_channel), text(y_channel), center};
     return *this;
   }
 
   // The parent's cells that are in all, any or none of some earlier populations.
-  Plan &all_of(const std::string &name, const std::string &parent, const Names &populations) {
+  Plan &all_of(const std::string &name, const std::string &parent, const Names &populations) & {
     add_gate(name, parent, gating_Region_all_of).all_of = texts(populations);
     return *this;
   }
 
-  Plan &any_of(const std::string &name, const std::string &parent, const Names &populations) {
+  Plan &any_of(const std::string &name, const std::string &parent, const Names &populations) & {
     add_gate(name, parent, gating_Region_any_of).any_of = texts(populations);
     return *this;
   }
 
-  Plan &none_of(const std::string &name, const std::string &parent, const Names &populations) {
+  Plan &none_of(const std::string &name, const std::string &parent, const Names &populations) & {
     add_gate(name, parent, gating_Region_none_of).none_of = texts(populations);
     return *this;
+  }
+
+  // On a temporary, each of those returns the plan itself, since a reference to it would dangle.
+  Plan channel(const std::string &name, Scale scale = linear_scale()) && {
+    return std::move(channel(name, scale));
+  }
+  Plan bleed(const Names &channels, const std::vector<double> &shares) && {
+    return std::move(bleed(channels, shares));
+  }
+  Plan ranges(const std::string &name, const std::string &parent, const std::vector<Range> &sides) && {
+    return std::move(ranges(name, parent, sides));
+  }
+  Plan polygon(const std::string &name, const std::string &parent, const std::string &x_channel,
+               const std::string &y_channel, const std::vector<Point> &corners) && {
+    return std::move(polygon(name, parent, x_channel, y_channel, corners));
+  }
+  Plan quadrants(const std::string &name, const std::string &parent, const std::string &x_channel,
+                 const std::string &y_channel, Point center) && {
+    return std::move(quadrants(name, parent, x_channel, y_channel, center));
+  }
+  Plan all_of(const std::string &name, const std::string &parent, const Names &populations) && {
+    return std::move(all_of(name, parent, populations));
+  }
+  Plan any_of(const std::string &name, const std::string &parent, const Names &populations) && {
+    return std::move(any_of(name, parent, populations));
+  }
+  Plan none_of(const std::string &name, const std::string &parent, const Names &populations) && {
+    return std::move(none_of(name, parent, populations));
   }
 
  private:

@@ -99,6 +99,18 @@ void combinations() {
   EXPECT(tree[3].members[0] == 0b1000 && tree[4].members[0] == 0b1110 && tree[5].members[0] == 0b0001);
 }
 
+void plan_outlives_its_chain() {
+  const auto &plan = two_channels()
+                         .ranges("X", "all", {{"x", 1}})
+                         .polygon("Y", "all", "x", "y", {{0, 1}, {2, 1}, {2, 2}, {0, 2}})
+                         .all_of("both", "all", {"X", "Y"})
+                         .any_of("either", "all", {"X", "Y"})
+                         .none_of("neither", "all", {"X", "Y"});
+  auto tree = Sorter(plan).sort({0, 0, 1, 0, 0, 1, 1, 1});
+  EXPECT(tree[1].members[0] == 0b1010 && tree[2].members[0] == 0b1100);
+  EXPECT(tree[3].members[0] == 0b1000 && tree[4].members[0] == 0b1110 && tree[5].members[0] == 0b0001);
+}
+
 void triangles_share_an_edge() {
   Plan plan = two_channels().polygon("under", "all", "x", "y", {{0, 0}, {100, 0}, {100, 100}});
   plan.polygon("over", "all", "x", "y", {{0, 0}, {100, 100}, {0, 100}});
@@ -193,6 +205,7 @@ int main() {
   population_outlives_its_tree();
   quadrants_add_up();
   combinations();
+  plan_outlives_its_chain();
   triangles_share_an_edge();
   triangles_share_an_edge_on_curved_scales();
   scales();
