@@ -165,6 +165,15 @@ void bleed() {
   EXPECT(twins.kind == gating_PlanProblem_singular_bleed_table);
 }
 
+void plan_is_reused_after_a_move() {
+  Plan plan = two_channels().bleed({"x", "y"}, {1, 0.25, 0, 1});
+  EXPECT(Sorter(std::move(plan)).correct({1000, 250})[1][0] == 0);
+
+  // The next file has no bleed table.
+  plan.channel("x").channel("y");
+  EXPECT(Sorter(std::move(plan)).correct({1000, 250})[1][0] == 250);
+}
+
 void refusals() {
   auto orphan = thrown<gating::BadPlan>([] { Sorter(two_channels().ranges("T", "live", {})); });
   EXPECT(orphan.kind == gating_PlanProblem_unknown_population);
@@ -210,6 +219,7 @@ int main() {
   triangles_share_an_edge_on_curved_scales();
   scales();
   bleed();
+  plan_is_reused_after_a_move();
   refusals();
   threads_share_a_sorter();
   std::puts("The C++ tests passed.");
