@@ -174,6 +174,61 @@ void plan_is_reused_after_a_move() {
   EXPECT(Sorter(std::move(plan)).correct({1000, 250})[1][0] == 250);
 }
 
+// Makes one of the kinds of edit that a plan can have. `name` is for a gate.
+void edit(Plan &plan, int kind, const std::string &name) {
+  switch (kind) {
+    case 0: plan.bleed({"x", "y"}, {1, 0.25, 0, 1}); break;
+    case 1: plan.ranges(name, "all", {{"y", 40}}); break;
+    case 2: plan.polygon(name, "all", "x", "y", {{0, 0}, {100, 0}, {100, 100}}); break;
+    case 3: plan.quadrants(name, "all", "x", "y", {50, 30}); break;
+    case 4: plan.all_of(name, "all", {"all"}); break;
+    case 5: plan.any_of(name, "all", {"all"}); break;
+    default: plan.none_of(name, "all", {"all"});
+  }
+}
+
+// However a plan is copied or moved, it acts like a new one with the same edits. A move takes them all.
+void plans_are_values() {
+  struct Edited {
+    Plan plan = two_channels();
+    std::vector<int> edits;
+  };
+
+  std::mt19937 random(1);
+  auto readings = random_readings(100);
+  Edited pair[2];
+  for (int step = 0; step < 3000; step++) {
+    int at = random() % 2;
+    Edited &one = pair[at], &other = pair[1 - at];
+    switch (random() % 8) {
+      case 0: one = other; break;
+      case 1: one = Edited(); break;
+      case 2:
+        other = std::move(one);
+        one.plan.channel("x").channel("y");
+        break;
+      case 3:
+        other = Edited(std::move(one));
+        one.plan.channel("x").channel("y");
+        break;
+      default:
+        one.edits.push_back(random() % 7);
+        edit(one.plan, one.edits.back(), std::to_string(one.edits.size() - 1));
+    }
+
+    for (const Edited &each : pair) {
+      Plan model = two_channels();
+      for (size_t i = 0; i < each.edits.size(); i++) edit(model, each.edits[i], std::to_string(i));
+      auto tree = Sorter(each.plan).sort(readings), wanted = Sorter(model).sort(readings);
+      EXPECT(tree.size() == wanted.size());
+      for (size_t i = 0; i < tree.size(); i++) {
+        EXPECT(tree[i].name == wanted[i].name && tree[i].members == wanted[i].members);
+        EXPECT(tree[i].medians == wanted[i].medians);
+      }
+    }
+  }
+}
+
 void refusals() {
   auto orphan = thrown<gating::BadPlan>([] { Sorter(two_channels().ranges("T", "live", {})); });
   EXPECT(orphan.kind == gating_PlanProblem_unknown_population);
@@ -219,6 +274,7 @@ int main() {
   triangles_share_an_edge_on_curved_scales();
   scales();
   bleed();
+  plans_are_values();
   plan_is_reused_after_a_move();
   refusals();
   threads_share_a_sorter();
