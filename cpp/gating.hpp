@@ -133,7 +133,8 @@ class Heap {
 
 }  // namespace detail
 
-// Collects channels and gates. Nothing is checked until a Sorter is made from it.
+// Collects channels and gates. Nothing is checked until a Sorter is made from it. A plan that has
+// been moved from is empty.
 class Plan {
  public:
   // Add the channels in the order of each cell's readings.
@@ -145,7 +146,7 @@ class Plan {
   // Sets the bleed table. With n channels, shares[i * n + j] is what channel j reads from one unit of
   // channel i's dye, as in an FCS file's $SPILLOVER.
   Plan &bleed(const Names &channels, const std::vector<double> &shares) & {
-    bleed_ = {texts(channels), list<gating_F64List>(shares)};
+    bleed_.assign(1, {texts(channels), list<gating_F64List>(shares)});
     return *this;
   }
 
@@ -241,8 +242,9 @@ class Plan {
     return list<gating_TextList>(items);
   }
 
+  // These three point into storage_. Each is a vector, so that a move empties them along with it.
   std::vector<gating_Channel> channels_;
-  gating_BleedTable bleed_{};
+  std::vector<gating_BleedTable> bleed_;  // One at most.
   std::vector<gating_Gate> gates_;
   std::vector<std::shared_ptr<void>> storage_;
 };
@@ -253,7 +255,7 @@ class Sorter {
   // Throws BadPlan.
   explicit Sorter(Plan plan) {
     gating_Plan whole{{plan.channels_.data(), plan.channels_.size(), 0},
-                      plan.bleed_,
+                      plan.bleed_.empty() ? gating_BleedTable{} : plan.bleed_[0],
                       {plan.gates_.data(), plan.gates_.size(), 0}};
     auto made = heap_->call(gating_Sorter_new, &whole);
     if (made.kind == gating_SorterOrPlanProblem_failed) heap_->refuse(made.failed);
