@@ -82,6 +82,10 @@ test "a value that isn't finite has no finite position" {
   expect tested.position(F32.infinity()) == F64.infinity()
 }
 
+test "a logicle scale may have zero in its middle" {
+  expect (curve(logicle(262144, 0.3, 4.5, 3.9)).position(0) - 0.5).abs() < 1e-7
+}
+
 test "settings that describe no scale are refused" {
   bad = each(F32(-1), F32.nan(), F32.infinity())
   for scale in [Scale.log(0), :log(bad), :arcsinh(0), :arcsinh(bad)] {
