@@ -86,6 +86,16 @@ test "a logicle scale may have zero in its middle" {
   expect (curve(logicle(262144, 0.3, 4.5, 3.9)).position(0) - 0.5).abs() < 1e-7
 }
 
+type Hundredths = Int where 1 <= it <= 2000
+
+// People write settings in decimals, which 32 bits round, so the limits are worked out in integers.
+test "logicle's settings are accepted just if Gating-ML allows them" (m: Hundredths, pick: u16) {
+  w = each(0, Int(pick) % (m / 2 + 1), m / 2) + each(-1, 0, 1)
+  a = each(-w, 0, m - 2 * w) + each(-1, 0, 1)
+  scale = logicle(262144, F32(w) / 100, F32(m) / 100, F32(a) / 100)
+  expect (Curve.of(scale) is not none) == (0 <= 2 * w <= m and -w <= a <= m - 2 * w)
+}
+
 test "settings that describe no scale are refused" {
   bad = each(F32(-1), F32.nan(), F32.infinity())
   for scale in [Scale.log(0), :log(bad), :arcsinh(0), :arcsinh(bad)] {
