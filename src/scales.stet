@@ -119,7 +119,10 @@ fn Biexponential.logicle(settings: Logicle) -> Biexponential? {
   decades = F64(settings.decades)
   extra = F64(settings.extra_negative_decades)
   if not (is_positive(settings.top) and is_positive(settings.decades)) { return none }
-  if not (0 <= width <= decades / 2 and -width <= extra <= decades - 2 * width) { return none }
+
+  // Settings that are exactly at Gating-ML's limit can pass it by this much when they're rounded.
+  most_extra = decades - 2 * width + decades * F64(F32.epsilon())
+  if not (0 <= width <= decades / 2 and -width <= extra <= most_extra) { return none }
 
   b = (decades + extra) * F64(10).ln()
   d = b * logicle_rate_ratio(width)
