@@ -76,6 +76,14 @@ test "a position leads back to its value" {
   }
 }
 
+test "a position on a linear or a log scale leads back to its value" (value: F32) {
+  if not value.is_finite() { return }
+  linear = curve(:linear)
+  log = curve(:log(0.01))
+  expect linear.value_at(linear.position(value)) == value
+  expect log.value_at(log.position(value)) == value.max_ignoring_nan(0.01)
+}
+
 test "a value that isn't finite has no finite position" {
   tested = curve(scales[each(0..scales.size)])
   expect tested.position(F32.nan()).is_nan()

@@ -59,6 +59,22 @@ test "far corners don't blur an edge" {
   expect inside([(-far, -far), (far, -far), (far, far)], [1, 2, 2, 2, 2, 1, 0, 1e-30]) == [1, 2]
 }
 
+// Corners this far away are where a cross product's rounding first gives the wrong sign.
+type Doublings = Int where 40 <= it <= 70
+
+test "cells beside a long edge are on their exact sides" (slope: (u8, u8), reach: [Doublings; 2]) {
+  // The edge goes through the origin and (run, rise).
+  (run, rise) = (Int(slope.0) + 1, Int(slope.1) + 1)
+  (back, on) = (-F32(2).powi(reach[0]), F32(2).powi(reach[1]))
+  lower = (back * F32(run), back * F32(rise))
+  upper = (on * F32(run), on * F32(rise))
+
+  cells = List.filled_by(300, i => (i / 3 * 37 * run + i % 3 - 1, i / 3 * 37 * rise))
+  readings = cells.flat_map(((x, y)) => [F32(x), F32(y)])
+  expect inside([lower, (upper.0, lower.1), upper], readings)
+    == List.filled_by(300, i => i).filter(i => cells[i].0 * rise >= cells[i].1 * run)
+}
+
 test "a polygon with no area is empty" { expect inside([(0, 0), (3, 3), (7, 7)], grid) == [] }
 
 test "a polygon needs three finite corners" {
