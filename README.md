@@ -43,10 +43,12 @@ Build cpp/demo.cpp the same way to sort a million made-up blood cells, through p
 - The root is named `all`. Names are unique, and a gate comes after those that it names.
 - Readings are 32-bit floats. Gates and medians are in corrected values, the numbers on an axis's labels.
 - A channel's scale is linear, log, arcsinh or logicle. For a plot, `correct` gives the corrected values, `positions` says where to draw them, and `value_at` turns a click back into a value.
+- A log scale draws a cell that's below its floor at the floor. Polygons see it there, but ranges and quadrants use its real value. `positions` also puts a corner that's below the floor at the floor, where the gate doesn't, so draw that one at its log10.
+- Give two neighboring polygons the same corners along a slanted edge that they share. Otherwise rounding can put a cell that's on it in both, or in neither.
 - The bleed table has a row for each dye, in fractions, as an FCS file's `$SPILLOVER` does.
 - Counts and medians are of one batch. Several threads may share a Sorter.
 
-On four cores, the demo's million cells, with 8 channels and 11 populations, take about 40 ms. With 30 channels and 49 populations they take about 450 ms, and ten million take 4.4 s. A call needs about as much memory again as its readings. `gating_limit_threads(n)` limits the cores.
+On four cores, the demo's million cells, with 8 channels and 11 populations, take about 40 ms. With 30 channels and 49 populations they take about 450 ms, and ten million take 4.4 s. `sort` needs about as much memory again as its readings. `correct` needs twice that, and so can `sort` if there are few channels and most values are tied. `gating_limit_threads(n)` limits the cores for the thread that calls it.
 
 ## What's proved
 For any plan and batch that give a result (proofs/laws.stet). A cell's values are those that `correct` returns.
@@ -72,8 +74,8 @@ If either of the last two ever failed, the call would throw `gating::Stopped`.
 
 ## What's only tested
 - That a good plan or batch is accepted, which others are refused and why, and that a call doesn't panic.
-- The scales' formulas, and that two polygons with a shared edge neither share a cell nor lose one, on straight and curved scales.
+- The scales' formulas, and that two polygons with the same corners along a shared edge neither share a cell nor lose one, on straight and curved scales.
 - How near corrected values are to the true dyes, and which tables are too near to singular, on panels of up to 40 dyes.
-- The C++ header, and several threads sharing a Sorter.
+- The C++ header, including that it reads no freed memory, and several threads sharing a Sorter.
 
 Random plans, with all four scales, are compared with a plain version that takes one cell at a time, and small tables' refusals with exact determinants. The tests use made-up cells, and not files from a real instrument.
