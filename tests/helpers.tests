@@ -3,6 +3,7 @@
 import ../gating { Sorter }
 import ../src/cell_sets
 import ../src/plans { Channel, Gate, Plan, Point, Polygon, Quadrants, Range }
+import ../src/scales { Scale }
 import ../src/trees { Population }
 
 pub const infinity = F32.infinity()
@@ -27,6 +28,11 @@ pub fn polygon(name: Str, parent: Str, corners: [(F32, F32)]) -> Gate {
 pub fn quadrants(name: Str, parent: Str, x: F32, y: F32) -> Gate {
   lines = Quadrants { x_channel: "x", y_channel: "y", center: Point { x, y } }
   Gate { name, parent, region: :quadrants(lines) }
+}
+
+pub fn sorter_on(x: Scale, y: Scale, gates: [Gate]) -> Sorter {
+  channels = [Channel { name: "x", scale: x }, Channel { name: "y", scale: y }]
+  Sorter.new(Plan { channels, gates })
 }
 
 pub fn sort(gates: [Gate], readings: [F32]) -> List<Population> {

@@ -2,9 +2,8 @@
 
 import random { Rng }
 import ../gating { Sorter }
-import ../src/plans { Channel, Gate, Plan }
 import ../src/scales { Logicle, Scale }
-import ./helpers { cells_of, infinity, polygon }
+import ./helpers { cells_of, infinity, polygon, sorter_on }
 
 const curved: List<Scale> = [
   :log(1),
@@ -16,11 +15,6 @@ const highest = F32(200_000)
 
 fn lowest_on(scale: Scale) -> F32 {
   if scale is :log(floor) { floor } else { -900 }
-}
-
-fn sorter_on(x: Scale, y: Scale, gates: [Gate]) -> Sorter {
-  channels = [Channel { name: "x", scale: x }, Channel { name: "y", scale: y }]
-  Sorter.new(Plan { channels, gates })
 }
 
 // Returns the value that is drawn some share of the way from one value to another.

@@ -1,0 +1,71 @@
+// Gates on a log scale, which draws the cells that are below its floor at the floor.
+
+import ../gating { Sorter }
+import ../src/plans { BleedTable, Channel, Gate, Plan }
+import ../src/scales { Scale }
+import ../src/trees { Population }
+import ./helpers { cells_of, infinity, polygon, quadrants, range, sorter_on }
+
+// With a floor of 10 on x, the first three cells are drawn in one place.
+const piled: List<F32> = [-30, 1, 2, 1, 10, 1, 50, 1, 100, 1]
+
+// Returns the gate's populations.
+fn sort_piled(gate: Gate) -> List<Population> {
+  copy sorter_on(:log(10), :linear, [gate]).sort(piled)[1..]
+}
+
+test "a gate that starts at or below the floor has the cells that are piled on it" {
+  taken = sort_piled(
+    each(
+      range("G", "all", "x", 10, 100),
+      range("G", "all", "x", 5, 100),
+      polygon("G", "all", [(10, 0), (100, 0), (100, 2), (10, 2)]),
+    )
+  )[0]
+  expect cells_of(taken) == [0, 1, 2, 3]
+  expect taken.medians == [6, 1]
+}
+
+test "cells below the floor keep their real values" {
+  expect sorter_on(:log(10), :linear, []).correct(piled)[0] == [-30, 2, 10, 50, 100]
+}
+
+test "a range that ends at or below the floor is empty" {
+  (low, high) = each((-infinity, F32(10)), (F32(-100), F32(5)))
+  taken = sort_piled(range("G", "all", "x", low, high))[0]
+  expect cells_of(taken) == []
+  expect taken.medians == [none, none]
+}
+
+test "a range that ends just above the floor has the whole pile" {
+  taken = sort_piled(range("G", "all", "x", -infinity, 10.5))[0]
+  expect cells_of(taken) == [0, 1, 2]
+  expect taken.medians == [2, 1]
+}
+
+test "a quadrant line at or below the floor has every cell on its + side" {
+  expect sort_piled(quadrants("Q", "all", each(F32(10), -5), 0)).map(cells_of)
+    == [[], [], [], [0, 1, 2, 3, 4]]
+  expect sort_piled(quadrants("Q", "all", 50, 0)).map(cells_of) == [[], [], [0, 1, 2], [3, 4]]
+}
+
+test "a bad range or center is refused, even below the floor" {
+  expect sort_piled(range("G", "all", "x", 5, 2)) fails :bad_range("G")
+  expect sort_piled(quadrants("Q", "all", -infinity, 0)) fails :bad_point("Q")
+}
+
+fn sorter_with_bleed(scale: Scale) -> Sorter {
+  Sorter.new(Plan {
+    channels: [Channel { name: "x", scale }, Channel { name: "y" }],
+    bleed: BleedTable { channels: ["x", "y"], shares: [1, 0, 0.5, 1] },
+    gates: [range("G", "all", "x", 10, 100)],
+  })
+}
+
+test "a cell that's corrected to below the floor is seen at the floor" {
+  sorter = sorter_with_bleed(:log(10))
+  expect sorter.correct([40, 100]) == [[-10], [100]]
+  expect cells_of(sorter.sort([40, 100])[1]) == [0]
+  expect sorter.sort([40, 100])[1].medians == [-10, 100]
+  expect cells_of(sorter_with_bleed(:arcsinh(150)).sort([40, 100])[1]) == []
+}
