@@ -52,6 +52,13 @@ spec fn Analysis.value(self, plan: Plan, channel: [u8], cell: Int) -> F32 {
   column.get(cell) else F32.nan()
 }
 
+// The value that a cell is drawn at, which is a log scale's floor if its own is below that.
+spec fn Analysis.seen(self, plan: Plan, channel: [u8], cell: Int) -> F32 {
+  value = @value(plan, channel, cell)
+  found = plan.channels.get(plans.place_of(plan.channel_names(), channel)) else return value
+  if found.scale is :log(floor) and value < floor { floor } else { value }
+}
+
 // The population that has this name has the cell.
 spec fn Analysis.is_in(self, population: [u8], cell: Int) -> Bool {
   any each in @tree {
@@ -71,7 +78,7 @@ spec fn Analysis.obeys(self, plan: Plan, gate: plans.Gate, cell: Int) -> Bool {
   is_in_parent = @is_in(gate.parent, cell)
   is_in_region = match gate.region {
     :ranges(ranges) => every range in ranges {
-      range.low <= @value(plan, range.channel, cell) < range.high
+      range.low <= @seen(plan, range.channel, cell) < range.high
     }
     :polygon(shape) => polygons.is_inside(
       shape.corners,
@@ -84,8 +91,8 @@ spec fn Analysis.obeys(self, plan: Plan, gate: plans.Gate, cell: Int) -> Bool {
     :any_of(names) => any name in names { @is_in(name, cell) }
     :none_of(names) => every name in names { not @is_in(name, cell) }
     :quadrants(lines) => {
-      is_right = lines.center.x <= @value(plan, lines.x_channel, cell)
-      is_above = lines.center.y <= @value(plan, lines.y_channel, cell)
+      is_right = lines.center.x <= @seen(plan, lines.x_channel, cell)
+      is_above = lines.center.y <= @seen(plan, lines.y_channel, cell)
       (x, y) = (gate.name + " " + lines.x_channel, " " + lines.y_channel)
       return @is_in(x + "-" + y + "-", cell) == (is_in_parent and not is_right and not is_above)
         and @is_in(x + "+" + y + "-", cell) == (is_in_parent and is_right and not is_above)
@@ -95,6 +102,32 @@ spec fn Analysis.obeys(self, plan: Plan, gate: plans.Gate, cell: Int) -> Bool {
   }
 
   @is_in(gate.name, cell) == (is_in_parent and is_in_region)
+}
+
+// A check on `obeys` that doesn't follow its steps. On any scales, a box that's given as two ranges
+// loses none of the cells that it has as a polygon.
+pub proof fn ranges_lose_no_cell_of_a_box(
+  analysis: Analysis,
+  plan: Plan,
+  as_ranges: plans.Gate,
+  as_polygon: plans.Gate,
+  cell: Int,
+) {
+  require analysis.obeys(plan, as_ranges, cell), analysis.obeys(plan, as_polygon, cell)
+  require as_ranges.parent == as_polygon.parent
+  require as_ranges.region is :ranges([x, y])
+    and as_polygon.region is :polygon(shape)
+    and plan.channel_names().has(x.channel)
+    and plan.channel_names().has(y.channel)
+    and shape.x_channel == x.channel
+    and shape.y_channel == y.channel
+    and every corner in shape.corners {
+      x.low <= corner.x <= x.high and y.low <= corner.y <= y.high
+    }
+
+  require every channel in plan.channels { Curve.of(channel.scale) is not none }
+
+  claim if analysis.is_in(as_polygon.name, cell) { analysis.is_in(as_ranges.name, cell) }
 }
 
 // A population's count and medians are of the cells that it lists, whose values `correct` gives.

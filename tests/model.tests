@@ -61,14 +61,14 @@ fn drawn_at(channel: Str, value: F32) -> F64 {
   }
 }
 
-fn cell_drawn_at(cell: Cell, channel: Str) -> F64 {
-  value = cell[channel]
-  drawn_at(channel, if channel == "d" and value < 1 { 1 } else { value })
+// Every kind of gate sees a cell that is below the log scale's floor as being at the floor.
+fn seen(cell: Cell, channel: Str) -> F32 {
+  if channel == "d" and cell[channel] < 1 { 1 } else { cell[channel] }
 }
 
 fn is_in_polygon(cell: Cell, shape: Polygon) -> Bool {
-  x = cell_drawn_at(cell, shape.x_channel)
-  y = cell_drawn_at(cell, shape.y_channel)
+  x = drawn_at(shape.x_channel, seen(cell, shape.x_channel))
+  y = drawn_at(shape.y_channel, seen(cell, shape.y_channel))
   corners =
     shape.corners.map(at => (drawn_at(shape.x_channel, at.x), drawn_at(shape.y_channel, at.y)))
   var is_inside = false
@@ -85,14 +85,14 @@ fn is_in_polygon(cell: Cell, shape: Polygon) -> Bool {
 // Returns the name of the gate's population that takes a cell of its parent, if any does.
 fn destination(gate: Gate, number: Int, cell: Cell, earlier: Map<Text, Expected>) -> Text? {
   passes = match gate.region {
-    :ranges(ranges) => ranges.all(each => each.low <= cell[each.channel] < each.high)
+    :ranges(ranges) => ranges.all(each => each.low <= seen(cell, each.channel) < each.high)
     :polygon(shape) => is_in_polygon(cell, shape)
     :all_of(others) => others.all(name => earlier[name].cells.has(number))
     :any_of(others) => others.any(name => earlier[name].cells.has(number))
     :none_of(others) => others.all(name => not earlier[name].cells.has(number))
     :quadrants(lines) => {
-      x = if cell[lines.x_channel] < lines.center.x { "-" } else { "+" }
-      y = if cell[lines.y_channel] < lines.center.y { "-" } else { "+" }
+      x = if seen(cell, lines.x_channel) < lines.center.x { "-" } else { "+" }
+      y = if seen(cell, lines.y_channel) < lines.center.y { "-" } else { "+" }
       return "{gate.name} {lines.x_channel}{x} {lines.y_channel}{y}"
     }
   }
