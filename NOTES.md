@@ -6,9 +6,8 @@ SPEC.md is a brief, so these were decided here. Each would change a count if it 
 - **Are gates given in readings or in plot positions?** In corrected readings, the numbers on an axis's labels. So a scale changes only what a polygon's slanted edges enclose.
 - **When can't a bleed table be inverted?** When it has no inverse, and also when it is so near to having none that the rounding of a 32-bit reading could outweigh the corrected value.
 - **What becomes of a reading that is NaN or infinite?** Its batch is refused, since dropping the cell would change the counts silently.
-- **Should ranges and quadrants see a cell that is below a log scale's floor where it's drawn?** They use its real value, and polygons use the floor, which is an exception to rule 4. With a floor of 10, a range from 5 to 100 leaves out a cell at 2, though it's drawn inside. The same box as a polygon takes it, and shares it with a range that ends at 5. The alternative is for every gate to use the floor, and then no range could tell the cells below it apart.
 - **Should a polygon's corner be allowed below a log scale's floor?** It is, and the gate uses its real place. But `positions` puts it at the floor, so slanted edges that are drawn from there aren't the gate's. The alternatives are to move such a corner to the floor, to refuse it, or to add a call that places corners.
-- **Must a cell that is exactly on a slanted edge go to the right on a curved scale too?** There it goes by its rounded position, which is another exception to rule 4. On log scales, 6 of the 989 whole-number cells on the edge from (10, 20) to (1000, 2000) go left. Neighbors agree if both have the edge's two corners, but if just one has a corner at (20, 40) too, 837 of those cells are in both. The alternative is exact arithmetic on the scales' curves.
+- **Must a cell that is exactly on a slanted edge go to the right on a curved scale too?** There it goes by its rounded position, which is an exception to rule 4. On log scales, 6 of the 989 whole-number cells on the edge from (10, 20) to (1000, 2000) go left. Neighbors agree if both have the edge's two corners, but if just one has a corner at (20, 40) too, 837 of those cells are in both. The alternative is exact arithmetic on the scales' curves.
 
 ## What must always hold
 1. A cell belongs to a gate only if it belongs to that gate's parent.
@@ -17,6 +16,7 @@ SPEC.md is a brief, so these were decided here. Each would change a count if it 
 4. A gate holds the cells that I see inside it on my plot, and two gates that share an edge neither share a cell nor lose one.
 5. A population's count and medians describe exactly the cells that are listed as its members.
 6. A cell's populations don't depend on which other cells are in its batch, or on how many cores I have.
+7. A box holds the same cells whether I give it as ranges or as a polygon, also at and below a log scale's floor.
 
 ## Other rules
 - A plan is refused if it has no channels, two channels with one name, a range that is backwards, a NaN anywhere, an infinite corner or center, or a polygon with fewer than three corners.
@@ -24,7 +24,7 @@ SPEC.md is a brief, so these were decided here. Each would change a count if it 
 - A part of a plot that a polygon's outline goes around twice is outside it.
 - `all_of`, `none_of` and `ranges` with an empty list take the whole parent, and `any_of` takes nothing.
 - A quadrant gate G on X and Y makes "G X- Y-", "G X+ Y-", "G X- Y+" and "G X+ Y+", in that order. G itself isn't a population, so another gate may have that name.
-- On a log scale, a polygon sees a cell that is below the floor as being at the floor, where it's drawn. Ranges, quadrants and medians use its real value. A polygon's corner may be below the floor, but must be above zero.
+- On a log scale, a polygon's corner may be below the floor, but must be above zero. A range's end or a quadrant's center may also be zero or less.
 - A log scale's floor and an arcsinh cofactor must be positive and finite. A logicle scale's settings must be in Gating-ML's ranges, give or take their rounding to 32 bits, and not have so many decades (hundreds) that they overflow.
 - A channel that the bleed table doesn't list isn't corrected, and no channel may be listed twice. The table's diagonal needn't be 1, so a table in percent gives values that are 100 times too small.
 - Corrected values are rounded to 32 bits before gates see them, and may be negative. A batch is refused if one overflows, or if its readings end partway through a cell.

@@ -43,7 +43,9 @@ Build cpp/demo.cpp the same way to sort a million made-up blood cells, through p
 - The root is named `all`. Names are unique, and a gate comes after those that it names.
 - Readings are 32-bit floats. Gates and medians are in corrected values, the numbers on an axis's labels.
 - A channel's scale is linear, log, arcsinh or logicle. For a plot, `correct` gives the corrected values, `positions` says where to draw them, and `value_at` turns a click back into a value.
-- A log scale draws a cell that's below its floor at the floor. Polygons see it there, but ranges and quadrants use its real value. `positions` also puts a corner that's below the floor at the floor, where the gate doesn't, so draw that one at its log10.
+- A log scale draws a cell that's below its floor at the floor, and every kind of gate sees it there. So a range that ends at or below the floor is empty, and a quadrant line at or below it has every cell on its + side. Medians and `correct` give real values.
+- Gates can't tell the cells below a floor apart, from one another or from those at it. If you need that, give the channel an arcsinh or logicle scale, which has a place for zero and negative values. A lower floor will do if the cells are above zero.
+- `positions` puts a corner that's below the floor at the floor, where the gate doesn't, so draw that one at its log10.
 - Give two neighboring polygons the same corners along a slanted edge that they share. Otherwise rounding can put a cell that's on it in both, or in neither.
 - The bleed table has a row for each dye, in fractions, as an FCS file's `$SPILLOVER` does.
 - Counts and medians are of one batch. Several threads may share a Sorter.
@@ -51,12 +53,12 @@ Build cpp/demo.cpp the same way to sort a million made-up blood cells, through p
 On four cores, the demo's million cells, with 8 channels and 11 populations, take about 40 ms. With 30 channels and 49 populations they take about 450 ms, and ten million take 4.4 s. `sort` needs about as much memory again as its readings. `correct` needs twice that, and so can `sort` if there are few channels and most values are tied. `gating_limit_threads(n)` limits the cores for the thread that calls it.
 
 ## What's proved
-For any plan and batch that give a result (proofs/laws.stet). A cell's values are those that `correct` returns.
+For any plan and batch that give a result (proofs/laws.stet). A cell's values are those that `correct` returns, and gates see one that's below a log scale's floor at the floor.
 - The root's members are exactly the batch's cells, and no two populations share a name.
 - A population has a cell only if the parent that its gate names has it too.
 - A range gate or a combination takes exactly the parent's cells that the table above says.
 - Each of a parent's cells is in exactly one of its four quadrants, the one whose name has the cell's signs, and their counts add up to the parent's.
-- A polygon takes exactly the parent's cells that are within its corners' span, and whose ray to the right crosses an odd number of its sides. Where a scale draws a value, and which side of a slanted edge that is on, are only tested. On linear scales, a rectangle that's drawn as a polygon takes the same cells as two ranges, for values up to 10^20.
+- A polygon takes exactly the parent's cells that are within its corners' span, and whose ray to the right crosses an odd number of its sides. Where a scale draws a value, and which side of a slanted edge that is on, are only tested. On linear scales, a rectangle that's drawn as a polygon takes the same cells as two ranges, for values up to 10^20. On any scales, the ranges lose none of the polygon's cells. That they take no others on a curved scale is only tested.
 - A population's count is the number of its members, and its medians are the middle of just their values, given the second check below.
 - A cell's values are its own readings times the inverse that passed the first check below, summed in 64 bits and rounded to 32. A channel that the table leaves out keeps its readings.
 - So a cell's populations don't depend on the rest of its batch. The prover takes it as given that several cores give the same result as one.

@@ -61,7 +61,7 @@ export fn Sorter.sort(self, readings: [F32]) -> List<Population> fails BatchProb
   trees.grow(@steps, Batch.new(readings, @curves.size, @correction), @curves)
 }
 
-// Returns the values that the gates see in a batch, as a list for each channel, ready to plot.
+// Returns a batch's corrected values, as a list for each channel, ready to plot.
 export fn Sorter.correct(self, readings: [F32]) -> List<List<F32>> fails BatchProblem {
   claim if succeeds {
     Batch.new(readings, @curves.size, @correction) returns batch and batch.has_columns(result)

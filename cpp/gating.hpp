@@ -55,7 +55,7 @@ using Scale = gating_Scale;
 
 inline Scale linear_scale() { return detail::of_kind<Scale>(gating_Scale_linear); }
 
-// A cell below the floor is drawn at the floor.
+// A cell below the floor is drawn at the floor, and every gate sees it there.
 inline Scale log_scale(float floor) {
   auto scale = detail::of_kind<Scale>(gating_Scale_log);
   scale.log = floor;
@@ -282,7 +282,7 @@ class Sorter {
     return sort(readings.data(), readings.size());
   }
 
-  // Returns the values that the gates see, as a list for each channel. Throws BadBatch.
+  // Returns the corrected values, as a list for each channel. Throws BadBatch.
   std::vector<std::vector<float>> correct(const float *readings, size_t size) const {
     detail::Heap heap;
     auto corrected = heap.call(gating_Sorter_correct, &sorter_, gating_F32Slice{readings, size});

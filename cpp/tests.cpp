@@ -155,6 +155,16 @@ void scales() {
   EXPECT(thrown<gating::BadPlan>([&] { Sorter{plan}; }).kind == gating_PlanProblem_bad_scale);
 }
 
+void gates_see_cells_at_the_floor() {
+  Plan plan = Plan().channel("x", gating::log_scale(10)).channel("y");
+  plan.ranges("ranges", "all", {{"x", 10, 100}, {"y", 0, 2}});
+  plan.polygon("polygon", "all", "x", "y", {{10, 0}, {100, 0}, {100, 2}, {10, 2}});
+  plan.quadrants("Q", "all", "x", "y", {10, 0});
+  auto tree = Sorter(plan).sort({-30, 1, 2, 1, 10, 1, 50, 1, 100, 1});
+  EXPECT(tree[1].members[0] == 0b01111 && tree[2].members[0] == 0b01111 && tree[1].medians[0] == 6);
+  EXPECT(gating::find(tree, "Q x+ y+").count == 5);
+}
+
 void bleed() {
   Sorter sorter(two_channels().bleed({"x", "y"}, {1, 0.25, 0, 1}).ranges("Y", "all", {{"y", 100}}));
   std::vector<float> readings{1000, 250, 1000, 350};
@@ -273,6 +283,7 @@ int main() {
   triangles_share_an_edge();
   triangles_share_an_edge_on_curved_scales();
   scales();
+  gates_see_cells_at_the_floor();
   bleed();
   plans_are_values();
   plan_is_reused_after_a_move();

@@ -111,7 +111,8 @@ proof fn split_is_obeyed(
   names: [Text],
   cell: Int,
 ) {
-  require batch.channel_count == plan.channels.size
+  require curves.size == plan.channels.size, batch.channel_count == plan.channels.size
+  require every i, curve in curves { identical(Curve.of(plan.channels[i].scale), some(curve)) }
   require batch.has_columns(analysis.columns), 0 <= cell < batch.cell_count
   require steps.Action.split(split).matches(gate, plan.channel_names(), names, curves)
   require every k in 0..4 {

@@ -51,6 +51,7 @@ pub type Region =
   | none_of(List<Text>)
 
 // Picks out the cells of the population named `parent` whose corrected values are in a region.
+// Every kind of region sees a cell that's below a log scale's floor as being at the floor.
 pub data Gate { name: Text, parent: Text, region: Region }
 
 // The channels are in the order of each cell's readings. A gate comes after those that it names.

@@ -141,8 +141,7 @@ fn Axis.spanning(channel: Size, curve: Curve, values: [F32]) -> Axis {
       }
     }
 
-    // No cell is drawn below the floor, so each is on the high side of a corner that's there.
-    end = if corner <= curve.floor() { -F32.infinity() } else { corner }
+    end = curve.threshold(corner)
     if end < low { low = end }
     if end > high { high = end }
   }

@@ -70,6 +70,12 @@ pub fn Curve.floor(self) -> F32 {
   if self is :log(floor) { floor } else { -F32.infinity() }
 }
 
+// Returns the least value that a cell needs to be on the high side of a gate's line. No cell is
+// drawn below the floor, so each is on the high side of a line that's at or below it.
+pub fn Curve.threshold(self, line: F32) -> F32 {
+  if line <= @floor() { -F32.infinity() } else { line }
+}
+
 // An offset is a position less zero's. Polygons use these, since adding zero's position would round
 // the values that are nearest to zero all to one place.
 pub fn Curve.cell_offsets(self, values: [F32]) -> List<F64> {

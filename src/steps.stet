@@ -3,9 +3,10 @@
 import ./plans {
   Gate, Plan, PlanProblem, Point, Polygon, Quadrants, Range, Reference, has_places, place_of,
 }
-import ./polygons { Outline }
+import ./polygons { Outline, curve_of }
 import ./scales { Curve }
 
+// The ends are thresholds, so that a cell's real value can be compared with them.
 pub data Interval { channel: Size, low: F32, high: F32 }
 
 pub type Test =
@@ -15,7 +16,7 @@ pub type Test =
   | any_of(List<Size>)
   | none_of(List<Size>)
 
-// The names are in the order of plans.Region's quadrants.
+// The names are in the order of plans.Region's quadrants. The center is a pair of thresholds.
 pub data Split { names: [Text; 4], x_channel: Size, y_channel: Size, center: Point }
 
 pub type Action = keep(Text, Test) | split(Split)
@@ -78,8 +79,14 @@ pub spec fn Action.matches(
       and intervals.size == ranges.size
       and every i, range in ranges {
         is_at(channels, intervals[i].channel, range.channel)
-          and identical(intervals[i].low, range.low)
-          and identical(intervals[i].high, range.high)
+          and identical(
+            intervals[i].low,
+            curve_of(curves, intervals[i].channel).threshold(range.low),
+          )
+          and identical(
+            intervals[i].high,
+            curve_of(curves, intervals[i].channel).threshold(range.high),
+          )
       }
     :polygon(shape) => self is :keep(_, :polygon(outline))
       and channels.has(shape.x_channel)
@@ -93,7 +100,8 @@ pub spec fn Action.matches(
     :quadrants(lines) => self is :split(split)
       and is_at(channels, split.x_channel, lines.x_channel)
       and is_at(channels, split.y_channel, lines.y_channel)
-      and identical(split.center, lines.center)
+      and identical(split.center.x, curve_of(curves, split.x_channel).threshold(lines.center.x))
+      and identical(split.center.y, curve_of(curves, split.y_channel).threshold(lines.center.y))
       and every i in 0..4 { split.names[i] == quadrant_name(gate.name, lines, i) }
     :all_of(names) => self is :keep(_, :all_of(operands)) and are_at(earlier, operands, names)
     :any_of(names) => self is :keep(_, :any_of(operands)) and are_at(earlier, operands, names)
@@ -124,7 +132,7 @@ type Names { channels: Map<Text, Size>, populations: Map<Text, Size> }
 
 pub fn compile(plan: Plan, channels: Map<Text, Size>, curves: [Curve]) -> List<Step>
     fails PlanProblem {
-  proved require has_places(channels, plan.channel_names())
+  proved require has_places(channels, plan.channel_names()), curves.size == channels.size
 
   claim if succeeds {
     follow_gates(result, plan.gates) and match_regions(result, plan, curves)
@@ -180,6 +188,7 @@ fn Names.channel(self, gate: Gate, name: Str) -> Size {
 fn Names.compile_region(self, gate: Gate, curves: [Curve]) -> Action {
   proved require has_places(@channels, @channels.keys()),
     has_places(@populations, @populations.keys())
+  proved require curves.size == @channels.size
 
   claim if succeeds {
     result.matches(gate, @channels.keys(), @populations.keys(), curves)
@@ -193,20 +202,22 @@ fn Names.compile_region(self, gate: Gate, curves: [Curve]) -> Action {
 
   match gate.region {
     :ranges(ranges) =>
-      :keep(gate.name, :intervals(ranges.map(range => @compile_range(gate, range))))
+      :keep(gate.name, :intervals(ranges.map(range => @compile_range(gate, range, curves))))
     :polygon(polygon) => :keep(gate.name, :polygon(@compile_polygon(gate, polygon, curves)))
-    :quadrants(quadrants) => :split(@compile_quadrants(gate, quadrants))
+    :quadrants(quadrants) => :split(@compile_quadrants(gate, quadrants, curves))
     :all_of(names) => :keep(gate.name, :all_of(@operands(gate, names)))
     :any_of(names) => :keep(gate.name, :any_of(@operands(gate, names)))
     :none_of(names) => :keep(gate.name, :none_of(@operands(gate, names)))
   }
 }
 
-fn Names.compile_range(self, gate: Gate, range: Range) -> Interval {
+fn Names.compile_range(self, gate: Gate, range: Range, curves: [Curve]) -> Interval {
   // This is also false if either end is NaN.
   is_in_order = range.low <= range.high
   if not is_in_order { fail PlanProblem.bad_range(gate.name) }
-  Interval { channel: @channel(gate, range.channel), low: range.low, high: range.high }
+  channel = @channel(gate, range.channel)
+  curve = curves[channel]
+  Interval { channel, low: curve.threshold(range.low), high: curve.threshold(range.high) }
 }
 
 fn Names.compile_polygon(self, gate: Gate, polygon: Polygon, curves: [Curve]) -> Outline {
@@ -216,15 +227,20 @@ fn Names.compile_polygon(self, gate: Gate, polygon: Polygon, curves: [Curve]) ->
   Outline.of(x, y, polygon.corners, curves) else fail PlanProblem.bad_point(gate.name)
 }
 
-fn Names.compile_quadrants(self, gate: Gate, quadrants: Quadrants) -> Split {
+fn Names.compile_quadrants(self, gate: Gate, quadrants: Quadrants, curves: [Curve]) -> Split {
   Quadrants { x_channel: x, y_channel: y, center } = quadrants
   if not (center.x.is_finite() and center.y.is_finite()) { fail PlanProblem.bad_point(gate.name) }
 
   name = gate.name
+  x_channel = @channel(gate, x)
+  y_channel = @channel(gate, y)
   Split {
     names: ["{name} {x}- {y}-", "{name} {x}+ {y}-", "{name} {x}- {y}+", "{name} {x}+ {y}+"],
-    x_channel: @channel(gate, x),
-    y_channel: @channel(gate, y),
-    center,
+    x_channel,
+    y_channel,
+    center: Point {
+      x: curves[x_channel].threshold(center.x),
+      y: curves[y_channel].threshold(center.y),
+    },
   }
 }
