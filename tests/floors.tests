@@ -54,6 +54,15 @@ test "a bad range or center is refused, even below the floor" {
   expect sort_piled(quadrants("Q", "all", -infinity, 0)) fails :bad_point("Q")
 }
 
+test "a polygon's corner that's below the floor is drawn where its gate has it" {
+  sorter = sorter_on(:log(10), :linear, [polygon("P", "all", [(1, 0), (100, 0), (100, 10)])])
+  expect sorter.value_at(0, 0) == 1
+
+  // The slanted edge is 5 high at the floor, as it rises from position 0 to position 2.
+  expect cells_of(sorter.sort([10, 4, -30, 4, 10, 6])[1]) == [0, 1]
+  expect sorter.positions(0, [1, 100, 100]) == [0, 2, 2]
+}
+
 fn sorter_with_bleed(scale: Scale) -> Sorter {
   Sorter.new(Plan {
     channels: [Channel { name: "x", scale }, Channel { name: "y" }],
