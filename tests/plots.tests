@@ -1,5 +1,6 @@
 // Compares each kind of gate with what a host's plot shows, on every kind of scale.
 
+import ../gating { Sorter }
 import ../src/scales { Logicle, Scale }
 import ./helpers { cells_of, infinity, polygon, quadrants, range, sorter_on }
 
@@ -46,5 +47,72 @@ test "a box has the same cells as ranges, as a polygon and between quadrants" (
     expect sorter_on(x_scale, y_scale, [box]) fails :bad_point("P")
   } else {
     expect cells_of(sorter_on(x_scale, y_scale, [box]).sort(grid)[1]) == cells_of(tree[2])
+  }
+}
+
+// A place on the plot.
+data Spot { x: F64, y: F64 }
+
+// Returns where a host draws each cell of the grid.
+fn draw_grid(sorter: Sorter) -> List<Spot> {
+  ys = sorter.positions(1, marks)
+  sorter.positions(0, marks).flat_map(x => ys.map(y => Spot { x, y }))
+}
+
+// Returns where a host draws one of a gate's points.
+fn draw_corner(sorter: Sorter, x: F32, y: F32) -> Spot {
+  Spot { x: sorter.positions(0, [x])[0], y: sorter.positions(1, [y])[0] }
+}
+
+// Returns none for a cell that's on a slanted edge, to within the positions' rounding.
+fn looks_inside(outline: [Spot], cell: Spot) -> Bool? {
+  var is_inside = false
+  for i, from in outline {
+    to = outline[(i + 1) % outline.size]
+    if (from.y > cell.y) == (to.y > cell.y) { continue }
+    slope = (to.x - from.x) / (to.y - from.y)
+    edge_x = from.x + slope * (cell.y - from.y)
+    blur = 1e-14 * (from.x.abs() + to.x.abs() + slope.abs() * (from.y.abs() + to.y.abs()))
+    if slope != 0 and (cell.x - edge_x).abs() <= blur { return none }
+    if cell.x < edge_x { is_inside = not is_inside }
+  }
+
+  is_inside
+}
+
+// A log scale has no place for a polygon's corner at zero or less.
+fn corner_at(scale: Scale, mark: Mark) -> F32 {
+  places = marks.filter(value => value > 0 or scale is not :log(_))
+  places[mark % places.size]
+}
+
+test "a polygon has the cells that are drawn inside its outline" (
+  on: [Axis; 2],
+  first: [(Mark, Mark); 3],
+  more: List<(Mark, Mark)>,
+) {
+  (x_scale, y_scale) = (axes[on[0]], axes[on[1]])
+  corners = (first[..] + more).map(((x, y)) => (corner_at(x_scale, x), corner_at(y_scale, y)))
+  sorter = sorter_on(x_scale, y_scale, [polygon("P", "all", corners)])
+  outline = corners.map(((x, y)) => draw_corner(sorter, x, y))
+  taken = cells_of(sorter.sort(grid)[1])
+  for cell, spot in draw_grid(sorter) {
+    if looks_inside(outline, spot) is some(is_inside) { expect taken.has(cell) == is_inside }
+  }
+}
+
+test "ranges and quadrants have the cells that are drawn between their lines" (
+  on: [Axis; 2],
+  sides: [Mark; 3],
+) {
+  (left, right) = ends_at(sides[0], sides[1])
+  bottom = marks[sides[2]]
+  gates = [range("X", "all", "x", left, right), quadrants("Q", "all", left, bottom)]
+  sorter = sorter_on(axes[on[0]], axes[on[1]], gates)
+  (center, end) = (draw_corner(sorter, left, bottom), draw_corner(sorter, right, bottom))
+  taken = sorter.sort(grid).map(cells_of)
+  for cell, spot in draw_grid(sorter) {
+    expect taken[1].has(cell) == (center.x <= spot.x < end.x)
+    expect taken[2 + Int(center.x <= spot.x) + 2 * Int(center.y <= spot.y)].has(cell)
   }
 }
