@@ -6,7 +6,6 @@ SPEC.md is a brief, so these were decided here. Each would change a count if it 
 - **Are gates given in readings or in plot positions?** In corrected readings, the numbers on an axis's labels. So a scale changes only what a polygon's slanted edges enclose.
 - **When can't a bleed table be inverted?** When it has no inverse, and also when it is so near to having none that the rounding of a 32-bit reading could outweigh the corrected value.
 - **What becomes of a reading that is NaN or infinite?** Its batch is refused, since dropping the cell would change the counts silently.
-- **Should a polygon's corner be allowed below a log scale's floor?** It is, and the gate uses its real place. But `positions` puts it at the floor, so slanted edges that are drawn from there aren't the gate's. The alternatives are to move such a corner to the floor, to refuse it, or to add a call that places corners.
 - **Must a cell that is exactly on a slanted edge go to the right on a curved scale too?** There it goes by its rounded position, which is an exception to rule 4. On log scales, 6 of the 989 whole-number cells on the edge from (10, 20) to (1000, 2000) go left. Neighbors agree if both have the edge's two corners, but if just one has a corner at (20, 40) too, 837 of those cells are in both. The alternative is exact arithmetic on the scales' curves.
 
 ## What must always hold
@@ -17,6 +16,7 @@ SPEC.md is a brief, so these were decided here. Each would change a count if it 
 5. A population's count and medians describe exactly the cells that are listed as its members.
 6. A cell's populations don't depend on which other cells are in its batch, or on how many cores I have.
 7. A box holds the same cells whether I give it as ranges or as a polygon, also at and below a log scale's floor.
+8. A polygon holds the cells that I see inside it, when I draw its corners by `corner_positions` and the cells by `positions`, apart from rounding on a slanted edge.
 
 ## Other rules
 - A plan is refused if it has no channels, two channels with one name, a range that is backwards, a NaN anywhere, an infinite corner or center, or a polygon with fewer than three corners.

@@ -45,7 +45,7 @@ Build cpp/demo.cpp the same way to sort a million made-up blood cells, through p
 - A channel's scale is linear, log, arcsinh or logicle. For a plot, `correct` gives the corrected values, `positions` says where to draw them, and `value_at` turns a click back into a value.
 - A log scale draws a cell that's below its floor at the floor, and every kind of gate sees it there. So a range that ends at or below the floor is empty, and a quadrant line at or below it has every cell on its + side. Medians and `correct` give real values.
 - Gates can't tell the cells below a floor apart, from one another or from those at it. If you need that, give the channel an arcsinh or logicle scale, which has a place for zero and negative values. A lower floor will do if the cells are above zero.
-- `positions` puts a corner that's below the floor at the floor, where the gate doesn't, so draw that one at its log10.
+- Draw a polygon's corners, a range's ends and a quadrant's center by `corner_positions`. It gives what `positions` does, except below a log scale's floor, where it gives the value's log10, or minus infinity for zero or less.
 - Give two neighboring polygons the same corners along a slanted edge that they share. Otherwise rounding can put a cell that's on it in both, or in neither.
 - The bleed table has a row for each dye, in fractions, as an FCS file's `$SPILLOVER` does.
 - Counts and medians are of one batch. Several threads may share a Sorter.
@@ -65,7 +65,8 @@ For any plan and batch that give a result (proofs/laws.stet). A cell's values ar
 
 For any call:
 - A bleed table with a row of zeros, or with two identical rows, is refused.
-- Compiling a plan, `positions` and `value_at` always end. So does the work on each piece of a batch in `sort` and `correct`, which includes finding positions. The loops that hand out those pieces have fixed counts, but no claim.
+- `positions` and `corner_positions` give the places that polygons use for cells and for corners, moved along the axis by one amount and rounded. The two agree except below a log scale's floor.
+- Compiling a plan, `positions`, `corner_positions` and `value_at` always end. So does the work on each piece of a batch in `sort` and `correct`, which includes finding positions. The loops that hand out those pieces have fixed counts, but no claim.
 
 ## What's checked at run time
 - A bleed table is accepted only if multiplying it by the inverse that was found gives the identity, to within 2^-23 and without terms large enough to swamp a reading. It's proved that no accepted plan skips that check. That it stops every other singular table is argued in src/matrices.stet, and tested.
@@ -76,7 +77,7 @@ If either of the last two ever failed, the call would throw `gating::Stopped`.
 
 ## What's only tested
 - That a good plan or batch is accepted, which others are refused and why, and that a call doesn't panic.
-- The scales' formulas, and that two polygons with the same corners along a shared edge neither share a cell nor lose one, on straight and curved scales.
+- The scales' formulas, that each kind of gate has the cells that are drawn inside it, and that two polygons with the same corners along a shared edge neither share a cell nor lose one, on straight and curved scales.
 - How near corrected values are to the true dyes, and which tables are too near to singular, on panels of up to 40 dyes.
 - The C++ header, including that it reads no freed memory, and several threads sharing a Sorter.
 

@@ -82,6 +82,26 @@ export fn Sorter.positions(self, channel: Size, values: [F32]) -> List<F64> {
   @curves[channel].positions(values)
 }
 
+// Returns where a polygon's corner, a range's end or a quadrant's center is drawn. That's what
+// `positions` gives, except below a log scale's floor, where it's the value's log10, or minus
+// infinity for zero or less.
+export fn Sorter.corner_positions(self, channel: Size, values: [F32]) -> List<F64> {
+  require channel < @curves.size, "the plan has no such channel"
+
+  spec curve = @curves[channel]
+
+  claim terminates
+  claim result.size == values.size
+  claim every i, position in result { identical(position, curve.corner_drawn_at(values[i])) }
+  claim every i, position in result {
+    if not (curve is :log(floor) and values[i] < floor) {
+      identical(position, curve.drawn_at(values[i]))
+    }
+  }
+
+  @curves[channel].corner_positions(values)
+}
+
 // Returns the value at a position on a channel's axis, which turns a click into a gate's corner.
 export fn Sorter.value_at(self, channel: Size, position: F64) -> F32 {
   require channel < @curves.size, "the plan has no such channel"

@@ -308,6 +308,16 @@ class Sorter {
     return {list.data, list.data + list.size};
   }
 
+  // Returns where a polygon's corner, a range's end or a quadrant's center is drawn. That's what
+  // `positions` gives, except below a log scale's floor, where it's the value's log10, or minus
+  // infinity for zero or less.
+  std::vector<double> corner_positions(size_t channel, const std::vector<float> &values) const {
+    detail::Heap heap;
+    auto list = heap.call(gating_Sorter_corner_positions, &sorter_, channel,
+                          gating_F32Slice{values.data(), values.size()});
+    return {list.data, list.data + list.size};
+  }
+
   // Returns the value at a position on a channel's axis, which turns a click into a gate's corner.
   float value_at(size_t channel, double position) const {
     return detail::Heap().call(gating_Sorter_value_at, &sorter_, channel, position);

@@ -48,6 +48,7 @@ RETURNS_A_VALUE(Plan().none_of("G", "all", {}));
 RETURNS_A_VALUE(Sorter(Plan()).sort({}));
 RETURNS_A_VALUE(Sorter(Plan()).correct({}));
 RETURNS_A_VALUE(Sorter(Plan()).positions(0, {}));
+RETURNS_A_VALUE(Sorter(Plan()).corner_positions(0, {}));
 RETURNS_A_VALUE(gating::find(Sorter(Plan()).sort({}), "G"));
 RETURNS_A_VALUE(gating::find(std::declval<const std::vector<gating::Population>>(), "G"));
 
@@ -153,6 +154,18 @@ void scales() {
 
   plan.channel("d", gating::log_scale(0));
   EXPECT(thrown<gating::BadPlan>([&] { Sorter{plan}; }).kind == gating_PlanProblem_bad_scale);
+}
+
+void corner_positions() {
+  Plan plan = Plan().channel("x", gating::log_scale(10)).channel("y");
+  Sorter sorter(plan.channel("z", gating::logicle_scale(262144)));
+  std::vector<float> values{1, 10, 100, 0, -5};
+  EXPECT(sorter.corner_positions(0, values) == std::vector<double>({0, 1, 2, -INFINITY, -INFINITY}));
+  EXPECT(sorter.positions(0, values) == std::vector<double>({1, 1, 2, 1, 1}));
+  EXPECT(sorter.corner_positions(1, values) == std::vector<double>({1, 10, 100, 0, -5}));
+  EXPECT(sorter.corner_positions(2, values) == sorter.positions(2, values));
+  EXPECT(sorter.corner_positions(0, {}).empty());
+  thrown<gating::Stopped>([&] { sorter.corner_positions(3, values); });
 }
 
 void gates_see_cells_at_the_floor() {
@@ -283,6 +296,7 @@ int main() {
   triangles_share_an_edge();
   triangles_share_an_edge_on_curved_scales();
   scales();
+  corner_positions();
   gates_see_cells_at_the_floor();
   bleed();
   plans_are_values();

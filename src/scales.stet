@@ -44,14 +44,29 @@ pub fn Curve.positions(self, values: [F32]) -> List<F64> {
   claim result.size == values.size
   claim every i, position in result { identical(position, @drawn_at(values[i])) }
 
-  zero = if self is :biexponential(curve) { curve.zero_position } else { 0 }
+  zero = @origin()
   @cell_offsets(values).map(offset => zero + offset)
 }
 
-// A cell is drawn at the offset that polygons use for it, from where zero is drawn.
-pub spec fn Curve.drawn_at(self, value: F32) -> F64 {
-  (if self is :biexponential(curve) { curve.zero_position } else { 0.0 }) + @cell_offset(value)
+// Returns where a gate's corners, ends or center with these values are drawn.
+pub fn Curve.corner_positions(self, values: [F32]) -> List<F64> {
+  claim result.size == values.size
+  claim every i, position in result { identical(position, @corner_drawn_at(values[i])) }
+
+  zero = @origin()
+  @corner_offsets(values).map(offset => zero + offset)
 }
+
+// The position that offsets are measured from.
+fn Curve.origin(self) -> F64 {
+  if self is :biexponential(curve) { curve.zero_position } else { 0 }
+}
+
+// A cell is drawn at the offset that polygons use for it, from where zero is drawn.
+pub spec fn Curve.drawn_at(self, value: F32) -> F64 { @origin() + @cell_offset(value) }
+
+// So is a corner.
+pub spec fn Curve.corner_drawn_at(self, value: F32) -> F64 { @origin() + @corner_offset(value) }
 
 // Returns the value that is drawn at a position. A log scale goes on below its floor.
 pub fn Curve.value_at(self, position: F64) -> F32 {
@@ -87,14 +102,14 @@ pub fn Curve.cell_offsets(self, values: [F32]) -> List<F64> {
   @corner_offsets(values.map(value => if value < floor { floor } else { value }))
 }
 
-// A corner, unlike a cell, may be below the floor.
+// A corner, unlike a cell, may be below the floor. Zero or less is then infinitely far below.
 pub simd fn Curve.corner_offsets(self, values: [F32]) -> List<F64> {
   claim result.size == values.size
   claim every i, offset in result { identical(offset, @corner_offset(values[i])) }
 
   match self {
     :linear => values.map(value => F64(value))
-    :log(_) => values.map(value => F64(value).log10())
+    :log(_) => values.map(value => if value <= 0 { -F64.infinity() } else { F64(value).log10() })
     :biexponential(curve) => curve.offsets(values)
   }
 }
@@ -105,7 +120,7 @@ pub spec fn Curve.corner_offset(self, value: F32) -> F64 {
 
   match self {
     :linear => F64(value)
-    :log(_) => F64(value).log10()
+    :log(_) => if value <= 0 { -F64.infinity() } else { F64(value).log10() }
     :biexponential(curve) => curve.offset(value)
   }
 }

@@ -60,7 +60,21 @@ test "a polygon's corner that's below the floor is drawn where its gate has it" 
 
   // The slanted edge is 5 high at the floor, as it rises from position 0 to position 2.
   expect cells_of(sorter.sort([10, 4, -30, 4, 10, 6])[1]) == [0, 1]
-  expect sorter.positions(0, [1, 100, 100]) == [0, 2, 2]
+  expect sorter.corner_positions(0, [1, 100, 100]) == [0, 2, 2]
+}
+
+test "corners go on below the floor, and cells stop at it" {
+  sorter = sorter_on(:log(10), :linear, [])
+  values: List<F32> = [1, 10, 100, 0, -5]
+  far = -F64.infinity()
+  expect sorter.corner_positions(0, values) == [0, 1, 2, far, far]
+  expect sorter.positions(0, values) == [1, 1, 2, 1, 1]
+  expect sorter.corner_positions(1, values) == [1, 10, 100, 0, -5]
+  expect sorter.positions(1, values) == [1, 10, 100, 0, -5]
+
+  // A range's ends may be infinite.
+  expect sorter.corner_positions(0, [-infinity, -0.0, infinity]) == [far, far, F64.infinity()]
+  expect sorter.corner_positions(0, [F32.nan()])[0].is_nan()
 }
 
 fn sorter_with_bleed(scale: Scale) -> Sorter {

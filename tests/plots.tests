@@ -61,7 +61,7 @@ fn draw_grid(sorter: Sorter) -> List<Spot> {
 
 // Returns where a host draws one of a gate's points.
 fn draw_corner(sorter: Sorter, x: F32, y: F32) -> Spot {
-  Spot { x: sorter.positions(0, [x])[0], y: sorter.positions(1, [y])[0] }
+  Spot { x: sorter.corner_positions(0, [x])[0], y: sorter.corner_positions(1, [y])[0] }
 }
 
 // Returns none for a cell that's on a slanted edge, to within the positions' rounding.
