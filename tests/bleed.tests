@@ -55,5 +55,9 @@ test "a table must be square, finite and about the plan's channels" {
 test "a corrected value that overflows refuses the batch" {
   var readings = List.filled(15_000, F32(1))
   readings[3 * 4200 + 1] = 3e38
-  expect sorter_with(["y"], [0.5]).sort(readings) fails :overflow(Place { cell: 4200, channel: 1 })
+  readings[3 * 4200 + 2] = -3e38
+  expect sorter_with(["z", "y"], [1, 1, 0, 1]).sort(readings) fails :overflow(Place {
+    cell: 4200,
+    channel: 1,
+  })
 }

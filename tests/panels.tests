@@ -51,13 +51,14 @@ fn Panel.measure(self, cell: [F64]) -> List<F32> {
   readings
 }
 
-fn expect_dyes_back(edit rng: Rng, panel: Panel, cell_count: Size) {
-  cells = List.filled_by(cell_count, _ => panel.places.map(_ => F64(rng.below(brightest))))
+// The true values are whole numbers of `unit`, which is a power of two.
+fn expect_dyes_back(edit rng: Rng, panel: Panel, cell_count: Size, unit: F64 = 1) {
+  cells = List.filled_by(cell_count, _ => panel.places.map(_ => F64(rng.below(brightest)) * unit))
   columns = panel.compile().correct(cells.flat_map(cell => panel.measure(cell)))
   for number, cell in cells {
     for i, place in panel.places {
-      // Rounding moves a reading by 1/64 at most, and so a corrected value by under 11/64.
-      allowed = if i < panel.rows.size { 11.0 / 64 } else { 0 }
+      // Rounding moves a reading by 1/64 at most, and so a corrected value by under 11/64 units.
+      allowed = if i < panel.rows.size { 11.0 / 64 * unit } else { 0 }
       expect (F64(columns[place][number]) - cell[i]).abs() <= allowed
     }
   }
@@ -65,11 +66,22 @@ fn expect_dyes_back(edit rng: Rng, panel: Panel, cell_count: Size) {
 
 test "a panel's correction gives back its dyes" (seed: u64, dye_count: DyeCount) {
   var rng = random.new(seed)
+  panel = random_panel(edit rng, dye_count)
+  expect_dyes_back(edit rng, panel, 3)
+}
+
+test "a panel whose rows have to be swapped gives back its dyes" (seed: u64, dye_count: DyeCount) {
+  var rng = random.new(seed)
   var panel = random_panel(edit rng, dye_count)
 
-  // Out of order, the rows have zeros on the diagonal, and have to be swapped to be inverted.
-  if each(false, true) { rng.shuffle(edit panel.rows) }
-  expect_dyes_back(edit rng, panel, 3)
+  // This shuffle leaves no row in its place.
+  for dye in 1..dye_count { panel.rows.swap(dye, rng.below(dye)) }
+
+  // Beside shares this large, the diagonal's ones are as good as zeros.
+  gain = F64(2).powi(60)
+  panel.rows = panel.rows.map(row => row.map(share => gain * share))
+  for dye in 0..dye_count { panel.rows[dye][dye] = 1 }
+  expect_dyes_back(edit rng, panel, 3, unit: 1 / gain)
 }
 
 test "a panel's correction reaches every cell, past the end of a tile" {
@@ -109,6 +121,7 @@ test "a panel with two dyes that are very alike is accepted" (seed: u64, dye_cou
   var rng = random.new(seed)
   var panel = random_panel(edit rng, dye_count)
   at = rng.below(dye_count - 1)
-  panel.rows[at] = blend(panel.rows[at..at + 2], [0.001, 0.999])
+  alike = blend(panel.rows[at..at + 2], [0.001, 0.999])
+  panel.rows[at] = alike.map(share => share / alike[at])
   expect panel.compile() succeeds
 }
