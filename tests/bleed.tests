@@ -61,3 +61,7 @@ test "a corrected value that overflows refuses the batch" {
     channel: 1,
   })
 }
+
+test "a table in percent gives no counts" {
+  expect sorter_with(["x", "y"], [100, 25, 0, 100]).sort([1000, 350, 0]) fails _
+}
