@@ -24,6 +24,10 @@ export fn Sorter.new(plan: Plan) -> Sorter fails PlanProblem {
   claim terminates
   claim if succeeds { result.correction.undoes(plan.bleed, plan.channel_names()) }
   claim if matrices.is_plainly_singular(plan.bleed.rows()) { fails }
+  claim if succeeds {
+    every dye in 0..plan.bleed.channels.size { plan.bleed.is_in_fractions(dye) }
+  }
+
   claim if succeeds { steps.follow_gates(result.steps, plan.gates) }
   claim if succeeds { steps.match_regions(result.steps, plan, result.curves) }
   claim if succeeds { plans.are_distinct(steps.population_names(result.steps)) }

@@ -30,6 +30,9 @@ pub fn compile_and_sort(plan: Plan, readings: [F32]) -> List<Population> {
     every i, gate in plan.gates { follows_gate(result, gate, position_after(plan.gates[..i])) }
   }
 
+  // A table in percent starts with 100, and never gives counts.
+  claim if plan.bleed.shares.first() is some(share) and share == 100 { fails }
+
   sorter = Sorter.new(plan)
   prove every i in 0..plan.gates.size {
     position_after(plan.gates[..i]) == steps.population_count(sorter.steps[..i])

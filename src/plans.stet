@@ -23,6 +23,11 @@ pub spec fn BleedTable.rows(self) -> [List<F64>] {
   })
 }
 
+// A dye's share in its own channel is 1, give or take an instrument's rounding.
+pub spec fn BleedTable.is_in_fractions(self, dye: Int) -> Bool {
+  @shares.get(dye * @channels.size + dye) is some(share) and 0.999 <= share <= 1.001
+}
+
 // The cells with low <= value < high in a channel. An infinite end leaves that side open.
 pub data Range { channel: Text, low: F32, high: F32 }
 

@@ -65,3 +65,24 @@ test "a corrected value that overflows refuses the batch" {
 test "a table in percent gives no counts" {
   expect sorter_with(["x", "y"], [100, 25, 0, 100]).sort([1000, 350, 0]) fails _
 }
+
+const right_units: List<F64> = [1, 0.999, 1.0005, 1.001]
+const units = right_units + [100, 0.01, -1, 0.9989, 1.0011]
+
+type Unit = Int where 0 <= it < units.size
+
+test "whatever units a table's rows are in, a lone dye's value is never far from its reading" (
+  bleeds: [u8; 9],
+  in_units: [Unit; 3],
+) {
+  fractions = List.filled_by(9, i => if i % 4 == 0 { 1.0 } else { F64(bleeds[i]) / 600 })
+  shares = List.filled_by(9, i => fractions[i] * units[in_units[i / 3]])
+  sorter = sorter_with(["x", "y", "z"], shares) catch _ {
+    expect in_units.any(unit => unit >= right_units.size)
+    return
+  }
+
+  // Each cell has just one dye, which reads 1000 in its own channel.
+  columns = sorter.correct(fractions.map(share => F32(1000 * share)))
+  for dye in 0..3 { expect (columns[dye][dye] - 1000).abs() < 1.01 }
+}
