@@ -17,6 +17,7 @@ SPEC.md is a brief, so these were decided here. Each would change a count if it 
 6. A cell's populations don't depend on which other cells are in its batch, or on how many cores I have.
 7. A box holds the same cells whether I give it as ranges or as a polygon, also at and below a log scale's floor.
 8. A polygon holds the cells that I see inside it, when I draw its corners by `corner_positions` and the cells by `positions`, apart from rounding on a slanted edge.
+9. A bleed table in percent never gives me counts.
 
 ## Other rules
 - A plan is refused if it has no channels, two channels with one name, a range that is backwards, a NaN anywhere, an infinite corner or center, or a polygon with fewer than three corners.
@@ -26,7 +27,8 @@ SPEC.md is a brief, so these were decided here. Each would change a count if it 
 - A quadrant gate G on X and Y makes "G X- Y-", "G X+ Y-", "G X- Y+" and "G X+ Y+", in that order. G itself isn't a population, so another gate may have that name.
 - On a log scale, a polygon's corner may be below the floor, but must be above zero. A range's end or a quadrant's center may also be zero or less.
 - A log scale's floor and an arcsinh cofactor must be positive and finite. A logicle scale's settings must be in Gating-ML's ranges, give or take their rounding to 32 bits, and not have so many decades (hundreds) that they overflow.
-- A channel that the bleed table doesn't list isn't corrected, and no channel may be listed twice. The table's diagonal needn't be 1, so a table in percent gives values that are 100 times too small.
+- A channel that the bleed table doesn't list isn't corrected, and no channel may be listed twice.
+- A bleed table that isn't in fractions is refused for that only if it has no other fault. The refusal names the first channel at fault in the table's order, and comes before any about a gate.
 - Corrected values are rounded to 32 bits before gates see them, and may be negative. A batch is refused if one overflows, or if its readings end partway through a cell.
 - The median of an even number of cells is the mean of the middle two. An empty population has no median.
 - In C++, running out of memory inside the library, a name that isn't UTF-8 or a channel number that's out of range throws `gating::Stopped`.

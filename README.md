@@ -47,7 +47,7 @@ Build cpp/demo.cpp the same way to sort a million made-up blood cells, through p
 - Gates can't tell the cells below a floor apart, from one another or from those at it. If you need that, give the channel an arcsinh or logicle scale, which has a place for zero and negative values. A lower floor will do if the cells are above zero.
 - Draw a polygon's corners, a range's ends and a quadrant's center by `corner_positions`. It gives what `positions` does, except below a log scale's floor, where it gives the value's log10, or minus infinity for zero or less.
 - Give two neighboring polygons the same corners along a slanted edge that they share. Otherwise rounding can put a cell that's on it in both, or in neither.
-- The bleed table has a row for each dye, in fractions, as an FCS file's `$SPILLOVER` does.
+- The bleed table has a row for each dye, in fractions, as an FCS file's `$SPILLOVER` does. A plan is refused unless each dye's share in its own channel is from 0.999 to 1.001, so divide a table in percent by 100. The table is used as given, and its other shares may be negative or above 1.
 - Counts and medians are of one batch. Several threads may share a Sorter.
 
 On four cores, the demo's million cells, with 8 channels and 11 populations, take about 40 ms. With 30 channels and 49 populations they take about 450 ms, and ten million take 4.4 s. `sort` needs about as much memory again as its readings. `correct` needs twice that, and so can `sort` if there are few channels and most values are tied. `gating_limit_threads(n)` limits the cores for the thread that calls it.
@@ -64,7 +64,7 @@ For any plan and batch that give a result (proofs/laws.stet). A cell's values ar
 - So a cell's populations don't depend on the rest of its batch. The prover takes it as given that several cores give the same result as one.
 
 For any call:
-- A bleed table with a row of zeros, or with two identical rows, is refused.
+- A bleed table with a row of zeros, or with two identical rows, is refused. So is one in which a dye's share in its own channel isn't from 0.999 to 1.001, as in a table in percent.
 - `positions` and `corner_positions` give the places that polygons use for cells and for corners, moved along the axis by one amount and rounded. The two agree except below a log scale's floor.
 - Compiling a plan, `positions`, `corner_positions` and `value_at` always end. So does the work on each piece of a batch in `sort` and `correct`, which includes finding positions. The loops that hand out those pieces have fixed counts, but no claim.
 

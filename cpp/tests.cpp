@@ -186,6 +186,11 @@ void bleed() {
 
   auto twins = thrown<gating::BadPlan>([] { Sorter(two_channels().bleed({"x", "y"}, {1, 0.1, 10, 1})); });
   EXPECT(twins.kind == gating_PlanProblem_singular_bleed_table);
+
+  auto percent = thrown<gating::BadPlan>([] { Sorter(two_channels().bleed({"x", "y"}, {100, 25, 0, 100})); });
+  EXPECT(percent.kind == gating_PlanProblem_bleed_table_not_in_fractions);
+  EXPECT(percent.what() ==
+         std::string("the bleed table must be in fractions, but the share of 'x' in its own channel isn't 1"));
 }
 
 void plan_is_reused_after_a_move() {

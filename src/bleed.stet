@@ -98,6 +98,9 @@ pub fn Correction.new(table: BleedTable, numbers: Map<Text, Size>) -> Correction
   proved require has_places(numbers, numbers.keys())
 
   claim if succeeds { result.undoes(table, numbers.keys()) }
+  claim if succeeds {
+    every dye in 0..table.channels.size { table.is_in_fractions(dye) }
+  }
 
   var channels = List<Size>()
   for done, name in table.channels {
@@ -124,6 +127,12 @@ pub fn Correction.new(table: BleedTable, numbers: Map<Text, Size>) -> Correction
   // allow(slow-guard): testing that the rows are square takes far less time than inverting them.
   inverse = matrices.invert(rows) else fail :singular_bleed_table
   prove identical(rows, table.rows())
+
+  // A table in other units, such as percent, has an inverse too, which would rescale every value.
+  for dye, name in table.channels {
+    if not (0.999 <= rows[dye][dye] <= 1.001) { fail :bleed_table_not_in_fractions(name) }
+  }
+
   mixes = List.filled_by(n, dye => Mix {
     channel: channels[dye],
     terms: terms_of(dye, channels, inverse),

@@ -10,7 +10,8 @@ pub data Channel { name: Text, scale: Scale = :linear }
 
 // How dyes bleed into one another's channels, in the layout of an FCS file's $SPILLOVER. Each dye
 // is named for its own channel. With n channels, shares[i * n + j] is what channel j reads from one
-// unit of dye i, so the diagonal is usually 1. A channel that isn't listed isn't corrected.
+// unit of dye i, so the diagonal must be from 0.999 to 1.001. A channel that isn't listed isn't
+// corrected.
 pub data BleedTable { channels: List<Text> = [], shares: List<F64> = [] }
 
 // The shares, as a row for each dye.
@@ -79,6 +80,7 @@ pub type PlanProblem =
   | bad_range(Text)
   | bad_point(Text)
   | too_few_corners(Text)
+  | bleed_table_not_in_fractions(Text)
 
 PlanProblem is Shown {
   fn text(self) -> Text {
@@ -97,6 +99,8 @@ PlanProblem is Shown {
       :bad_range(gate) => "gate '{gate}' has a range that is backwards or has a NaN for an end"
       :bad_point(gate) => "gate '{gate}' has a point that isn't on its plot"
       :too_few_corners(gate) => "gate '{gate}' is a polygon with fewer than 3 corners"
+      :bleed_table_not_in_fractions(name) =>
+        "the bleed table must be in fractions, but the share of '{name}' in its own channel isn't 1"
     }
   }
 }

@@ -62,8 +62,34 @@ test "a corrected value that overflows refuses the batch" {
   })
 }
 
-test "a table in percent gives no counts" {
-  expect sorter_with(["x", "y"], [100, 25, 0, 100]).sort([1000, 350, 0]) fails _
+test "a table in percent is refused" {
+  expect sorter_with(["x", "y"], [100, 25, 0, 100]) fails :bleed_table_not_in_fractions("x")
+}
+
+test "the refusal names the first dye in the table's order whose own share isn't 1" {
+  expect sorter_with(["x", "y"], [0, 1, 1, 0]) fails :bleed_table_not_in_fractions("x")
+  expect sorter_with(["x", "y"], [1, 0.25, 0, 1.002]) fails :bleed_table_not_in_fractions("y")
+  expect sorter_with(["z", "x"], [100, 25, 0, 100]) fails :bleed_table_not_in_fractions("z")
+
+  just_outside = each(F64(0.999).nextafter(0), F64(1.001).nextafter(2))
+  expect sorter_with(["y"], [just_outside]) fails :bleed_table_not_in_fractions("y")
+}
+
+test "a table in percent that has another fault is refused for that one" {
+  expect sorter_with(["x", "y"], [100, 100, 100, 100]) fails :singular_bleed_table
+  expect sorter_with(["x", "y"], [100, 25, 100]) fails :malformed_bleed_table
+  expect sorter_with(["x", "y"], [100, F64.nan(), 0, 100]) fails :malformed_bleed_table
+  expect sorter_with(["x", "w"], [100, 25, 0, 100]) fails :unknown_bleed_channel("w")
+  expect sorter_with(["x", "x"], [100, 25, 0, 100]) fails :duplicate_channel("x")
+}
+
+test "a table whose own shares are near 1 is used as given, whatever its others are" {
+  expect sorter_with(["x", "y"], [0.999, 0, 0, 1.001]) succeeds
+  expect sorter_with(["x", "y"], [1, 1.5, -0.1, 1]) succeeds
+
+  columns = sorter_with(["x", "y"], [1, 0.25, 0, 1.0005]).correct([1000, 350, 0])
+  expect columns[0] == [1000]
+  expect (columns[1][0] - 99.95).abs() < 0.001
 }
 
 const right_units: List<F64> = [1, 0.999, 1.0005, 1.001]
@@ -77,7 +103,7 @@ test "whatever units a table's rows are in, a lone dye's value is never far from
 ) {
   fractions = List.filled_by(9, i => if i % 4 == 0 { 1.0 } else { F64(bleeds[i]) / 600 })
   shares = List.filled_by(9, i => fractions[i] * units[in_units[i / 3]])
-  sorter = sorter_with(["x", "y", "z"], shares) catch _ {
+  sorter = sorter_with(["x", "y", "z"], shares) catch :bleed_table_not_in_fractions(_) {
     expect in_units.any(unit => unit >= right_units.size)
     return
   }
