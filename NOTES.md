@@ -1,25 +1,22 @@
 # Notes
 
 ## Open questions
-SPEC.md is a brief, so these were decided here. Each would change a count if it were decided otherwise.
-- **Which side gets a cell that is on a line?** The higher side: right of an upright or slanted line, and above a level one. Gating-ML agrees for ranges and quadrants, but counts a polygon's whole outline as inside, so that two neighbors there can share a cell.
-- **Are gates given in readings or in plot positions?** In corrected readings, the numbers on an axis's labels. So a scale changes only what a polygon's slanted edges enclose.
-- **When can't a bleed table be inverted?** When it has no inverse, and also when it is so near to having none that the rounding of a 32-bit reading could outweigh the corrected value.
-- **What becomes of a reading that is NaN or infinite?** Its batch is refused, since dropping the cell would change the counts silently.
-- **Must a cell that is exactly on a slanted edge go to the right on a curved scale too?** There it goes by its rounded position, which is an exception to rule 4. On log scales, 6 of the 989 whole-number cells on the edge from (10, 20) to (1000, 2000) go left. Neighbors agree if both have the edge's two corners, but if just one has a corner at (20, 40) too, 837 of those cells are in both. The alternative is exact arithmetic on the scales' curves.
+None.
 
 ## What must always hold
 1. A cell belongs to a gate only if it belongs to that gate's parent.
 2. The counts in four quadrants add up exactly to their parent's count, including cells on the dividing lines.
 3. A bleed table that can't be inverted is refused, and one that is accepted undoes the bleed.
-4. A gate holds the cells that I see inside it on my plot, and two gates that share an edge neither share a cell nor lose one.
+4. A gate holds the cells that I see inside it on my plot, and two gates that share an edge neither share a cell nor lose one. On a curved scale, rounding may pick the side of a cell that's on a slanted edge. Neighbors that have the same corners along it must still agree.
 5. A population's count and medians describe exactly the cells that are listed as its members.
 6. A cell's populations don't depend on which other cells are in its batch, or on how many cores I have.
 7. A box holds the same cells whether I give it as ranges or as a polygon, also at and below a log scale's floor.
-8. A polygon holds the cells that I see inside it, when I draw its corners by `corner_positions` and the cells by `positions`, apart from rounding on a slanted edge.
+8. A polygon holds the cells that I see inside it, when I draw its corners by `corner_positions` and the cells by `positions`, apart from the rounding in rule 4.
 9. A bleed table in percent never gives me counts.
 
 ## Other rules
+- A cell on a line goes to the higher side: right of an upright or slanted line, and above a level one. Gating-ML agrees for ranges and quadrants, but counts a polygon's whole outline as inside.
+- Gates are given in corrected readings, the numbers on an axis's labels. So apart from a log scale's floor, a scale changes only what a polygon's slanted edges enclose.
 - A plan is refused if it has no channels, two channels with one name, a range that is backwards, a NaN anywhere, an infinite corner or center, or a polygon with fewer than three corners.
 - A range whose ends are equal is accepted and is empty, and so is a polygon with no area on its plot.
 - A part of a plot that a polygon's outline goes around twice is outside it.
@@ -28,7 +25,9 @@ SPEC.md is a brief, so these were decided here. Each would change a count if it 
 - On a log scale, a polygon's corner may be below the floor, but must be above zero. A range's end or a quadrant's center may also be zero or less.
 - A log scale's floor and an arcsinh cofactor must be positive and finite. A logicle scale's settings must be in Gating-ML's ranges, give or take their rounding to 32 bits, and not have so many decades (hundreds) that they overflow.
 - A channel that the bleed table doesn't list isn't corrected, and no channel may be listed twice.
+- A bleed table can't be inverted when it has no inverse, and also when it is so near to having none that the rounding of a 32-bit reading could outweigh the corrected value.
 - A bleed table that isn't in fractions is refused for that only if it has no other fault. The refusal names the first channel at fault in the table's order, and comes before any about a gate.
+- A NaN or infinite reading refuses its batch, since dropping the cell would change the counts silently.
 - Corrected values are rounded to 32 bits before gates see them, and may be negative. A batch is refused if one overflows, or if its readings end partway through a cell.
 - The median of an even number of cells is the mean of the middle two. An empty population has no median.
 - In C++, running out of memory inside the library, a name that isn't UTF-8 or a channel number that's out of range throws `gating::Stopped`.
