@@ -58,7 +58,7 @@ For any plan and batch that give a result (proofs/laws.stet). A cell's values ar
 - A population has a cell only if the parent that its gate names has it too.
 - A range gate or a combination takes exactly the parent's cells that the table above says.
 - Each of a parent's cells is in exactly one of its four quadrants, the one whose name has the cell's signs, and their counts add up to the parent's.
-- A polygon takes exactly the parent's cells that are within its corners' span, and whose ray to the right crosses an odd number of its sides. Where a scale draws a value, and which side of a slanted edge that is on, are only tested. On linear scales, a rectangle that's drawn as a polygon takes the same cells as two ranges, for values up to 10^20. On any scales, the ranges lose none of the polygon's cells. That they take no others on a curved scale is only tested.
+- A polygon takes exactly the parent's cells that are within its corners' span, and whose ray to the right crosses an odd number of its sides. Where a scale draws a value, and which side of a slanted edge that is on, are only tested. On linear scales, a rectangle that's drawn as a polygon takes the same cells as two ranges, for values up to 10^20. On any scales, the ranges lose none of the polygon's cells. That they take no others is otherwise only tested.
 - A population's count is the number of its members, and its medians are the middle of just their values, given the second check below.
 - A cell's values are its own readings times the inverse that passed the first check below, summed in 64 bits and rounded to 32. A channel that the table leaves out keeps its readings.
 - So a cell's populations don't depend on the rest of its batch. The prover takes it as given that several cores give the same result as one.

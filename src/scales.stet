@@ -63,10 +63,14 @@ fn Curve.origin(self) -> F64 {
 }
 
 // A cell is drawn at the offset that polygons use for it, from where zero is drawn.
-pub spec fn Curve.drawn_at(self, value: F32) -> F64 { @origin() + @cell_offset(value) }
+pub spec fn Curve.drawn_at(self, value: F32) -> F64 {
+  (if self is :biexponential(curve) { curve.zero_position } else { 0.0 }) + @cell_offset(value)
+}
 
-// So is a corner.
-pub spec fn Curve.corner_drawn_at(self, value: F32) -> F64 { @origin() + @corner_offset(value) }
+// A corner is drawn at its own offset, which the floor doesn't change.
+pub spec fn Curve.corner_drawn_at(self, value: F32) -> F64 {
+  (if self is :biexponential(curve) { curve.zero_position } else { 0.0 }) + @corner_offset(value)
+}
 
 // Returns the value that is drawn at a position. A log scale goes on below its floor.
 pub fn Curve.value_at(self, position: F64) -> F32 {
