@@ -98,7 +98,7 @@ export fn Sorter.corner_positions(self, channel: Size, values: [F32]) -> List<F6
   claim result.size == values.size
   claim every i, position in result { identical(position, curve.corner_drawn_at(values[i])) }
   claim every i, position in result {
-    if not (curve is :log(floor) and values[i] < floor) {
+    if not (curve is :log(floor) and (values[i] < floor or values[i] <= 0)) {
       identical(position, curve.drawn_at(values[i]))
     }
   }

@@ -54,7 +54,16 @@ pub fn Curve.corner_positions(self, values: [F32]) -> List<F64> {
   claim every i, position in result { identical(position, @corner_drawn_at(values[i])) }
 
   zero = @origin()
-  @corner_offsets(values).map(offset => zero + offset)
+  var positions = @corner_offsets(values)
+  for i, value in values {
+    positions[i] = if self is :log(_) and value <= 0 {
+      -F64.infinity()
+    } else {
+      zero + positions[i]
+    }
+  }
+
+  positions
 }
 
 // The position that offsets are measured from.
@@ -67,8 +76,10 @@ pub spec fn Curve.drawn_at(self, value: F32) -> F64 {
   (if self is :biexponential(curve) { curve.zero_position } else { 0.0 }) + @cell_offset(value)
 }
 
-// A corner is drawn at its own offset, which the floor doesn't change.
+// A corner is drawn at its own offset, which the floor doesn't change. A log scale has no offset
+// for zero or less.
 pub spec fn Curve.corner_drawn_at(self, value: F32) -> F64 {
+  if self is :log(_) and value <= 0 { return -F64.infinity() }
   (if self is :biexponential(curve) { curve.zero_position } else { 0.0 }) + @corner_offset(value)
 }
 
@@ -106,14 +117,14 @@ pub fn Curve.cell_offsets(self, values: [F32]) -> List<F64> {
   @corner_offsets(values.map(value => if value < floor { floor } else { value }))
 }
 
-// A corner, unlike a cell, may be below the floor. Zero or less is then infinitely far below.
+// A corner, unlike a cell, may be below the floor.
 pub simd fn Curve.corner_offsets(self, values: [F32]) -> List<F64> {
   claim result.size == values.size
   claim every i, offset in result { identical(offset, @corner_offset(values[i])) }
 
   match self {
     :linear => values.map(value => F64(value))
-    :log(_) => values.map(value => if value <= 0 { -F64.infinity() } else { F64(value).log10() })
+    :log(_) => values.map(value => F64(value).log10())
     :biexponential(curve) => curve.offsets(values)
   }
 }
@@ -124,7 +135,7 @@ pub spec fn Curve.corner_offset(self, value: F32) -> F64 {
 
   match self {
     :linear => F64(value)
-    :log(_) => if value <= 0 { -F64.infinity() } else { F64(value).log10() }
+    :log(_) => F64(value).log10()
     :biexponential(curve) => curve.offset(value)
   }
 }
