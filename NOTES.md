@@ -13,6 +13,9 @@ None.
 7. A box holds the same cells whether I give it as ranges or as a polygon, also at and below a log scale's floor.
 8. A polygon holds the cells that I see inside it, when I draw its corners by `corner_positions` and the cells by `positions`, apart from the rounding in rule 4.
 9. A bleed table in percent never gives me counts.
+10. A table that's worked out from controls is always accepted in place of the plan's old one.
+11. That table corrects each control's rises to its own dye alone, apart from rounding.
+12. A control's row depends only on the raw readings of the cells that are counted as used, and not on their order, the other controls or my cores.
 
 ## Other rules
 - A cell on a line goes to the higher side: right of an upright or slanted line, and above a level one. Gating-ML agrees for ranges and quadrants, but counts a polygon's whole outline as inside.
@@ -30,4 +33,9 @@ None.
 - A NaN or infinite reading refuses its batch, since dropping the cell would change the counts silently.
 - Corrected values are rounded to 32 bits before gates see them, and may be negative. A batch is refused if one overflows, or if its readings end partway through a cell.
 - The median of an even number of cells is the mean of the middle two. An empty population has no median.
+- A request for a table is refused for its first fault, in this order: no controls, an unknown channel, an unknown population, a channel listed twice, a control for an unlisted channel, two controls for one dye, a row that can't be kept, a missing shared tube, a NaN top, and a fewest of 0. A dye that isn't one of the plan's channels is an unknown channel, and is reported after those in the list.
+- Then each control is checked in the order given: its tube, the shared tube if it uses that, a cell in common (even an off-scale one), too few stained cells, too few unstained cells, and its rise. A table that can't be inverted comes last.
+- A shared tube that no control uses isn't looked at. One that's empty counts as given, and has too few cells.
+- The detectors' top is a 32-bit float, as readings are, and may be infinite.
+- A group's raw median of zero is always +0, since the order of its cells could otherwise pick the sign.
 - In C++, running out of memory inside the library, a name that isn't UTF-8 or a channel number that's out of range throws `gating::Stopped`.
