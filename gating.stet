@@ -2,22 +2,29 @@
 //
 // Compile a Plan once, and then give its Sorter any number of batches.
 
-part proofs/laws, proofs/lemmas
+part src/estimates, proofs/laws, proofs/lemmas
 
 import ./src/batches { Batch, BatchProblem }
 import ./src/bleed { Correction }
 import ./src/cell_sets
+import ./src/controls { BleedRequest, Control, ControlProblem, Role, Shortage, TubeProblem }
+import ./src/groups { Group }
 import ./src/matrices
 import ./src/medians
-import ./src/plans { Plan, PlanProblem }
+import ./src/plans { BleedTable, Plan, PlanProblem }
 import ./src/polygons
 import ./src/scales { Curve }
 import ./src/steps { Step }
 import ./src/trees { Population }
 
 // A compiled plan. Nothing changes it, so several threads may use one at once.
-pub type Sorter { curves: List<Curve>, correction: Correction, steps: List<Step> }
-  where curves.size > 0
+pub type Sorter {
+  // Each channel's position among a cell's readings.
+  numbers: Map<Text, Size>,
+  curves: List<Curve>,
+  correction: Correction,
+  steps: List<Step>,
+} where curves.size > 0
 
 // Checks a plan and compiles it.
 export fn Sorter.new(plan: Plan) -> Sorter fails PlanProblem {
@@ -44,7 +51,7 @@ export fn Sorter.new(plan: Plan) -> Sorter fails PlanProblem {
 
   correction = Correction.new(plan.bleed, numbers)
   proof matrices.plainly_singular_has_no_inverse(plan.bleed.rows(), correction.inverse)
-  Sorter { steps: steps.compile(plan, numbers, curves), correction, curves }
+  Sorter { steps: steps.compile(plan, numbers, curves), numbers, correction, curves }
 }
 
 // Sorts a batch, whose readings are one cell's channels, then the next cell's, and so on.
@@ -120,3 +127,6 @@ export fn explain_plan_problem(problem: PlanProblem) -> Text { "{problem}" }
 
 // Says in English why a batch was refused.
 export fn explain_batch_problem(problem: BatchProblem) -> Text { "{problem}" }
+
+// Says in English why a request for a bleed table was refused.
+export fn explain_control_problem(problem: ControlProblem) -> Text { "{problem}" }

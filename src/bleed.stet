@@ -155,6 +155,9 @@ pub fn Correction.new(table: BleedTable, numbers: Map<Text, Size>) -> Correction
   correction
 }
 
+// Leaves every reading as it is.
+pub fn no_correction() -> Correction { Correction { mixes: [], inverse: proof_only([]) } }
+
 // Returns one of the inverse's columns, without its zeros.
 fn terms_of(dye: Size, channels: [Size], inverse: [List<F64>]) -> List<Term> {
   claim every term in result { channels.has(term.channel) }

@@ -44,6 +44,13 @@ pub spec fn population_names(steps: [Step]) -> [Text] {
   population_names(steps[..steps.size - 1]) + last.action.names()
 }
 
+pub fn has_population(steps: [Step], name: Str) -> Bool {
+  name == plans.root_name or steps.any(step => match step.action {
+    :keep(kept, _) => kept == name
+    :split(split) => split.names.any(each => each == name)
+  })
+}
+
 // A step is of its gate's kind, and its parent is the population that the gate names.
 pub spec fn Step.follows(self, gate: Gate, names: [Text]) -> Bool {
   @parent < names.size and names[@parent] == gate.parent and match @action {

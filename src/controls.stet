@@ -1,0 +1,104 @@
+// What a caller gives to have a bleed table worked out from control tubes, and why it's refused.
+
+import ./batches { BatchProblem }
+import ./steps { Step }
+
+// A tube that's stained with one dye, which is named for its own channel. The tube has the readings
+// of a batch, and `stained` and `unstained` name two of the plan's populations.
+pub data Control { dye: Text, tube: List<F32>, stained: Text, unstained: Text }
+
+pub data BleedRequest {
+  // The new table's channels, in order.
+  channels: List<Text>,
+  controls: List<Control>,
+  // A group that has fewer cells left than this is refused.
+  fewest: u64 = 100,
+}
+
+// A population that a dye's control names.
+pub data ControlPopulation { dye: Text, name: Text }
+
+// Why sorting refuses a tube that a dye's control uses.
+pub data TubeProblem { dye: Text, reason: BatchProblem }
+
+pub type Role = stained | unstained
+
+// A group that has too few cells left.
+pub data Shortage { dye: Text, role: Role, population: Text, used: Int }
+
+// Why a request was refused. A Text is the name of the channel or dye at fault.
+pub type ControlProblem =
+  | no_controls
+  | unknown_channel(Text)
+  | unknown_population(ControlPopulation)
+  | duplicate_channel(Text)
+  | unlisted_dye(Text)
+  | duplicate_control(Text)
+  | row_not_kept(Text)
+  | zero_fewest
+  | bad_tube(TubeProblem)
+  | cell_in_common(Text)
+  | too_few_cells(Shortage)
+  | no_rise(Text)
+  | singular_table
+
+ControlProblem is Shown {
+  fn text(self) -> Text {
+    match self {
+      :no_controls => "the request has no controls"
+      :unknown_channel(name) => "the request uses '{name}', which isn't a channel"
+      :unknown_population(use) =>
+        "the control for '{use.dye}' uses '{use.name}', which isn't a population"
+      :duplicate_channel(name) => "channel '{name}' is listed twice"
+      :unlisted_dye(dye) => "'{dye}' has a control, but isn't one of the new table's channels"
+      :duplicate_control(dye) => "'{dye}' has two controls"
+      :row_not_kept(dye) => "'{dye}' has no control"
+      :zero_fewest => "the fewest cells to trust in a group must be at least 1"
+      :bad_tube(tube) => "the tube for '{tube.dye}' can't be sorted: {tube.reason}"
+      :cell_in_common(dye) =>
+        "the stained and unstained populations for '{dye}' have a cell in common"
+      :too_few_cells(group) =>
+        "the {group.role.name} group for '{group.dye}', '{group.population}', has too few cells "
+          + "left to trust: {group.used}"
+      :no_rise(dye) =>
+        "the stained group for '{dye}' is no brighter in that channel than the unstained group"
+      :singular_table => "the new table can't be inverted, so its dyes can't be told apart"
+    }
+  }
+}
+
+// Refuses a request for any fault that shows without its readings. Each kind of fault is looked for
+// in the whole request before the next is, since callers are promised that order.
+pub fn BleedRequest.check(self, numbers: Map<Text, Size>, gates: [Step]) fails ControlProblem {
+  dyes = @controls.map(control => control.dye)
+  if dyes.is_empty() { fail :no_controls }
+  for name in @channels + dyes {
+    if not numbers.has(name) { fail :unknown_channel(name) }
+  }
+
+  for control in @controls {
+    for name in [control.stained, control.unstained] {
+      if not steps.has_population(gates, name) {
+        fail :unknown_population(ControlPopulation { dye: control.dye, name })
+      }
+    }
+  }
+
+  if first_repeat(@channels) is some(name) { fail :duplicate_channel(name) }
+  if first_missing(dyes, @channels) is some(dye) { fail :unlisted_dye(dye) }
+  if first_repeat(dyes) is some(dye) { fail :duplicate_control(dye) }
+  if first_missing(@channels, dyes) is some(dye) { fail :row_not_kept(dye) }
+  if @fewest == 0 { fail :zero_fewest }
+}
+
+fn first_repeat(names: [Text]) -> Text? {
+  for i, name in names {
+    if names[..i].has(name) { return name }
+  }
+
+  none
+}
+
+fn first_missing(names: [Text], among: [Text]) -> Text? {
+  names.first_where(name => not among.has(name))
+}

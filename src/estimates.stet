@@ -1,0 +1,83 @@
+// Works out a bleed table from control tubes.
+
+part of gating
+
+// What one control's row was worked out from.
+pub data ControlGroups { dye: Text, stained: Group, unstained: Group }
+
+// A new table, and each control's groups in the order that the controls were given.
+pub data BleedEstimate { table: BleedTable, controls: List<ControlGroups> }
+
+// A tube's populations, and its readings as they were before any correction.
+type SortedTube { tree: List<Population>, raw: Batch }
+
+// Works out a new bleed table from control tubes. Their cells are sorted with this plan's table and
+// scales, but the shares come from raw readings.
+export fn Sorter.estimate_bleed(self, request: BleedRequest) -> BleedEstimate fails ControlProblem {
+  request.check(@numbers, @steps)
+  channels = request.channels.map(name => @numbers[name])
+  measured = request.controls.map(control => @measure(control, request, channels))
+
+  rows = List.filled_by(channels.size, own => {
+    found = measured.first_where(each => each.dye == request.channels[own])
+      else panic("each channel has a control")
+    found.row(own)
+  })
+
+  // It's a plan's own check that decides, so that a plan will take any table that's returned.
+  table = BleedTable { channels: request.channels, shares: rows.flat_map(row => row) }
+  _ = Correction.new(table, @numbers) catch problem {
+    if problem is :singular_bleed_table { fail ControlProblem.singular_table }
+    panic("a table that was worked out has no other fault")
+  }
+
+  BleedEstimate { table, controls: measured }
+}
+
+// Returns a control's groups, if a row can be made from them. `channels` has the positions of the
+// request's channels among a cell's readings.
+fn Sorter.measure(self, control: Control, request: BleedRequest, channels: [Size]) -> ControlGroups
+    fails ControlProblem {
+  dye = control.dye
+  tube = @sort_tube(control.tube) catch reason { fail :bad_tube(TubeProblem { dye, reason }) }
+  common = cell_sets.intersection(tube.members(control.stained), tube.members(control.unstained))
+  if cell_sets.count(common) > 0 { fail :cell_in_common(dye) }
+
+  stained = Group.of(tube.members(control.stained), tube.raw, channels)
+  unstained = Group.of(tube.members(control.unstained), tube.raw, channels)
+  check_size(stained, request.fewest, dye, :stained, control.stained)
+  check_size(unstained, request.fewest, dye, :unstained, control.unstained)
+
+  measured = ControlGroups { dye, stained, unstained }
+  own = request.channels.find(dye) else panic("each dye is listed")
+  if measured.rise(own) <= 0 { fail :no_rise(dye) }
+  measured
+}
+
+fn check_size(group: Group, fewest: u64, dye: Str, role: Role, population: Str)
+    fails ControlProblem {
+  if u64(group.used) < fewest {
+    fail :too_few_cells(Shortage { dye, role, population, used: group.used })
+  }
+}
+
+fn Sorter.sort_tube(self, readings: [F32]) -> SortedTube fails BatchProblem {
+  SortedTube {
+    tree: @sort(readings),
+    raw: Batch.new(readings, @curves.size, bleed.no_correction()),
+  }
+}
+
+fn SortedTube.members(self, name: Str) -> [u64] {
+  at = @tree.find_where(each => each.name == name) else panic("the plan has the population")
+  @tree[at].members
+}
+
+// Channels are counted in the new table's order, here and in `row`.
+fn ControlGroups.rise(self, channel: Size) -> F64 {
+  @stained.medians[channel] - @unstained.medians[channel]
+}
+
+fn ControlGroups.row(self, own: Size) -> List<F64> {
+  List.filled_by(@stained.medians.size, channel => @rise(channel) / @rise(own))
+}

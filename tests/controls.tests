@@ -1,0 +1,210 @@
+// Working out a bleed table from control tubes, on cases that are small enough to do by hand.
+
+import ../gating { BleedEstimate, ControlGroups, Sorter }
+import ../src/batches { Place }
+import ../src/controls { BleedRequest, Control, ControlPopulation, Shortage, TubeProblem }
+import ../src/groups { Group }
+import ../src/plans { BleedTable, Channel, Gate, Plan, Point, Quadrants }
+import ./helpers { infinity, range }
+
+const tube_a: List<F32> = [10, 20, 30, 40, 920, 255, 1020, 280, 5020, 1280]
+const tube_b: List<F32> = [20, 30, 120, 1030, 320, 3030]
+
+const plan = Plan {
+  channels: [Channel { name: "X" }, Channel { name: "Y" }],
+  gates: [
+    range("X+", "all", "X", 500, infinity),
+    range("X-", "all", "X", -infinity, 500),
+    range("Y+", "all", "Y", 500, infinity),
+    range("Y-", "all", "Y", -infinity, 500),
+  ],
+}
+
+const for_x = Control { dye: "X", tube: tube_a, stained: "X+", unstained: "X-" }
+const for_y = Control { dye: "Y", tube: tube_b, stained: "Y+", unstained: "Y-" }
+const usual = BleedRequest { channels: ["X", "Y"], controls: [for_x, for_y], fewest: 1 }
+
+fn estimate(request: BleedRequest, present: Plan = plan) -> BleedEstimate {
+  sorter = Sorter.new(present) catch problem { panic("{problem}") }
+  sorter.estimate_bleed(request)
+}
+
+fn with_controls(controls: [Control]) -> BleedRequest { BleedRequest { ..usual, controls } }
+
+fn with_table(channels: [Text], shares: [F64]) -> Plan {
+  Plan { ..plan, bleed: BleedTable { channels, shares } }
+}
+
+test "each share is a channel's rise over the rise in the dye's own" {
+  found = estimate(usual)
+  expect found.table == BleedTable { channels: ["X", "Y"], shares: [1, 0.25, 0.1, 1] }
+  expect found.controls == [
+    ControlGroups {
+      dye: "X",
+      stained: Group { used: 3, medians: [1020, 280] },
+      unstained: Group { used: 2, medians: [20, 30] },
+    },
+    ControlGroups {
+      dye: "Y",
+      stained: Group { used: 2, medians: [220, 2030] },
+      unstained: Group { used: 1, medians: [20, 30] },
+    },
+  ]
+
+  columns = Sorter.new(Plan { ..plan, bleed: found.table }).correct([1000, 250])
+  expect (columns[0][0] - 1000).abs() < 0.001 and columns[1][0].abs() < 0.001
+}
+
+test "the table and the medians are in the order of the channels that were listed" {
+  found = estimate(BleedRequest { ..usual, channels: ["Y", "X"] })
+  expect found.table == BleedTable { channels: ["Y", "X"], shares: [1, 0.1, 0.25, 1] }
+  expect found.controls[0].dye == "X" and found.controls[0].stained.medians == [280, 1020]
+}
+
+test "medians are untouched by the present table or a log scale's floor" {
+  expect estimate(usual, with_table(["X", "Y"], [1, 0, 0.5, 1])) == estimate(usual)
+
+  channels = [Channel { name: "X", scale: :log(100) }, Channel { name: "Y" }]
+  expect estimate(usual, Plan { ..plan, channels }) == estimate(usual)
+}
+
+test "the groups are sorted with the present table" {
+  var present = with_table(["X", "Y"], [1, 0, 0.5, 1])
+  present.gates[0] = range("X+", "all", "X", 800, infinity)
+  found = estimate(usual, present)
+  expect found.controls[0].stained == Group { used: 2, medians: [3020, 780] }
+  expect found.table == estimate(usual).table
+}
+
+test "a quadrant can be a group, but its gate can't" {
+  lines = Quadrants { x_channel: "X", y_channel: "Y", center: Point { x: 500, y: 0 } }
+  gates = plan.gates + [Gate { name: "Q", parent: "all", region: :quadrants(lines) }]
+  quadrant = with_controls([Control { ..for_x, stained: "Q X+ Y+" }, for_y])
+  expect estimate(quadrant, Plan { ..plan, gates }) == estimate(usual)
+
+  whole = with_controls([Control { ..for_x, stained: "Q" }, for_y])
+  expect estimate(whole, Plan { ..plan, gates }) fails :unknown_population(_)
+}
+
+test "negative shares, and those above 1, are kept" {
+  tubes = [
+    Control { ..for_x, tube: [0, 0, 1000, 3000] },
+    Control { ..for_y, tube: [0, 0, -500, 1000] },
+  ]
+  expect estimate(with_controls(tubes)).table.shares == [1, 3, -0.5, 1]
+}
+
+test "the order of the cells doesn't pick the sign of a zero" {
+  zeros: List<F32> = each([0, -0.0, -0.0], [-0.0, 0, -0.0], [-0.0, -0.0, 0])
+  tube: List<F32> = [0, 0, 900, zeros[0], 900, zeros[1], 900, zeros[2]]
+  found = estimate(with_controls([Control { ..for_x, tube }, for_y]))
+  expect found.controls[0].stained.medians[1].bits() == 0 and found.table.shares[1].bits() == 0
+}
+
+test "a group with too few cells is refused" {
+  by_default = BleedRequest { channels: usual.channels, controls: usual.controls }
+  expect by_default.fewest == 100
+  expect estimate(by_default) fails :too_few_cells(Shortage {
+    dye: "X",
+    role: :stained,
+    population: "X+",
+    used: 3,
+  })
+
+  expect estimate(BleedRequest { ..usual, fewest: 3 }) fails :too_few_cells(Shortage {
+    dye: "X",
+    role: :unstained,
+    population: "X-",
+    used: 2,
+  })
+
+  expect estimate(BleedRequest { ..usual, fewest: 2 }) fails :too_few_cells(Shortage {
+    dye: "Y",
+    role: :unstained,
+    population: "Y-",
+    used: 1,
+  })
+
+  expect estimate(with_controls([for_x, Control { ..for_y, tube: [] }])) fails :too_few_cells(
+    Shortage { dye: "Y", role: :stained, population: "Y+", used: 0 }
+  )
+}
+
+test "populations that have a cell in common are refused, before their sizes are" {
+  controls = [Control { ..for_x, stained: "all" }, for_y]
+  expect estimate(BleedRequest { ..usual, controls, fewest: each(1, 100) }) fails :cell_in_common(
+    "X"
+  )
+}
+
+test "a dye that doesn't rise in its own channel is refused" {
+  swapped = Control { ..for_x, stained: "X-", unstained: "X+" }
+  level = Control { dye: "X", tube: [7, 0, 7, 900], stained: "Y+", unstained: "Y-" }
+  expect estimate(with_controls([each(swapped, level), for_y])) fails :no_rise("X")
+}
+
+test "a tube that sorting refuses is refused in its control's turn" {
+  var spoiled = for_y
+  spoiled.tube[5] = F32.nan()
+  request = with_controls([for_x, spoiled])
+  expect estimate(request) fails :bad_tube(TubeProblem {
+    dye: "Y",
+    reason: :not_finite(Place { cell: 2, channel: 1 }),
+  })
+
+  expect estimate(BleedRequest { ..request, fewest: 3 }) fails :too_few_cells(Shortage {
+    dye: "X",
+    ..,
+  })
+
+  expect estimate(with_controls([
+    for_x,
+    Control { ..spoiled, unstained: "Z" },
+  ])) fails :unknown_population(ControlPopulation { dye: "Y", name: "Z" })
+}
+
+test "a tube is refused for any of sorting's reasons" {
+  expect estimate(with_controls([Control { ..for_x, tube: [1] }, for_y])) fails :bad_tube(
+    TubeProblem { dye: "X", reason: :partial_cell }
+  )
+
+  huge = with_controls([Control { ..for_x, tube: [3e38, -3e38] }, for_y])
+  expect estimate(huge, with_table(["X", "Y"], [1, 0, 0.5, 1])) fails :bad_tube(TubeProblem {
+    dye: "X",
+    reason: :overflow(Place { cell: 0, channel: 0 }),
+  })
+}
+
+test "a table that can't be inverted is refused" {
+  expect estimate(with_controls([for_x, Control { ..for_x, dye: "Y" }])) fails :singular_table
+}
+
+test "a bad request is refused for its first kind of fault, wherever the others are" {
+  var request = BleedRequest { channels: ["X", "X", "V"], controls: [], fewest: 0 }
+  expect estimate(request) fails :no_controls
+
+  request.controls = [
+    Control { ..for_x, tube: [1] },
+    for_x,
+    Control { ..for_y, stained: "Z" },
+    Control { ..for_y, dye: "W" },
+  ]
+  expect estimate(request) fails :unknown_channel("V")
+  request.channels.truncate(2)
+  expect estimate(request) fails :unknown_channel("W")
+  request.controls.truncate(3)
+  expect estimate(request) fails :unknown_population(ControlPopulation { dye: "Y", name: "Z" })
+  request.controls[2] = for_y
+  expect estimate(request) fails :duplicate_channel("X")
+  request.channels.truncate(1)
+  expect estimate(request) fails :unlisted_dye("Y")
+  request.channels.push("Y")
+  request.controls.truncate(2)
+  expect estimate(request) fails :duplicate_control("X")
+  request.controls.truncate(1)
+  expect estimate(request) fails :row_not_kept("Y")
+  request.controls.push(for_y)
+  expect estimate(request) fails :zero_fewest
+  request.fewest = 1
+  expect estimate(request) fails :bad_tube(_)
+}
