@@ -11,6 +11,8 @@ pub data BleedRequest {
   // The new table's channels, in order.
   channels: List<Text>,
   controls: List<Control>,
+  // A cell with a raw reading at or above this, in any of those channels, is left out of its group.
+  top: F32? = none,
   // A group that has fewer cells left than this is refused.
   fewest: u64 = 100,
 }
@@ -35,6 +37,7 @@ pub type ControlProblem =
   | unlisted_dye(Text)
   | duplicate_control(Text)
   | row_not_kept(Text)
+  | nan_top
   | zero_fewest
   | bad_tube(TubeProblem)
   | cell_in_common(Text)
@@ -53,6 +56,7 @@ ControlProblem is Shown {
       :unlisted_dye(dye) => "'{dye}' has a control, but isn't one of the new table's channels"
       :duplicate_control(dye) => "'{dye}' has two controls"
       :row_not_kept(dye) => "'{dye}' has no control"
+      :nan_top => "the detectors' top reading is NaN"
       :zero_fewest => "the fewest cells to trust in a group must be at least 1"
       :bad_tube(tube) => "the tube for '{tube.dye}' can't be sorted: {tube.reason}"
       :cell_in_common(dye) =>
@@ -88,6 +92,7 @@ pub fn BleedRequest.check(self, numbers: Map<Text, Size>, gates: [Step]) fails C
   if first_missing(dyes, @channels) is some(dye) { fail :unlisted_dye(dye) }
   if first_repeat(dyes) is some(dye) { fail :duplicate_control(dye) }
   if first_missing(@channels, dyes) is some(dye) { fail :row_not_kept(dye) }
+  if @top is some(top) and top.is_nan() { fail :nan_top }
   if @fewest == 0 { fail :zero_fewest }
 }
 

@@ -43,8 +43,8 @@ fn Sorter.measure(self, control: Control, request: BleedRequest, channels: [Size
   common = cell_sets.intersection(tube.members(control.stained), tube.members(control.unstained))
   if cell_sets.count(common) > 0 { fail :cell_in_common(dye) }
 
-  stained = Group.of(tube.members(control.stained), tube.raw, channels)
-  unstained = Group.of(tube.members(control.unstained), tube.raw, channels)
+  stained = Group.of(tube.members(control.stained), tube.raw, channels, request.top)
+  unstained = Group.of(tube.members(control.unstained), tube.raw, channels, request.top)
   check_size(stained, request.fewest, dye, :stained, control.stained)
   check_size(unstained, request.fewest, dye, :unstained, control.unstained)
 

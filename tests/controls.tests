@@ -41,13 +41,13 @@ test "each share is a channel's rise over the rise in the dye's own" {
   expect found.controls == [
     ControlGroups {
       dye: "X",
-      stained: Group { used: 3, medians: [1020, 280] },
-      unstained: Group { used: 2, medians: [20, 30] },
+      stained: Group { used: 3, left_out: 0, medians: [1020, 280] },
+      unstained: Group { used: 2, left_out: 0, medians: [20, 30] },
     },
     ControlGroups {
       dye: "Y",
-      stained: Group { used: 2, medians: [220, 2030] },
-      unstained: Group { used: 1, medians: [20, 30] },
+      stained: Group { used: 2, left_out: 0, medians: [220, 2030] },
+      unstained: Group { used: 1, left_out: 0, medians: [20, 30] },
     },
   ]
 
@@ -72,8 +72,63 @@ test "the groups are sorted with the present table" {
   var present = with_table(["X", "Y"], [1, 0, 0.5, 1])
   present.gates[0] = range("X+", "all", "X", 800, infinity)
   found = estimate(usual, present)
-  expect found.controls[0].stained == Group { used: 2, medians: [3020, 780] }
+  expect found.controls[0].stained == Group { used: 2, left_out: 0, medians: [3020, 780] }
   expect found.table == estimate(usual).table
+}
+
+const off_scale: List<F32> = [10_000, 3000, 10_000, 4000, 10_000, 5000, 9000, 10_000]
+
+test "cells at or above the top in any listed channel are left out" {
+  request = with_controls([Control { ..for_x, tube: tube_a + off_scale }, for_y])
+  expect estimate(request).table.shares[..2] == [1, 2970.0 / 8980]
+  expect estimate(BleedRequest { ..request, top: infinity }) == estimate(request)
+
+  found = estimate(BleedRequest { ..request, top: each(10_000, 9999) })
+  expect found.table.shares[..2] == [1, 0.25]
+  expect found.controls[0].stained == Group { used: 3, left_out: 4, medians: [1020, 280] }
+}
+
+// Gives each cell a first reading of 20,000.
+fn widened(tube: [F32]) -> List<F32> { tube.chunks(2).list().flat_map(cell => [20_000] + cell) }
+
+test "a channel that isn't listed leaves no cell out" {
+  narrow = with_controls([Control { ..for_x, tube: tube_a + off_scale }, for_y])
+  controls = narrow.controls.map(control => Control { ..control, tube: widened(control.tube) })
+  channels = [Channel { name: "Z" }] + plan.channels
+  expect estimate(BleedRequest { ..usual, controls, top: 10_000 }, Plan { ..plan, channels })
+    == estimate(BleedRequest { ..narrow, top: 10_000 })
+}
+
+test "it's the raw reading that's off the scale, and not the corrected value" {
+  // The first of these is corrected to (9000, 2000), and the second to (10,500, -2000).
+  request = with_controls([Control { ..for_x, tube: tube_a + [10_000, 2000, 9500, -2000] }, for_y])
+  found = estimate(BleedRequest { ..request, top: 10_000 }, with_table(["X", "Y"], [1, 0, 0.5, 1]))
+  expect found.controls[0].stained == Group { used: 4, left_out: 1, medians: [3020, 267.5] }
+}
+
+test "cells that are left out don't count toward the fewest" {
+  expect estimate(BleedRequest { ..usual, top: 1020, fewest: 2 }) fails :too_few_cells(Shortage {
+    dye: "X",
+    role: :stained,
+    population: "X+",
+    used: 1,
+  })
+
+  expect estimate(BleedRequest { ..usual, top: -infinity }) fails :too_few_cells(Shortage {
+    dye: "X",
+    role: :stained,
+    population: "X+",
+    used: 0,
+  })
+}
+
+test "a cell in common is refused even if it's off the scale" {
+  control = Control { ..for_x, tube: [900, 0, 10_000, 600, 0, 600], unstained: "Y+" }
+  expect estimate(BleedRequest {
+    ..usual,
+    controls: [control, for_y],
+    top: 10_000,
+  }) fails :cell_in_common("X")
 }
 
 test "a quadrant can be a group, but its gate can't" {
@@ -180,7 +235,7 @@ test "a table that can't be inverted is refused" {
 }
 
 test "a bad request is refused for its first kind of fault, wherever the others are" {
-  var request = BleedRequest { channels: ["X", "X", "V"], controls: [], fewest: 0 }
+  var request = BleedRequest { channels: ["X", "X", "V"], controls: [], top: F32.nan(), fewest: 0 }
   expect estimate(request) fails :no_controls
 
   request.controls = [
@@ -204,6 +259,8 @@ test "a bad request is refused for its first kind of fault, wherever the others 
   request.controls.truncate(1)
   expect estimate(request) fails :row_not_kept("Y")
   request.controls.push(for_y)
+  expect estimate(request) fails :nan_top
+  request.top = none
   expect estimate(request) fails :zero_fewest
   request.fewest = 1
   expect estimate(request) fails :bad_tube(_)
