@@ -22,6 +22,7 @@ pub type Sorter {
   // Each channel's position among a cell's readings.
   numbers: Map<Text, Size>,
   curves: List<Curve>,
+  table: BleedTable,
   correction: Correction,
   steps: List<Step>,
 } where curves.size > 0
@@ -51,7 +52,13 @@ export fn Sorter.new(plan: Plan) -> Sorter fails PlanProblem {
 
   correction = Correction.new(plan.bleed, numbers)
   proof matrices.plainly_singular_has_no_inverse(plan.bleed.rows(), correction.inverse)
-  Sorter { steps: steps.compile(plan, numbers, curves), numbers, correction, curves }
+  Sorter {
+    steps: steps.compile(plan, numbers, curves),
+    numbers,
+    table: plan.bleed,
+    correction,
+    curves,
+  }
 }
 
 // Sorts a batch, whose readings are one cell's channels, then the next cell's, and so on.

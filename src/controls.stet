@@ -1,6 +1,7 @@
 // What a caller gives to have a bleed table worked out from control tubes, and why it's refused.
 
 import ./batches { BatchProblem }
+import ./plans { BleedTable }
 import ./steps { Step }
 
 // A tube that's stained with one dye, which is named for its own channel. The tube has the readings
@@ -8,7 +9,8 @@ import ./steps { Step }
 pub data Control { dye: Text, tube: List<F32>, stained: Text, unstained: Text }
 
 pub data BleedRequest {
-  // The new table's channels, in order.
+  // The new table's channels, in order. One that has no control keeps its shares from the plan's
+  // present table, which then has to list all of them.
   channels: List<Text>,
   controls: List<Control>,
   // A cell with a raw reading at or above this, in any of those channels, is left out of its group.
@@ -55,7 +57,9 @@ ControlProblem is Shown {
       :duplicate_channel(name) => "channel '{name}' is listed twice"
       :unlisted_dye(dye) => "'{dye}' has a control, but isn't one of the new table's channels"
       :duplicate_control(dye) => "'{dye}' has two controls"
-      :row_not_kept(dye) => "'{dye}' has no control"
+      :row_not_kept(dye) =>
+        "'{dye}' has no control, and its row can't be kept unless the plan's table lists all of "
+          + "the new table's channels"
       :nan_top => "the detectors' top reading is NaN"
       :zero_fewest => "the fewest cells to trust in a group must be at least 1"
       :bad_tube(tube) => "the tube for '{tube.dye}' can't be sorted: {tube.reason}"
@@ -73,7 +77,8 @@ ControlProblem is Shown {
 
 // Refuses a request for any fault that shows without its readings. Each kind of fault is looked for
 // in the whole request before the next is, since callers are promised that order.
-pub fn BleedRequest.check(self, numbers: Map<Text, Size>, gates: [Step]) fails ControlProblem {
+pub fn BleedRequest.check(self, numbers: Map<Text, Size>, gates: [Step], present: BleedTable)
+    fails ControlProblem {
   dyes = @controls.map(control => control.dye)
   if dyes.is_empty() { fail :no_controls }
   for name in @channels + dyes {
@@ -91,7 +96,8 @@ pub fn BleedRequest.check(self, numbers: Map<Text, Size>, gates: [Step]) fails C
   if first_repeat(@channels) is some(name) { fail :duplicate_channel(name) }
   if first_missing(dyes, @channels) is some(dye) { fail :unlisted_dye(dye) }
   if first_repeat(dyes) is some(dye) { fail :duplicate_control(dye) }
-  if first_missing(@channels, dyes) is some(dye) { fail :row_not_kept(dye) }
+  can_keep_rows = first_missing(@channels, present.channels) is none
+  if not can_keep_rows and first_missing(@channels, dyes) is some(dye) { fail :row_not_kept(dye) }
   if @top is some(top) and top.is_nan() { fail :nan_top }
   if @fewest == 0 { fail :zero_fewest }
 }

@@ -14,13 +14,14 @@ type SortedTube { tree: List<Population>, raw: Batch }
 // Works out a new bleed table from control tubes. Their cells are sorted with this plan's table and
 // scales, but the shares come from raw readings.
 export fn Sorter.estimate_bleed(self, request: BleedRequest) -> BleedEstimate fails ControlProblem {
-  request.check(@numbers, @steps)
+  request.check(@numbers, @steps, @table)
   channels = request.channels.map(name => @numbers[name])
   measured = request.controls.map(control => @measure(control, request, channels))
 
   rows = List.filled_by(channels.size, own => {
-    found = measured.first_where(each => each.dye == request.channels[own])
-      else panic("each channel has a control")
+    dye = request.channels[own]
+    found = measured.first_where(each => each.dye == dye)
+      else return request.channels.map(channel => @table.share(dye, channel))
     found.row(own)
   })
 

@@ -14,6 +14,13 @@ pub data Channel { name: Text, scale: Scale = :linear }
 // corrected.
 pub data BleedTable { channels: List<Text> = [], shares: List<F64> = [] }
 
+// What a channel reads from one unit of a dye. The table has to list both.
+pub fn BleedTable.share(self, dye: Str, channel: Str) -> F64 {
+  row = @channels.find_where(name => name == dye) else panic("the table lists the dye")
+  column = @channels.find_where(name => name == channel) else panic("the table lists the channel")
+  @shares[row * @channels.size + column]
+}
+
 // The shares, as a row for each dye.
 pub spec fn BleedTable.rows(self) -> [List<F64>] {
   n = @channels.size

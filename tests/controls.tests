@@ -265,3 +265,31 @@ test "a bad request is refused for its first kind of fault, wherever the others 
   request.fewest = 1
   expect estimate(request) fails :bad_tube(_)
 }
+
+test "a channel with no control keeps its shares, by name" {
+  found = estimate(with_controls([for_x]), with_table(["Y", "X"], [1.0005, 0.3, 0.2, 1]))
+  expect found.table == BleedTable { channels: ["X", "Y"], shares: [1, 0.25, 0.3, 1.0005] }
+  expect found.controls == estimate(usual).controls[..1]
+}
+
+test "a kept row loses its shares in channels that the new table doesn't list" {
+  present = Plan {
+    ..with_table(["Y", "Z", "X"], [1, 0.4, 0.3, 0, 1, 0, 0.2, 0, 1]),
+    channels: [Channel { name: "Z" }] + plan.channels,
+  }
+
+  request = with_controls([Control { ..for_x, tube: widened(tube_a) }])
+  expect estimate(request, present).table.shares == [1, 0.25, 0.3, 1]
+}
+
+test "a row is only kept from a table that lists all of the new one's channels" {
+  present = each(plan, with_table(["Y"], [1]), with_table(["X"], [1]))
+  expect estimate(with_controls([for_x]), present) fails :row_not_kept("Y")
+  expect estimate(usual, present) succeeds
+}
+
+test "a new row that can't be told from a kept one is refused" {
+  // The present table takes this dye for Y's, so it's Y's gates that find the stained cell.
+  request = with_controls([Control { ..for_y, dye: "X", tube: [0, 0, 4000, 1000] }])
+  expect estimate(request, with_table(["X", "Y"], [1, 0, 4, 1])) fails :singular_table
+}
