@@ -6,13 +6,22 @@ import ./steps { Step }
 
 // A tube that's stained with one dye, which is named for its own channel. The tube has the readings
 // of a batch, and `stained` and `unstained` name two of the plan's populations.
-pub data Control { dye: Text, tube: List<F32>, stained: Text, unstained: Text }
+pub data Control {
+  dye: Text,
+  tube: List<F32>,
+  stained: Text,
+  unstained: Text,
+  // Whether the unstained population is taken from the request's shared tube, and not from `tube`.
+  uses_shared_tube: Bool = false,
+}
 
 pub data BleedRequest {
   // The new table's channels, in order. One that has no control keeps its shares from the plan's
   // present table, which then has to list all of them.
   channels: List<Text>,
   controls: List<Control>,
+  // The readings of an unstained tube. It's only looked at if a control uses it.
+  shared_tube: List<F32>? = none,
   // A cell with a raw reading at or above this, in any of those channels, is left out of its group.
   top: F32? = none,
   // A group that has fewer cells left than this is refused.
@@ -39,9 +48,11 @@ pub type ControlProblem =
   | unlisted_dye(Text)
   | duplicate_control(Text)
   | row_not_kept(Text)
+  | no_shared_tube(Text)
   | nan_top
   | zero_fewest
   | bad_tube(TubeProblem)
+  | bad_shared_tube(TubeProblem)
   | cell_in_common(Text)
   | too_few_cells(Shortage)
   | no_rise(Text)
@@ -60,9 +71,12 @@ ControlProblem is Shown {
       :row_not_kept(dye) =>
         "'{dye}' has no control, and its row can't be kept unless the plan's table lists all of "
           + "the new table's channels"
+      :no_shared_tube(dye) => "the control for '{dye}' uses the shared tube, but none was given"
       :nan_top => "the detectors' top reading is NaN"
       :zero_fewest => "the fewest cells to trust in a group must be at least 1"
       :bad_tube(tube) => "the tube for '{tube.dye}' can't be sorted: {tube.reason}"
+      :bad_shared_tube(tube) =>
+        "the shared tube, which the control for '{tube.dye}' uses, can't be sorted: {tube.reason}"
       :cell_in_common(dye) =>
         "the stained and unstained populations for '{dye}' have a cell in common"
       :too_few_cells(group) =>
@@ -98,6 +112,11 @@ pub fn BleedRequest.check(self, numbers: Map<Text, Size>, gates: [Step], present
   if first_repeat(dyes) is some(dye) { fail :duplicate_control(dye) }
   can_keep_rows = first_missing(@channels, present.channels) is none
   if not can_keep_rows and first_missing(@channels, dyes) is some(dye) { fail :row_not_kept(dye) }
+  if @shared_tube is none
+      and @controls.first_where(each => each.uses_shared_tube) is some(control) {
+    fail :no_shared_tube(control.dye)
+  }
+
   if @top is some(top) and top.is_nan() { fail :nan_top }
   if @fewest == 0 { fail :zero_fewest }
 }

@@ -11,12 +11,17 @@ pub data BleedEstimate { table: BleedTable, controls: List<ControlGroups> }
 // A tube's populations, and its readings as they were before any correction.
 type SortedTube { tree: List<Population>, raw: Batch }
 
+// The groups that controls take from the shared tube, by population. They're found once, however
+// many controls use them. A refusal is kept until the first of those controls has its turn.
+type SharedTube = sorted(Map<Text, Group>) | refused(BatchProblem)
+
 // Works out a new bleed table from control tubes. Their cells are sorted with this plan's table and
 // scales, but the shares come from raw readings.
 export fn Sorter.estimate_bleed(self, request: BleedRequest) -> BleedEstimate fails ControlProblem {
   request.check(@numbers, @steps, @table)
   channels = request.channels.map(name => @numbers[name])
-  measured = request.controls.map(control => @measure(control, request, channels))
+  shared_tube = @sort_shared_tube(request, channels)
+  measured = request.controls.map(control => @measure(control, request, channels, shared_tube))
 
   rows = List.filled_by(channels.size, own => {
     dye = request.channels[own]
@@ -37,15 +42,27 @@ export fn Sorter.estimate_bleed(self, request: BleedRequest) -> BleedEstimate fa
 
 // Returns a control's groups, if a row can be made from them. `channels` has the positions of the
 // request's channels among a cell's readings.
-fn Sorter.measure(self, control: Control, request: BleedRequest, channels: [Size]) -> ControlGroups
-    fails ControlProblem {
+fn Sorter.measure(
+  self,
+  control: Control,
+  request: BleedRequest,
+  channels: [Size],
+  shared_tube: SharedTube,
+) -> ControlGroups fails ControlProblem {
   dye = control.dye
   tube = @sort_tube(control.tube) catch reason { fail :bad_tube(TubeProblem { dye, reason }) }
-  common = cell_sets.intersection(tube.members(control.stained), tube.members(control.unstained))
-  if cell_sets.count(common) > 0 { fail :cell_in_common(dye) }
+  unstained = if control.uses_shared_tube {
+    match shared_tube {
+      :sorted(by_name) => by_name[control.unstained]
+      :refused(reason) => fail :bad_shared_tube(TubeProblem { dye, reason })
+    }
+  } else {
+    common = cell_sets.intersection(tube.members(control.stained), tube.members(control.unstained))
+    if cell_sets.count(common) > 0 { fail :cell_in_common(dye) }
+    Group.of(tube.members(control.unstained), tube.raw, channels, request.top)
+  }
 
   stained = Group.of(tube.members(control.stained), tube.raw, channels, request.top)
-  unstained = Group.of(tube.members(control.unstained), tube.raw, channels, request.top)
   check_size(stained, request.fewest, dye, :stained, control.stained)
   check_size(unstained, request.fewest, dye, :unstained, control.unstained)
 
@@ -60,6 +77,22 @@ fn check_size(group: Group, fewest: u64, dye: Str, role: Role, population: Str)
   if u64(group.used) < fewest {
     fail :too_few_cells(Shortage { dye, role, population, used: group.used })
   }
+}
+
+fn Sorter.sort_shared_tube(self, request: BleedRequest, channels: [Size]) -> SharedTube {
+  var by_name = Map<Text, Group>()
+  if not request.controls.any(control => control.uses_shared_tube) { return :sorted(by_name) }
+
+  readings = request.shared_tube else panic("a shared tube that's needed was given")
+  tube = @sort_tube(readings) catch reason { return :refused(reason) }
+  for control in request.controls {
+    name = control.unstained
+    if control.uses_shared_tube and not by_name.has(name) {
+      by_name[name] = Group.of(tube.members(name), tube.raw, channels, request.top)
+    }
+  }
+
+  :sorted(by_name)
 }
 
 fn Sorter.sort_tube(self, readings: [F32]) -> SortedTube fails BatchProblem {

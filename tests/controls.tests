@@ -239,7 +239,7 @@ test "a bad request is refused for its first kind of fault, wherever the others 
   expect estimate(request) fails :no_controls
 
   request.controls = [
-    Control { ..for_x, tube: [1] },
+    Control { ..for_x, tube: [1], uses_shared_tube: true },
     for_x,
     Control { ..for_y, stained: "Z" },
     Control { ..for_y, dye: "W" },
@@ -259,6 +259,8 @@ test "a bad request is refused for its first kind of fault, wherever the others 
   request.controls.truncate(1)
   expect estimate(request) fails :row_not_kept("Y")
   request.controls.push(for_y)
+  expect estimate(request) fails :no_shared_tube("X")
+  request.shared_tube = [1]
   expect estimate(request) fails :nan_top
   request.top = none
   expect estimate(request) fails :zero_fewest
@@ -292,4 +294,48 @@ test "a new row that can't be told from a kept one is refused" {
   // The present table takes this dye for Y's, so it's Y's gates that find the stained cell.
   request = with_controls([Control { ..for_y, dye: "X", tube: [0, 0, 4000, 1000] }])
   expect estimate(request, with_table(["X", "Y"], [1, 0, 4, 1])) fails :singular_table
+}
+
+const blank: List<F32> = [-30, 300, 20, 380, 70, 400]
+const x_shares = Control { ..for_x, unstained: "all", uses_shared_tube: true }
+const y_shares = Control { ..for_y, uses_shared_tube: true }
+
+fn with_shared(controls: [Control], readings: [F32]) -> BleedRequest {
+  BleedRequest { ..usual, controls, shared_tube: copy readings }
+}
+
+test "an unstained group can come from the shared tube" {
+  found = estimate(with_shared([x_shares, for_y], blank))
+  expect found.table.shares == [1, -0.1, 0.1, 1]
+  expect found.controls[0].unstained == Group { used: 3, left_out: 0, medians: [20, 380] }
+  expect estimate(with_controls([x_shares, for_y])) fails :no_shared_tube("X")
+}
+
+test "each control takes its own population from the shared tube, without off-scale cells" {
+  request = with_shared([x_shares, y_shares], blank + [0, 600, 10_000, 0])
+  expect estimate(BleedRequest { ..request, top: 10_000 }).controls.map(each => each.unstained) == [
+    Group { used: 4, left_out: 1, medians: [10, 390] },
+    Group { used: 3, left_out: 1, medians: [20, 380] },
+  ]
+}
+
+test "a shared tube that sorting refuses is refused in the turn of a control that uses it" {
+  expect estimate(with_shared([for_x, for_y], [1])) == estimate(usual)
+
+  request = with_shared([for_x, y_shares], [1])
+  expect estimate(request) fails :bad_shared_tube(TubeProblem { dye: "Y", reason: :partial_cell })
+  expect estimate(BleedRequest { ..request, fewest: 3 }) fails :too_few_cells(_)
+  expect estimate(with_shared([for_x, Control { ..y_shares, tube: [1] }], [1])) fails :bad_tube(_)
+  expect estimate(
+    with_shared([Control { ..x_shares, tube: [] }, for_y], [1])
+  ) fails :bad_shared_tube(_)
+}
+
+test "an empty shared tube has too few cells" {
+  expect estimate(with_shared([x_shares, for_y], [])) fails :too_few_cells(Shortage {
+    dye: "X",
+    role: :unstained,
+    population: "all",
+    used: 0,
+  })
 }
