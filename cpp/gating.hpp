@@ -20,13 +20,15 @@
 
 namespace gating {
 
-// A plan or a batch was refused. `kind` is one of gating.h's constants for that problem.
+// A plan, a batch or a request for a bleed table was refused. `kind` is one of gating.h's constants
+// for a PlanProblem, a BatchProblem or a ControlProblem.
 struct Refused : std::invalid_argument {
   Refused(int kind, const std::string &message) : std::invalid_argument(message), kind(kind) {}
   int kind;
 };
 struct BadPlan : Refused { using Refused::Refused; };
 struct BadBatch : Refused { using Refused::Refused; };
+struct BadControls : Refused { using Refused::Refused; };
 
 // A call couldn't finish, as when memory ran out or a name wasn't UTF-8. A Sorter stays usable.
 struct Stopped : std::runtime_error { using std::runtime_error::runtime_error; };
@@ -98,9 +100,52 @@ inline Population find(const std::vector<Population> &&populations, const std::s
   return find(populations, name);
 }
 
+// A tube that's stained with one dye, which is named for its own channel. The tube has the readings
+// of a batch, and is worth moving in. `stained` and `unstained` name two of the plan's populations.
+struct Control {
+  std::string dye;
+  std::vector<float> tube;
+  std::string stained, unstained;
+  bool uses_shared_tube = false;  // If so, the unstained population is the shared tube's.
+};
+
+struct BleedRequest {
+  // The new table's channels, in order. One that has no control keeps its shares from the plan's
+  // present table, which then has to list all of them.
+  Names channels{};
+  std::vector<Control> controls{};
+  std::optional<std::vector<float>> shared_tube{};
+  // A cell with a raw reading at or above this, in any of `channels`, is left out of its group.
+  std::optional<float> top{};
+  size_t fewest = 100;  // A group that has fewer cells left than this is refused.
+};
+
+struct Group {
+  size_t used, left_out;
+  std::vector<double> medians;  // Of the used cells' raw readings, in the new table's channels.
+};
+
+struct ControlGroups {
+  std::string dye;
+  Group stained, unstained;
+};
+
+// A new table, as Plan::bleed takes it, and each control's groups in the order that they were given.
+struct BleedEstimate {
+  Names channels;
+  std::vector<double> shares;
+  std::vector<ControlGroups> controls;
+};
+
 namespace detail {
 
 inline std::string to_string(const gating_Text &text) { return {text.data, text.data + text.size}; }
+
+// Lends items for one call. The library doesn't write to a list whose capacity is 0.
+template <class List, class Items>
+List lend(const Items &items) {
+  return {const_cast<typename Items::value_type *>(items.data()), items.size(), 0};
+}
 
 // Owns all that the calls made through it return.
 class Heap {
@@ -125,6 +170,10 @@ class Heap {
 
   [[noreturn]] void refuse(const gating_BatchProblem &problem) {
     throw BadBatch(problem.kind, to_string(call(gating_explain_batch_problem, &problem)));
+  }
+
+  [[noreturn]] void refuse(const gating_ControlProblem &problem) {
+    throw BadControls(problem.kind, to_string(call(gating_explain_control_problem, &problem)));
   }
 
  private:
@@ -324,7 +373,47 @@ class Sorter {
     return detail::Heap().call(gating_Sorter_value_at, &sorter_, channel, position);
   }
 
+  // Works out a new bleed table from control tubes. Their cells are sorted with this plan's table and
+  // scales, but the shares come from raw readings. Throws BadControls.
+  BleedEstimate estimate_bleed(const BleedRequest &request) const {
+    using detail::lend;
+    std::vector<gating_Text> channels;
+    for (const std::string &name : request.channels) channels.push_back(lend<gating_Text>(name));
+    std::vector<gating_Control> controls;
+    for (const Control &each : request.controls)
+      controls.push_back({lend<gating_Text>(each.dye), lend<gating_F32List>(each.tube),
+                          lend<gating_Text>(each.stained), lend<gating_Text>(each.unstained),
+                          each.uses_shared_tube});
+
+    gating_BleedRequest whole{lend<gating_TextList>(channels), lend<gating_ControlList>(controls),
+                              {}, {}, request.fewest};
+    if (request.shared_tube) whole.shared_tube = {true, lend<gating_F32List>(*request.shared_tube)};
+    if (request.top) whole.top = {true, *request.top};
+
+    detail::Heap heap;
+    auto found = heap.call(gating_Sorter_estimate_bleed, &sorter_, &whole);
+    if (found.kind == gating_BleedEstimateOrControlProblem_failed) heap.refuse(found.failed);
+    return convert(found.ok);
+  }
+
  private:
+  static BleedEstimate convert(const gating_BleedEstimate &from) {
+    BleedEstimate to;
+    for (size_t i = 0; i < from.table.channels.size; i++)
+      to.channels.push_back(detail::to_string(from.table.channels.data[i]));
+    to.shares.assign(from.table.shares.data, from.table.shares.data + from.table.shares.size);
+    for (size_t i = 0; i < from.controls.size; i++) {
+      const gating_ControlGroups &each = from.controls.data[i];
+      to.controls.push_back({detail::to_string(each.dye), convert(each.stained), convert(each.unstained)});
+    }
+    return to;
+  }
+
+  static Group convert(const gating_Group &from) {
+    return {size_t(from.used), size_t(from.left_out),
+            {from.medians.data, from.medians.data + from.medians.size}};
+  }
+
   static Population convert(const gating_Population &from) {
     Population to;
     to.name = detail::to_string(from.name);

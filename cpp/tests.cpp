@@ -49,6 +49,7 @@ RETURNS_A_VALUE(Sorter(Plan()).sort({}));
 RETURNS_A_VALUE(Sorter(Plan()).correct({}));
 RETURNS_A_VALUE(Sorter(Plan()).positions(0, {}));
 RETURNS_A_VALUE(Sorter(Plan()).corner_positions(0, {}));
+RETURNS_A_VALUE(Sorter(Plan()).estimate_bleed({}));
 RETURNS_A_VALUE(gating::find(Sorter(Plan()).sort({}), "G"));
 RETURNS_A_VALUE(gating::find(std::declval<const std::vector<gating::Population>>(), "G"));
 
@@ -290,6 +291,125 @@ void threads_share_a_sorter() {
   for (auto &thread : threads) thread.join();
 }
 
+Plan control_plan() {
+  Plan plan = Plan().channel("X").channel("Y");
+  for (std::string name : {"X", "Y"})
+    plan.ranges(name + "+", "all", {{name, 500}}).ranges(name + "-", "all", {{name, -INFINITY, 500}});
+  return plan;
+}
+
+gating::BleedRequest two_controls() {
+  gating::BleedRequest request{{"X", "Y"}};
+  request.controls.push_back({"X", {10, 20, 30, 40, 920, 255, 1020, 280, 5020, 1280}, "X+", "X-"});
+  request.controls.push_back({"Y", {20, 30, 120, 1030, 320, 3030}, "Y+", "Y-"});
+  request.fewest = 1;
+  return request;
+}
+
+void bleed_from_controls() {
+  using Numbers = std::vector<double>;
+  Plan plan = control_plan();
+  auto request = two_controls();
+  auto found = Sorter(plan).estimate_bleed(request);
+  EXPECT(found.channels == request.channels && found.shares == Numbers({1, 0.25, 0.1, 1}));
+  const auto &y = found.controls.at(1);
+  EXPECT(y.dye == "Y" && y.stained.used == 2 && y.unstained.used == 1 && y.stained.left_out == 0);
+  EXPECT(y.stained.medians == Numbers({220, 2030}) && y.unstained.medians == Numbers({20, 30}));
+
+  Sorter corrected(plan.bleed(found.channels, found.shares));
+  EXPECT(std::abs(corrected.correct({1000, 250})[1][0]) < 0.001);
+
+  // X's dye is run again, with some cells off the scale and a shared tube. Y's row is kept.
+  request.controls.pop_back();
+  gating::Control &x = request.controls[0];
+  x.tube.insert(x.tube.end(), {10000, 3000, 10000, 4000, 10000, 5000, 9000, 10000});
+  x.unstained = "all";
+  x.uses_shared_tube = true;
+  request.shared_tube = {-30, 300, 20, 380, 70, 400};
+  request.top = 10000;
+  auto again = corrected.estimate_bleed(request);
+  EXPECT(again.shares == Numbers({1, -0.1, 0.1, 1}) && again.controls.size() == 1);
+  EXPECT(again.controls[0].stained.used == 3 && again.controls[0].stained.left_out == 4);
+}
+
+void control_refusals() {
+  Sorter sorter(control_plan());
+  auto expect_refusal = [&](int kind, const std::string &message, auto spoil) {
+    auto request = two_controls();
+    spoil(request, request.controls[1]);
+    auto refusal = thrown<gating::BadControls>([&] { sorter.estimate_bleed(request); });
+    EXPECT(refusal.kind == kind && refusal.what() == message);
+  };
+
+  expect_refusal(gating_ControlProblem_no_controls, "the request has no controls",
+                 [](auto &request, auto &) { request = {}; });
+  expect_refusal(gating_ControlProblem_unknown_channel, "the request uses 'W', which isn't a channel",
+                 [](auto &, auto &y) { y.dye = "W"; });
+  expect_refusal(gating_ControlProblem_unknown_population,
+                 "the control for 'Y' uses 'Z', which isn't a population",
+                 [](auto &, auto &y) { y.stained = "Z"; });
+  expect_refusal(gating_ControlProblem_duplicate_channel, "channel 'Y' is listed twice",
+                 [](auto &request, auto &) { request.channels.push_back("Y"); });
+  expect_refusal(gating_ControlProblem_unlisted_dye,
+                 "'Y' has a control, but isn't one of the new table's channels",
+                 [](auto &request, auto &) { request.channels.pop_back(); });
+  expect_refusal(gating_ControlProblem_duplicate_control, "'X' has two controls",
+                 [](auto &, auto &y) { y.dye = "X"; });
+  expect_refusal(gating_ControlProblem_row_not_kept,
+                 "'Y' has no control, and its row can't be kept unless the plan's table lists all of "
+                 "the new table's channels",
+                 [](auto &request, auto &) { request.controls.pop_back(); });
+  expect_refusal(gating_ControlProblem_no_shared_tube,
+                 "the control for 'Y' uses the shared tube, but none was given",
+                 [](auto &, auto &y) { y.uses_shared_tube = true; });
+  expect_refusal(gating_ControlProblem_nan_top, "the detectors' top reading is NaN",
+                 [](auto &request, auto &) { request.top = NAN; });
+  expect_refusal(gating_ControlProblem_zero_fewest, "the fewest cells to trust in a group must be at least 1",
+                 [](auto &request, auto &) { request.fewest = 0; });
+  expect_refusal(gating_ControlProblem_bad_tube,
+                 "the tube for 'Y' can't be sorted: the reading of cell 2 in channel 1 is NaN or infinite",
+                 [](auto &, auto &y) { y.tube[5] = NAN; });
+  expect_refusal(gating_ControlProblem_bad_shared_tube,
+                 "the shared tube, which the control for 'Y' uses, can't be sorted: the readings end "
+                 "partway through a cell",
+                 [](auto &request, auto &y) { y.uses_shared_tube = true, request.shared_tube = {1}; });
+  expect_refusal(gating_ControlProblem_cell_in_common,
+                 "the stained and unstained populations for 'Y' have a cell in common",
+                 [](auto &, auto &y) { y.stained = "all"; });
+  expect_refusal(gating_ControlProblem_too_few_cells,
+                 "the unstained group for 'Y', 'Y-', has too few cells left to trust: 1",
+                 [](auto &request, auto &) { request.fewest = 2; });
+  expect_refusal(gating_ControlProblem_no_rise,
+                 "the stained group for 'Y' is no brighter in that channel than the unstained group",
+                 [](auto &, auto &y) { std::swap(y.stained, y.unstained); });
+  expect_refusal(gating_ControlProblem_singular_table,
+                 "the new table can't be inverted, so its dyes can't be told apart",
+                 [](auto &request, auto &y) { y = request.controls[0], y.dye = "Y"; });
+  EXPECT(gating::BleedRequest().fewest == 100);
+}
+
+void threads_work_out_one_table() {
+  Sorter sorter(control_plan());
+  auto request = two_controls();
+  for (size_t dye = 0; dye < 2; dye++) {
+    auto &tube = request.controls[dye].tube = random_readings(100'000);
+    for (size_t at = dye; at < tube.size(); at += 4) tube[at] = 1000 + 10 * tube[at], tube[at ^ 1] += 200;
+  }
+  request.top = 1900;
+  auto alone = sorter.estimate_bleed(request);
+
+  std::vector<std::thread> threads;
+  for (int cores = 1; cores <= 4; cores++) {
+    threads.emplace_back([&, cores] {
+      gating_limit_threads(cores);
+      auto shared = sorter.estimate_bleed(request);
+      EXPECT(shared.shares == alone.shares);
+      EXPECT(shared.controls[1].stained.left_out == alone.controls[1].stained.left_out);
+    });
+  }
+  for (auto &thread : threads) thread.join();
+}
+
 }  // namespace
 
 int main() {
@@ -308,5 +428,8 @@ int main() {
   plan_is_reused_after_a_move();
   refusals();
   threads_share_a_sorter();
+  bleed_from_controls();
+  control_refusals();
+  threads_work_out_one_table();
   std::puts("The C++ tests passed.");
 }
