@@ -76,7 +76,10 @@ export fn Sorter.sort(self, readings: [F32]) -> List<Population> fails BatchProb
       and trees.has_true_medians(result, batch)
   }
 
-  trees.grow(@steps, Batch.new(readings, @curves.size, @correction), @curves)
+  batch = Batch.new(readings, @curves.size, @correction)
+  var tree = trees.grow(@steps, batch, @curves)
+  trees.add_medians(edit tree, batch)
+  tree
 }
 
 // Returns a batch's corrected values, as a list for each channel, ready to plot.

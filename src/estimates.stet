@@ -8,7 +8,7 @@ pub data ControlGroups { dye: Text, stained: Group, unstained: Group }
 // A new table, and each control's groups in the order that the controls were given.
 pub data BleedEstimate { table: BleedTable, controls: List<ControlGroups> }
 
-// A tube's populations, and its readings as they were before any correction.
+// A tube's populations, without their medians, and its readings as they were before any correction.
 type SortedTube { tree: List<Population>, raw: Batch }
 
 // The groups that controls take from the shared tube, by population. They're found once, however
@@ -96,10 +96,8 @@ fn Sorter.sort_shared_tube(self, request: BleedRequest, channels: [Size]) -> Sha
 }
 
 fn Sorter.sort_tube(self, readings: [F32]) -> SortedTube fails BatchProblem {
-  SortedTube {
-    tree: @sort(readings),
-    raw: Batch.new(readings, @curves.size, bleed.no_correction()),
-  }
+  tree = trees.grow(@steps, Batch.new(readings, @curves.size, @correction), @curves)
+  SortedTube { tree, raw: Batch.new(readings, @curves.size, bleed.no_correction()) }
 }
 
 fn SortedTube.members(self, name: Str) -> [u64] {

@@ -125,18 +125,23 @@ pub spec fn has_true_medians(tree: [Population], batch: Batch) -> Bool {
   every each in tree { medians.describe(each.medians, batch, each.members) }
 }
 
-// Returns the root, and then each step's populations.
+// The trees differ in nothing but their medians.
+pub spec fn has_same_cells(tree: [Population], other: [Population]) -> Bool {
+  tree.size == other.size and every i, each in tree {
+    identical(each, Population { ..other[i], medians: each.medians })
+  }
+}
+
+// Returns the root, and then each step's populations. Their medians, which can take most of a
+// sort's time, are left for `add_medians`.
 pub fn grow(steps: [Step], batch: Batch, curves: [Curve]) -> List<Population> {
   claim is_nested(result)
   claim result[0].count == batch.cell_count
   claim cell_sets.is_full(result[0].members, batch.cell_count)
   claim follows_steps(result, steps)
   claim has_true_members(result, steps, batch, curves)
-  claim has_true_medians(result, batch)
 
-  var tree: List<Population> = [
-    population(plans.root_name, 0, cell_sets.full(batch.cell_count), batch),
-  ]
+  var tree: List<Population> = [population(plans.root_name, 0, cell_sets.full(batch.cell_count))]
   for done, step in steps {
     invariant is_nested(tree) and tree.size > 0 and tree[0].count == batch.cell_count
 
@@ -159,7 +164,6 @@ fn add_step(edit tree: List<Population>, step: Step, batch: Batch, curves: [Curv
   proved require is_nested(tree)
 
   claim is_nested(tree)
-  claim if has_true_medians(old tree, batch) { has_true_medians(tree, batch) }
   claim tree.size == (old tree).size + if step.action is :split(_) { 4 } else { 1 }
   claim every i in 0..(old tree).size { identical(tree[i], (old tree)[i]) }
   claim every i in (old tree).size..tree.size {
@@ -173,23 +177,28 @@ fn add_step(edit tree: List<Population>, step: Step, batch: Batch, curves: [Curv
   match step.action {
     :keep(name, test) => {
       members = cell_sets.intersection(parent, passing(test, parent, batch, curves, tree))
-      tree.push(population(name, step.parent, members, batch))
+      tree.push(population(name, step.parent, members))
     }
     :split(split) => {
       right = at_least(split.x_channel, split.center.x, parent, batch)
       upper = at_least(split.y_channel, split.center.y, parent, batch)
       quarters = cell_sets.quarter(parent, right, upper)
       for i in 0..4 {
-        tree.push(population(split.names[i], step.parent, quarters[i], batch))
+        tree.push(population(split.names[i], step.parent, quarters[i]))
       }
     }
   }
 }
 
-fn population(name: Str, parent: Size, take members: List<u64>, batch: Batch) -> Population {
+fn population(name: Str, parent: Size, take members: List<u64>) -> Population {
   count = cell_sets.count(members)
-  middles = medians.of_each_channel(batch, members)
-  Population { name, parent, members, count, medians: middles }
+  Population { name, parent, members, count, medians: [] }
+}
+
+pub fn add_medians(edit tree: [Population], batch: Batch) {
+  claim has_true_medians(tree, batch) and has_same_cells(tree, old tree)
+
+  for edit each in tree { each.medians = medians.of_each_channel(batch, each.members) }
 }
 
 // Returns a set that has those of `cells` that pass a test. Others may be in it or not.
