@@ -14,6 +14,7 @@ run() {
 
 run tests
 run demo
+run panel
 
 # Freed memory often still holds the right answer, so the tests also run under AddressSanitizer. Its
 # leak check is off because that needs ptrace, which some sandboxes forbid.
