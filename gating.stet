@@ -26,6 +26,7 @@ pub type Sorter {
   correction: Correction,
   steps: List<Step>,
 } where curves.size > 0
+  claim plans.has_places(@numbers, @numbers.keys())
 
 // Checks a plan and compiles it.
 export fn Sorter.new(plan: Plan) -> Sorter fails PlanProblem {
