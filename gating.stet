@@ -2,7 +2,7 @@
 //
 // Compile a Plan once, and then give its Sorter any number of batches.
 
-part src/estimates, proofs/laws, proofs/lemmas
+part src/estimates, proofs/laws, proofs/control_laws, proofs/lemmas
 
 import ./src/batches { Batch, BatchProblem }
 import ./src/bleed { Correction }

@@ -18,6 +18,8 @@ type SharedTube = sorted(Map<Text, Group>) | refused(BatchProblem)
 // Works out a new bleed table from control tubes. Their cells are sorted with this plan's table and
 // scales, but the shares come from raw readings.
 export fn Sorter.estimate_bleed(self, request: BleedRequest) -> BleedEstimate fails ControlProblem {
+  claim if succeeds { Correction.new(result.table, @numbers) succeeds }
+
   request.check(@numbers, @steps, @table)
   channels = request.channels.map(name => @numbers[name])
   shared_tube = @sort_shared_tube(request, channels)
