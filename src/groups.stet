@@ -1,7 +1,9 @@
 // A control's two groups of cells, and their medians of raw readings.
 
+part proofs/groups
+
 import ./batches { Batch }
-import ./cell_sets
+import ./cell_sets { holds, word_size }
 import ./medians
 
 pub data Group {
@@ -12,8 +14,36 @@ pub data Group {
   medians: List<F64>,
 }
 
+pub spec fn is_on_scale(raw: Batch, cell: Int, channels: [Size], top: F32?) -> Bool {
+  limit = top else return true
+  every channel in channels { raw.at(channel, cell) < limit }
+}
+
+// `median` is the values' median, and is +0 if that's a zero.
+pub spec fn is_plain_median(values: [F32], median: F64) -> Bool {
+  any middle: F64 {
+    medians.is_median(values, middle) and identical(median, middle + 0)
+  }
+}
+
+// The group uses just the members that are on the scale, and has the medians of their readings.
+pub spec fn Group.describes(self, members: [u64], raw: Batch, channels: [Size], top: F32?) -> Bool {
+  opaque
+
+  cells = cell_sets.listed(members).filter(cell => is_on_scale(raw, cell, channels, top))
+  @used == cells.size
+    and @used + @left_out == cell_sets.listed(members).size
+    and if @used > 0 {
+      @medians.size == channels.size and every i, channel in channels {
+        is_plain_median(raw.values_of(channel, 0, cells), @medians[i])
+      }
+    }
+}
+
 // `raw` has a tube's uncorrected readings. A group that has no cells left has no medians.
 pub fn Group.of(members: [u64], raw: Batch, channels: [Size], top: F32?) -> Group {
+  claim result.describes(members, raw, channels, top)
+
   cells = on_scale(members, raw, channels, top)
   used = cell_sets.count(cells)
   left_out = cell_sets.count(members) - used
@@ -30,8 +60,20 @@ pub fn Group.of(members: [u64], raw: Batch, channels: [Size], top: F32?) -> Grou
 
 // Returns the members whose readings are below the top in all of the channels.
 fn on_scale(members: [u64], raw: Batch, channels: [Size], top: F32?) -> List<u64> {
+  claim cell_sets.listed(result)
+      == cell_sets.listed(members).filter(cell => is_on_scale(raw, cell, channels, top)) by {
+    on_scale_are_listed(result, members, raw, channels, top, members.size * word_size)
+  }
+
   var kept = copy members
   limit = top else return kept
-  for channel in channels { raw.keep_between(edit kept, channel, -F32.infinity(), limit) }
+  for done, channel in channels {
+    invariant kept.size == members.size and every cell in 0..members.size * word_size {
+      holds(kept, cell) == (holds(members, cell) and is_on_scale(raw, cell, channels[..done], top))
+    }
+
+    raw.keep_between(edit kept, channel, -F32.infinity(), limit)
+  }
+
   kept
 }
