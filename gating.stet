@@ -2,7 +2,7 @@
 //
 // Compile a Plan once, and then give its Sorter any number of batches.
 
-part src/estimates, proofs/laws, proofs/control_laws, proofs/lemmas
+part src/estimates, proofs/laws, proofs/lemmas, proofs/control_laws, proofs/control_lemmas
 
 import ./src/batches { Batch, BatchProblem }
 import ./src/bleed { Correction }
@@ -75,6 +75,12 @@ export fn Sorter.sort(self, readings: [F32]) -> List<Population> fails BatchProb
     Batch.new(readings, @curves.size, @correction) returns batch
       and trees.has_true_members(result, @steps, batch, @curves)
       and trees.has_true_medians(result, batch)
+  }
+
+  claim if succeeds {
+    if Batch.new(readings, @curves.size, @correction) returns batch {
+      if trees.grow(@steps, batch, @curves) returns grown { trees.has_same_cells(result, grown) }
+    }
   }
 
   batch = Batch.new(readings, @curves.size, @correction)

@@ -7,5 +7,105 @@ pub fn compile_and_estimate(plan: Plan, request: BleedRequest) -> BleedEstimate 
   // The plan is never refused with the new table in place of its old one.
   claim if succeeds { Sorter.new(Plan { ..plan, bleed: result.table }) succeeds }
 
-  Sorter.new(plan).estimate_bleed(request)
+  // Each group is made from the population that sorting its tube gives.
+  claim if succeeds {
+    result.controls.size == request.controls.size and every i, control in request.controls {
+      found = result.controls[i]
+      found.dye == control.dye
+        and is_taken_from(found.stained, control.tube, control.stained, plan, request)
+        and is_taken_from(
+          found.unstained,
+          request.unstained_tube(control),
+          control.unstained,
+          plan,
+          request,
+        )
+    }
+  }
+
+  sorter = Sorter.new(plan)
+  estimate = sorter.estimate_bleed(request)
+  prove every i, control in request.controls {
+    is_taken_from(estimate.controls[i].stained, control.tube, control.stained, plan, request)
+  } by {
+    group_is_taken(
+      sorter,
+      estimate.controls[i].stained,
+      control.tube,
+      control.stained,
+      plan,
+      request,
+    )
+  }
+
+  prove every i, control in request.controls {
+    is_taken_from(
+      estimate.controls[i].unstained,
+      request.unstained_tube(control),
+      control.unstained,
+      plan,
+      request,
+    )
+  } by {
+    group_is_taken(
+      sorter,
+      estimate.controls[i].unstained,
+      request.unstained_tube(control),
+      control.unstained,
+      plan,
+      request,
+    )
+  }
+
+  estimate
+}
+
+// The group is made from the population that has this name, when the tube is sorted with the plan.
+spec fn is_taken_from(
+  group: Group,
+  tube: [F32],
+  name: Text,
+  plan: Plan,
+  request: BleedRequest,
+) -> Bool {
+  opaque
+
+  if Sorter.new(plan) returns sorter and sorter.sort(tube) returns tree {
+    tree.find_where(each => each.name == name) is some(at)
+      and is_made_from(group, tree[at], plan, request, tube)
+  }
+}
+
+// A cell's raw reading in the channel that has this name.
+spec fn raw_reading(plan: Plan, tube: [F32], cell: Int, channel: Text) -> F32 {
+  readings = batches.readings_of(tube, plan.channels.size, cell)
+  readings.get(plans.place_of(plan.channel_names(), channel)) else F32.nan()
+}
+
+spec fn is_off_scale(plan: Plan, request: BleedRequest, tube: [F32], cell: Int) -> Bool {
+  request.top is some(top)
+    and any channel in request.channels { raw_reading(plan, tube, cell, channel) >= top }
+}
+
+// The group is a population's cells, without those that are off the scale. It has enough of them,
+// and its medians are of their raw readings.
+spec fn is_made_from(
+  group: Group,
+  population: Population,
+  plan: Plan,
+  request: BleedRequest,
+  tube: [F32],
+) -> Bool {
+  members = cell_sets.listed(population.members)
+  used = members.filter(cell => not is_off_scale(plan, request, tube, cell))
+  group.used == used.size
+    and group.used + group.left_out == population.count
+    and group.used >= request.fewest
+    and group.medians.size == request.channels.size
+    and every i, channel in request.channels {
+      groups.is_plain_median(
+        used.map(cell => raw_reading(plan, tube, cell, channel)),
+        group.medians[i],
+      )
+    }
 }

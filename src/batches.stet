@@ -85,6 +85,18 @@ pub spec fn Batch.is_corrected(self, readings: [F32], correction: Correction) ->
   }
 }
 
+// The values are the readings themselves.
+pub spec fn Batch.is_uncorrected(self, readings: [F32], channel_count: Int) -> Bool {
+  @cell_count * channel_count == readings.size and every cell in 0..@cell_count {
+    every channel in 0..channel_count {
+      identical(
+        @at(channel, cell),
+        readings_of(readings, channel_count, cell).get(channel) else F32.nan(),
+      )
+    }
+  }
+}
+
 // One cell's readings.
 pub spec fn readings_of(readings: [F32], channel_count: Int, cell: Int) -> [F32] {
   start = cell * channel_count

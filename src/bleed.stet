@@ -156,7 +156,15 @@ pub fn Correction.new(table: BleedTable, numbers: Map<Text, Size>) -> Correction
 }
 
 // Leaves every reading as it is.
-pub fn no_correction() -> Correction { Correction { mixes: [], inverse: proof_only([]) } }
+pub fn no_correction() -> Correction {
+  claim every cell: List<F32> {
+    every channel: Int {
+      identical(result.corrected(cell, channel), reading(cell, channel))
+    }
+  }
+
+  Correction { mixes: [], inverse: proof_only([]) }
+}
 
 // Returns one of the inverse's columns, without its zeros.
 fn terms_of(dye: Size, channels: [Size], inverse: [List<F64>]) -> List<Term> {

@@ -28,6 +28,11 @@ pub data BleedRequest {
   fewest: u64 = 100,
 }
 
+// The readings that a control's unstained group comes from.
+pub spec fn BleedRequest.unstained_tube(self, control: Control) -> [F32] {
+  if control.uses_shared_tube { @shared_tube else [] } else { control.tube }
+}
+
 // A population that a dye's control names.
 pub data ControlPopulation { dye: Text, name: Text }
 

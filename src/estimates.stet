@@ -15,10 +15,59 @@ type SortedTube { tree: List<Population>, raw: Batch }
 // many controls use them. A refusal is kept until the first of those controls has its turn.
 type SharedTube = sorted(Map<Text, Group>) | refused(BatchProblem)
 
+// The group is made from the population that has this name, in this tube.
+spec fn Sorter.is_group(
+  self,
+  group: Group,
+  readings: [F32],
+  name: Text,
+  request: BleedRequest,
+) -> Bool {
+  opaque
+
+  // The first question also says that the call doesn't panic.
+  @sort_tube(readings) returns _
+    and @sort_tube(readings) returns tube
+    and tube.tree.find_where(each => each.name == name) is some(at)
+    and (every channel in request.channels { @numbers.has(channel) })
+    and group.describes(tube.tree[at].members, tube.raw, @places(request), request.top)
+}
+
+spec fn Sorter.places(self, request: BleedRequest) -> [Size] {
+  request.channels.map(name => @numbers.get(name) else 0)
+}
+
+spec fn Sorter.are_groups_of(
+  self,
+  found: ControlGroups,
+  control: Control,
+  request: BleedRequest,
+) -> Bool {
+  found.dye == control.dye
+    and @is_group(found.stained, control.tube, control.stained, request)
+    and @is_group(found.unstained, request.unstained_tube(control), control.unstained, request)
+    and found.stained.used >= request.fewest
+    and found.unstained.used >= request.fewest
+}
+
+spec fn Sorter.has_true_groups(self, found: [ControlGroups], request: BleedRequest) -> Bool {
+  found.size == request.controls.size
+    and every i, control in request.controls { @are_groups_of(found[i], control, request) }
+}
+
+// The cache has what sorting the shared tube again would give.
+spec fn Sorter.is_cached(self, shared_tube: SharedTube, request: BleedRequest) -> Bool {
+  :sorted(by_name) = shared_tube else return true
+  every name, group in by_name {
+    request.shared_tube is some(readings) and @is_group(group, readings, name, request)
+  }
+}
+
 // Works out a new bleed table from control tubes. Their cells are sorted with this plan's table and
 // scales, but the shares come from raw readings.
 export fn Sorter.estimate_bleed(self, request: BleedRequest) -> BleedEstimate fails ControlProblem {
   claim if succeeds { Correction.new(result.table, @numbers) succeeds }
+  claim if succeeds { @has_true_groups(result.controls, request) }
 
   request.check(@numbers, @steps, @table)
   channels = request.channels.map(name => @numbers[name])
@@ -51,6 +100,13 @@ fn Sorter.measure(
   channels: [Size],
   shared_tube: SharedTube,
 ) -> ControlGroups fails ControlProblem {
+  proved require channels == @places(request)
+  proved require every channel in request.channels { @numbers.has(channel) }
+
+  claim if succeeds and @is_cached(shared_tube, request) {
+    @are_groups_of(result, control, request)
+  }
+
   dye = control.dye
   tube = @sort_tube(control.tube) catch reason { fail :bad_tube(TubeProblem { dye, reason }) }
   unstained = if control.uses_shared_tube {
@@ -82,12 +138,19 @@ fn check_size(group: Group, fewest: u64, dye: Str, role: Role, population: Str)
 }
 
 fn Sorter.sort_shared_tube(self, request: BleedRequest, channels: [Size]) -> SharedTube {
+  proved require channels == @places(request)
+  proved require every channel in request.channels { @numbers.has(channel) }
+
+  claim @is_cached(result, request)
+
   var by_name = Map<Text, Group>()
   if not request.controls.any(control => control.uses_shared_tube) { return :sorted(by_name) }
 
   readings = request.shared_tube else panic("a shared tube that's needed was given")
   tube = @sort_tube(readings) catch reason { return :refused(reason) }
   for control in request.controls {
+    invariant every name, group in by_name { @is_group(group, readings, name, request) }
+
     name = control.unstained
     if control.uses_shared_tube and not by_name.has(name) {
       by_name[name] = Group.of(tube.members(name), tube.raw, channels, request.top)
@@ -98,6 +161,11 @@ fn Sorter.sort_shared_tube(self, request: BleedRequest, channels: [Size]) -> Sha
 }
 
 fn Sorter.sort_tube(self, readings: [F32]) -> SortedTube fails BatchProblem {
+  claim if succeeds { result.raw.is_uncorrected(readings, @curves.size) }
+  claim if succeeds {
+    if @sort(readings) returns sorted { trees.has_same_cells(sorted, result.tree) }
+  }
+
   tree = trees.grow(@steps, Batch.new(readings, @curves.size, @correction), @curves)
   SortedTube { tree, raw: Batch.new(readings, @curves.size, bleed.no_correction()) }
 }

@@ -1,0 +1,86 @@
+// The steps from what `estimate_bleed` claims, in numbers, to its laws, which use a plan's names.
+
+part of gating
+
+proof fn group_is_taken(
+  sorter: Sorter,
+  group: Group,
+  tube: [F32],
+  name: Text,
+  plan: Plan,
+  request: BleedRequest,
+) {
+  require Sorter.new(plan) returns made and identical(made, sorter)
+  require sorter.is_group(group, tube, name, request), group.used >= request.fewest > 0
+  require not (request.top is some(top) and top.is_nan())
+
+  claim is_taken_from(group, tube, name, plan, request)
+
+  if sorter.sort(tube) returns tree {
+    prove sorter.sort_tube(tube) succeeds
+    if sorter.sort_tube(tube) returns sorted {
+      prove trees.has_same_cells(tree, sorted.tree)
+      prove sorted.tree.find_where(each => each.name == name) is not none
+      if sorted.tree.find_where(each => each.name == name) is some(at) {
+        prove tree.find_where(each => each.name == name) == at
+        prove plans.has_places(sorter.numbers, plan.channel_names())
+        members_are_in_range(tree[at].members, tree[0].members, tree[0].count)
+        prove tree[0].count == sorted.raw.cell_count
+        cell_sets.each_bit_is_listed(tree[at].members, tree[at].members.size)
+        group_is_made(group, tree[at], plan, request, tube, sorted.raw, sorter.places(request))
+      }
+    }
+
+    prove tree.find_where(each => each.name == name) is some(at)
+      and is_made_from(group, tree[at], plan, request, tube)
+  }
+}
+
+proof fn group_is_made(
+  group: Group,
+  population: Population,
+  plan: Plan,
+  request: BleedRequest,
+  tube: [F32],
+  raw: Batch,
+  places: [Size],
+) {
+  require raw.is_uncorrected(tube, plan.channels.size)
+  require steps.are_at(plan.channel_names(), places, request.channels)
+  require every cell in cell_sets.listed(population.members) { 0 <= cell < raw.cell_count }
+  require population.count == cell_sets.listed(population.members).size
+  require group.describes(population.members, raw, places, request.top)
+  require group.used >= request.fewest > 0
+  require not (request.top is some(top) and top.is_nan())
+
+  claim is_made_from(group, population, plan, request, tube)
+
+  members = cell_sets.listed(population.members)
+  prove every cell in members {
+    every i, channel in request.channels {
+      identical(raw.at(places[i], cell), raw_reading(plan, tube, cell, channel))
+    }
+  }
+
+  prove every cell in members {
+    groups.is_on_scale(raw, cell, places, request.top)
+      == not is_off_scale(plan, request, tube, cell)
+  }
+
+  used = members.filter(cell => not is_off_scale(plan, request, tube, cell))
+  prove used == members.filter(cell => groups.is_on_scale(raw, cell, places, request.top))
+  prove every i, channel in request.channels {
+    identical(
+      used.map(cell => raw_reading(plan, tube, cell, channel)),
+      raw.values_of(places[i], 0, used),
+    )
+  }
+}
+
+proof fn members_are_in_range(members: [u64], all: [u64], cell_count: Int) {
+  require cell_sets.is_full(all, cell_count), cell_sets.is_subset(members, all)
+
+  claim every cell in cell_sets.listed(members) { 0 <= cell < cell_count }
+
+  prove every cell in cell_sets.listed(members) { cell_sets.holds(all, cell) }
+}
