@@ -11,7 +11,7 @@ import ./src/controls { BleedRequest, Control, ControlProblem, Role, Shortage, T
 import ./src/groups { Group }
 import ./src/matrices
 import ./src/medians
-import ./src/plans { BleedTable, Plan, PlanProblem }
+import ./src/plans { BleedTable, Plan, PlanProblem, place_of }
 import ./src/polygons
 import ./src/scales { Curve }
 import ./src/steps { Step }

@@ -23,6 +23,10 @@ pub fn compile_and_estimate(plan: Plan, request: BleedRequest) -> BleedEstimate 
     }
   }
 
+  claim if succeeds {
+    result.table.channels == request.channels and result.has_true_rows(plan.bleed)
+  }
+
   sorter = Sorter.new(plan)
   estimate = sorter.estimate_bleed(request)
   prove every i, control in request.controls {

@@ -84,3 +84,21 @@ proof fn members_are_in_range(members: [u64], all: [u64], cell_count: Int) {
 
   prove every cell in cell_sets.listed(members) { cell_sets.holds(all, cell) }
 }
+
+proof fn rows_are_joined(rows: [List<F64>], width: Int) {
+  require every row in rows { row.size == width }
+
+  claim rows.flat_map(row => row).size == rows.size * width
+  claim every i, row in rows {
+    every j, share in row {
+      identical(rows.flat_map(each => each).get(i * width + j) else F64.nan(), share)
+    }
+  }
+
+  if rows.last() is some(last) {
+    before = rows[..rows.size - 1]
+    rows_are_joined(before, width)
+    prove identical(rows.flat_map(row => row), before.flat_map(row => row) + last)
+    prove every i in 0..before.size { i * width + width <= before.size * width }
+  }
+}

@@ -98,6 +98,16 @@ ControlProblem is Shown {
 // in the whole request before the next is, since callers are promised that order.
 pub fn BleedRequest.check(self, numbers: Map<Text, Size>, gates: [Step], present: BleedTable)
     fails ControlProblem {
+  claim if succeeds {
+    plans.are_distinct(@channels) and plans.are_distinct(@controls.map(each => each.dye))
+  }
+
+  claim if succeeds {
+    every name in @channels { numbers.has(name) }
+  }
+
+  claim if succeeds { @fewest > 0 and not (@top is some(top) and top.is_nan()) }
+
   dyes = @controls.map(control => control.dye)
   if dyes.is_empty() { fail :no_controls }
   for name in @channels + dyes {
@@ -127,6 +137,8 @@ pub fn BleedRequest.check(self, numbers: Map<Text, Size>, gates: [Step], present
 }
 
 fn first_repeat(names: [Text]) -> Text? {
+  claim (result is none) == plans.are_distinct(names)
+
   for i, name in names {
     if names[..i].has(name) { return name }
   }

@@ -8,6 +8,36 @@ pub data ControlGroups { dye: Text, stained: Group, unstained: Group }
 // A new table, and each control's groups in the order that the controls were given.
 pub data BleedEstimate { table: BleedTable, controls: List<ControlGroups> }
 
+// Each control gives its dye's row, and the other rows are the present table's, by name.
+spec fn BleedEstimate.has_true_rows(self, present: BleedTable) -> Bool {
+  names = @table.channels
+  @table.shares.size == names.size * names.size
+    and (every found in @controls { names.has(found.dye) })
+    and every i, dye in names {
+      every j, channel in names {
+        share = @table.share_at(i, j)
+        (every found in @controls {
+          if found.dye == dye {
+            found.rise_at(i) > 0 and identical(share, found.rise_at(j) / found.rise_at(i))
+          }
+        })
+          and if not @controls.any(found => found.dye == dye) {
+            identical(
+              share,
+              present.share_at(
+                place_of(present.channels, dye),
+                place_of(present.channels, channel),
+              ),
+            )
+          }
+      }
+    }
+}
+
+spec fn ControlGroups.rise_at(self, channel: Int) -> F64 {
+  (@stained.medians.get(channel) else F64.nan()) - (@unstained.medians.get(channel) else F64.nan())
+}
+
 // A tube's populations, without their medians, and its readings as they were before any correction.
 type SortedTube { tree: List<Population>, raw: Batch }
 
@@ -68,27 +98,70 @@ spec fn Sorter.is_cached(self, shared_tube: SharedTube, request: BleedRequest) -
 export fn Sorter.estimate_bleed(self, request: BleedRequest) -> BleedEstimate fails ControlProblem {
   claim if succeeds { Correction.new(result.table, @numbers) succeeds }
   claim if succeeds { @has_true_groups(result.controls, request) }
+  claim if succeeds {
+    result.table.channels == request.channels and result.has_true_rows(@table)
+  }
 
   request.check(@numbers, @steps, @table)
   channels = request.channels.map(name => @numbers[name])
   shared_tube = @sort_shared_tube(request, channels)
   measured = request.controls.map(control => @measure(control, request, channels, shared_tube))
-
-  rows = List.filled_by(channels.size, own => {
-    dye = request.channels[own]
-    found = measured.first_where(each => each.dye == dye)
-      else return request.channels.map(channel => @table.share(dye, channel))
-    found.row(own)
-  })
+  estimate = BleedEstimate.of(request.channels, measured, @table)
 
   // It's a plan's own check that decides, so that a plan will take any table that's returned.
-  table = BleedTable { channels: request.channels, shares: rows.flat_map(row => row) }
-  _ = Correction.new(table, @numbers) catch problem {
+  _ = Correction.new(estimate.table, @numbers) catch problem {
     if problem is :singular_bleed_table { fail ControlProblem.singular_table }
     panic("a table that was worked out has no other fault")
   }
 
+  estimate
+}
+
+fn BleedEstimate.of(
+  channels: [Text],
+  take measured: List<ControlGroups>,
+  present: BleedTable,
+) -> BleedEstimate {
+  proved require plans.are_distinct(channels), plans.are_distinct(measured.map(each => each.dye))
+  proved require every found in measured {
+    channels.find(found.dye) is some(own) and found.rise_at(own) > 0
+  }
+
+  claim result.table.channels == channels and identical(result.controls, old measured)
+  claim result.has_true_rows(present)
+
+  rows = List.filled_by(channels.size, own => row_of(own, channels, measured, present))
+  table = BleedTable { channels, shares: rows.flat_map(row => row) }
+  proof rows_are_joined(rows, channels.size)
+  prove every i, row in rows {
+    every j, share in row { identical(table.share_at(i, j), share) }
+  }
+
   BleedEstimate { table, controls: measured }
+}
+
+// Returns the shares of the dye whose channel is at `own` in the new table.
+fn row_of(
+  own: Size,
+  channels: [Text],
+  measured: [ControlGroups],
+  present: BleedTable,
+) -> List<F64> {
+  claim result.size == channels.size
+  claim every j, share in result {
+    identical(share, match measured.first_where(each => each.dye == channels[own]) {
+      some(found) => found.rise_at(j) / found.rise_at(own)
+      none => present.share_at(
+        place_of(present.channels, channels[own]),
+        place_of(present.channels, channels[j]),
+      )
+    })
+  }
+
+  dye = channels[own]
+  found = measured.first_where(each => each.dye == dye)
+    else return channels.map(channel => present.share(dye, channel))
+  List.filled_by(channels.size, channel => found.rise(channel) / found.rise(own))
 }
 
 // Returns a control's groups, if a row can be made from them. `channels` has the positions of the
@@ -105,6 +178,11 @@ fn Sorter.measure(
 
   claim if succeeds and @is_cached(shared_tube, request) {
     @are_groups_of(result, control, request)
+  }
+
+  claim if succeeds { result.dye == control.dye }
+  claim if succeeds {
+    request.channels.find(control.dye) is some(own) and result.rise_at(own) > 0
   }
 
   dye = control.dye
@@ -126,7 +204,7 @@ fn Sorter.measure(
 
   measured = ControlGroups { dye, stained, unstained }
   own = request.channels.find(dye) else panic("each dye is listed")
-  if measured.rise(own) <= 0 { fail :no_rise(dye) }
+  if not (measured.rise(own) > 0) { fail :no_rise(dye) }
   measured
 }
 
@@ -175,11 +253,7 @@ fn SortedTube.members(self, name: Str) -> [u64] {
   @tree[at].members
 }
 
-// Channels are counted in the new table's order, here and in `row`.
+// Channels are counted in the new table's order.
 fn ControlGroups.rise(self, channel: Size) -> F64 {
   @stained.medians[channel] - @unstained.medians[channel]
-}
-
-fn ControlGroups.row(self, own: Size) -> List<F64> {
-  List.filled_by(@stained.medians.size, channel => @rise(channel) / @rise(own))
 }

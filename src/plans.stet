@@ -21,6 +21,11 @@ pub fn BleedTable.share(self, dye: Str, channel: Str) -> F64 {
   @shares[row * @channels.size + column]
 }
 
+// Like `share`, but by position, and it takes any numbers.
+pub spec fn BleedTable.share_at(self, dye: Int, channel: Int) -> F64 {
+  @shares.get(dye * @channels.size + channel) else F64.nan()
+}
+
 // The shares, as a row for each dye.
 pub spec fn BleedTable.rows(self) -> [List<F64>] {
   n = @channels.size
