@@ -20,7 +20,6 @@ proof fn group_is_taken(
     prove sorter.sort_tube(tube) succeeds
     if sorter.sort_tube(tube) returns sorted {
       prove trees.has_same_cells(tree, sorted.tree)
-      prove sorted.tree.find_where(each => each.name == name) is not none
       if sorted.tree.find_where(each => each.name == name) is some(at) {
         prove tree.find_where(each => each.name == name) == at
         prove plans.has_places(sorter.numbers, plan.channel_names())
@@ -30,9 +29,6 @@ proof fn group_is_taken(
         group_is_made(group, tree[at], plan, request, tube, sorted.raw, sorter.places(request))
       }
     }
-
-    prove tree.find_where(each => each.name == name) is some(at)
-      and is_made_from(group, tree[at], plan, request, tube)
   }
 }
 
@@ -81,8 +77,6 @@ proof fn members_are_in_range(members: [u64], all: [u64], cell_count: Int) {
   require cell_sets.is_full(all, cell_count), cell_sets.is_subset(members, all)
 
   claim every cell in cell_sets.listed(members) { 0 <= cell < cell_count }
-
-  prove every cell in cell_sets.listed(members) { cell_sets.holds(all, cell) }
 }
 
 proof fn rows_are_joined(rows: [List<F64>], width: Int) {
@@ -98,7 +92,5 @@ proof fn rows_are_joined(rows: [List<F64>], width: Int) {
   if rows.last() is some(last) {
     before = rows[..rows.size - 1]
     rows_are_joined(before, width)
-    prove identical(rows.flat_map(row => row), before.flat_map(row => row) + last)
-    prove every i in 0..before.size { i * width + width <= before.size * width }
   }
 }

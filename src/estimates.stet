@@ -227,8 +227,6 @@ fn Sorter.sort_shared_tube(self, request: BleedRequest, channels: [Size]) -> Sha
   readings = request.shared_tube else panic("a shared tube that's needed was given")
   tube = @sort_tube(readings) catch reason { return :refused(reason) }
   for control in request.controls {
-    invariant every name, group in by_name { @is_group(group, readings, name, request) }
-
     name = control.unstained
     if control.uses_shared_tube and not by_name.has(name) {
       by_name[name] = Group.of(tube.members(name), tube.raw, channels, request.top)

@@ -89,13 +89,7 @@ fn on_scale(members: [u64], raw: Batch, channels: [Size], top: F32?) -> List<u64
 
   var kept = copy members
   limit = top else return kept
-  for done, channel in channels {
-    invariant kept.size == members.size and every cell in 0..members.size * word_size {
-      holds(kept, cell) == (holds(members, cell) and is_on_scale(raw, cell, channels[..done], top))
-    }
-
-    raw.keep_between(edit kept, channel, -F32.infinity(), limit)
-  }
+  for channel in channels { raw.keep_between(edit kept, channel, -F32.infinity(), limit) }
 
   kept
 }

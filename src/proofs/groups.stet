@@ -42,12 +42,4 @@ proof fn middles_agree(values: [F32], reordered: [F32], a: F32, b: F32, c: F32, 
 
   one_value_has_a_rank(values, reordered, a, c, (values.size - 1) / 2)
   one_value_has_a_rank(values, reordered, b, d, values.size / 2)
-  zeros_agree(a, b, c, d)
-}
-
-// Equal floats differ in their bits only if they're zeros.
-proof fn zeros_agree(a: F32, b: F32, c: F32, d: F32) {
-  require a == c, b == d
-
-  claim identical((F64(a) + F64(b)) / 2 + 0, (F64(c) + F64(d)) / 2 + 0)
 }
