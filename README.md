@@ -1,5 +1,5 @@
 # gating
-A library that sorts measured cells through a tree of gates, for a C++ program to call. It corrects each batch for bleed between dyes, and returns every population's members, count and medians. Your program keeps the files and the plots.
+A library that sorts measured cells through a tree of gates, for a C++ program to call. It corrects each batch for bleed between dyes, and returns every population's members, count and medians. It can also work out the bleed table from control tubes. Your program keeps the files and the plots.
 
 ## Using it
 Save this as example.cpp.
@@ -52,6 +52,54 @@ Build cpp/demo.cpp the same way to sort a million made-up blood cells, through p
 
 On four cores, the demo's million cells, with 8 channels and 11 populations, take about 40 ms. With 30 channels and 49 populations they take about 450 ms, and ten million take 4.4 s. `sort` needs about as much memory again as its readings. `correct` needs twice that, and so can `sort` if there are few channels and most values are tied. `gating_limit_threads(n)` limits the cores for the thread that calls it.
 
+## From control tubes to counts
+`estimate_bleed` works out a new bleed table from a control tube for each dye. It doesn't change the Sorter, so put the table in your plan and compile that again. Build this as you did the first example.
+```cpp
+#include <iostream>
+#include "gating.hpp"
+
+int main() {
+  gating::Plan plan;
+  for (std::string dye : {"CD4", "CD8"}) {
+    plan.channel(dye, gating::logicle_scale(262144));
+    plan.ranges(dye + "+", "all", {{dye, 500}});
+    plan.ranges(dye + "-", "all", {{dye, -INFINITY, 500}});
+  }
+
+  // Each cell's CD4 and CD8. Your program would read these from its files.
+  std::vector<float> cd4_tube{10, 20,  30, 40,  920, 255,  1020, 280,  5020, 1280,  262144, 90000};
+  std::vector<float> cd8_tube{20, 30,  120, 1030,  320, 3030};
+
+  gating::BleedRequest request;
+  request.channels = {"CD4", "CD8"};
+  // The dye, its tube, and the stained and unstained populations. Moving a tube saves copying it.
+  request.controls.push_back({"CD4", std::move(cd4_tube), "CD4+", "CD4-"});
+  request.controls.push_back({"CD8", std::move(cd8_tube), "CD8+", "CD8-"});
+  request.top = 262144;  // Without this, cells that are off the scale would skew the shares.
+  request.fewest = 1;    // Only because these tubes are tiny. The default is 100.
+
+  // Throws gating::BadControls, which says what's wrong.
+  auto found = gating::Sorter(plan).estimate_bleed(request);
+  for (double share : found.shares) std::cout << share << " ";  // 1 0.25 0.1 1
+  const auto &stained = found.controls[0].stained;
+  std::cout << "\n" << stained.used << " used, " << stained.left_out << " left out\n";  // 3 and 1
+
+  plan.bleed(found.channels, found.shares);
+  auto tree = gating::Sorter(plan).sort({8000, 2000,  6000, 1500,  900, 9000});
+  std::cout << gating::find(tree, "CD4+").count << " " << gating::find(tree, "CD8+").count << "\n";  // 2 1
+}
+```
+**A control's two groups must be the same kind of cell or bead, and the library can't check that.** Different kinds have different glows of their own. With stained beads and unstained cells, say, that difference is taken for bleed, and you get a wrong table with no refusal.
+
+- A control's groups are the cells that `sort` gives for its two populations, with the plan's present table and scales. To take the unstained one from a shared tube, set `request.shared_tube`, and the control's `uses_shared_tube`.
+- A cell with a raw reading at or above `top`, in any of the new table's channels, is left out of its group. By default there's no top.
+- A channel's rise is the stained group's median minus the unstained group's. These are medians of raw readings, untouched by the present table or a log scale's floor. Each share is that channel's rise divided by the rise in the dye's own channel, and may be negative or above 1.
+- To rerun some dyes, give just their controls. A listed channel with no control keeps its shares from the plan's present table, by name, and that table must then list all of the new one's channels.
+- For each control's groups you get the cells used, the cells left out, and the raw medians in the new table's channels.
+- A refusal's `kind` is one of gating.h's `gating_ControlProblem_` constants. A bad request comes first. Then each control in turn is refused for a tube that can't be sorted, a cell in both of its populations, too few cells, or a rise of zero or less in its own channel. A table that can't be inverted comes last. NOTES.md has the whole order.
+
+On four cores, forty tubes of 100,000 cells in 40 channels take 0.3 to 0.7 s. That's about 1.5 times as long as sorting them if the plan has no gates, and less than sorting them if it has many. Besides your tubes, it needs about as much memory as the largest one.
+
 ## What's proved
 For any plan and batch that give a result (proofs/laws.stet). A cell's values are those that `correct` returns, and gates see one that's below a log scale's floor at the floor.
 - The root's members are exactly the batch's cells, and no two populations share a name.
@@ -62,6 +110,12 @@ For any plan and batch that give a result (proofs/laws.stet). A cell's values ar
 - A population's count is the number of its members, and its medians are the middle of just their values, given the second check below.
 - A cell's values are its own readings times the inverse that passed the first check below, summed in 64 bits and rounded to 32. A channel that the table leaves out keeps its readings.
 - So a cell's populations don't depend on the rest of its batch. The prover takes it as given that several cores give the same result as one.
+
+For any request that gives a table (proofs/control_laws.stet):
+- The plan isn't refused with that table in place of its old one. That's because each new table is put through a plan's own check, on every call.
+- Each group is the cells that `sort` gives for its population and tube, without those at or above the top in a listed channel. Its counts are right, it has at least the fewest cells that you trust, and its medians are the middle of just those cells' raw readings, given the second check below.
+- A control's row is its rises divided by its own rise, which is above zero. Every other row is the present table's, by name.
+- The order of a group's cells changes no bit of a median (src/groups.stet). So a row depends only on the raw readings of the cells that were used.
 
 For any call:
 - A bleed table with a row of zeros, or with two identical rows, is refused. So is one in which a dye's share in its own channel isn't from 0.999 to 1.001, as in a table in percent.
@@ -76,9 +130,10 @@ For any call:
 If either of the last two ever failed, the call would throw `gating::Stopped`.
 
 ## What's only tested
-- That a good plan or batch is accepted, which others are refused and why, and that a call doesn't panic.
+- That a good plan, batch or request for a table is accepted, which others are refused and why, and that a call doesn't panic.
 - The scales' formulas, that each kind of gate has the cells that are drawn inside it, and that two polygons with the same corners along a shared edge neither share a cell nor lose one, on straight and curved scales.
 - How near corrected values are to the true dyes, and which tables are too near to singular, on panels of up to 40 dyes.
+- How nearly a new table corrects each control's rises to its own dye alone, and that working one out ends.
 - The C++ header, including that it reads no freed memory, and several threads sharing a Sorter.
 
-Random plans, with all four scales, are compared with a plain version that takes one cell at a time, and small tables' refusals with exact determinants. The tests use made-up cells, and not files from a real instrument.
+Random plans, with all four scales, are compared with a plain version that takes one cell at a time, and small tables' refusals with exact determinants. Tables from random control tubes are compared with a plain version too, and cpp/panel.cpp checks a 40-dye panel's against its true shares. The tests use made-up cells, and not files from a real instrument.
