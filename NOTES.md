@@ -1,7 +1,7 @@
 # Notes
 
 ## Open questions
-None.
+- **Which quadrant should have the box between a quadrant gate's arms?** If the level arms differ and the upright arms do too, the ticket's table puts the cells that are between both pairs in two quadrants, or in none. With the center at (500, 500) and the right and upper arms at 1400, (900, 900) would be both X+ Y- and X- Y+. That would break rules 2 and 4, so for now the box is Y-, and the lower arm says whether it's X+ or X-. Where the table gives two quadrants, that's one of them, and no cell counts as having both dyes unless the table says so. But it favors X's dye over Y's. Would you rather cut the box along a diagonal, or choose for each gate?
 
 ## What must always hold
 1. A cell belongs to a gate only if it belongs to that gate's parent.
@@ -16,16 +16,18 @@ None.
 10. A table that's worked out from controls is always accepted in place of the plan's old one.
 11. That table corrects each control's rises to its own dye alone, apart from rounding.
 12. A control's row depends only on the raw readings of the cells that are counted as used, and not on their order, the other controls or my cores.
+13. A quadrant gate whose arms are all at its center, whether I give them or not, has exactly the members, counts and medians of two straight lines through that center.
 
 ## Other rules
 - A cell on a line goes to the higher side: right of an upright or slanted line, and above a level one. Gating-ML agrees for ranges and quadrants, but counts a polygon's whole outline as inside.
 - Gates are given in corrected readings, the numbers on an axis's labels. So apart from a log scale's floor, a scale changes only what a polygon's slanted edges enclose.
-- A plan is refused if it has no channels, two channels with one name, a range that is backwards, a NaN anywhere, an infinite corner or center, or a polygon with fewer than three corners.
+- A plan is refused if it has no channels, two channels with one name, a range that is backwards, a NaN anywhere, an infinite corner, center or arm, or a polygon with fewer than three corners.
 - A range whose ends are equal is accepted and is empty, and so is a polygon with no area on its plot.
 - A part of a plot that a polygon's outline goes around twice is outside it.
 - `all_of`, `none_of` and `ranges` with an empty list take the whole parent, and `any_of` takes nothing.
 - A quadrant gate G on X and Y makes "G X- Y-", "G X+ Y-", "G X- Y+" and "G X+ Y+", in that order. G itself isn't a population, so another gate may have that name.
-- On a log scale, a polygon's corner may be below the floor, but must be above zero. A range's end or a quadrant's center may also be zero or less.
+- A quadrant gate's center must be finite even if all four arms are given, though it then decides nothing.
+- On a log scale, a polygon's corner may be below the floor, but must be above zero. A range's end or a quadrant's center or arm may also be zero or less.
 - A log scale's floor and an arcsinh cofactor must be positive and finite. A logicle scale's settings must be in Gating-ML's ranges, give or take their rounding to 32 bits, and not have so many decades (hundreds) that they overflow.
 - A channel that the bleed table doesn't list isn't corrected, and no channel may be listed twice.
 - A bleed table can't be inverted when it has no inverse, and also when it is so near to having none that the rounding of a 32-bit reading could outweigh the corrected value.
