@@ -220,7 +220,7 @@ class Plan {
   // Makes four populations, such as "name CD4+ CD8-". A cell on a line is on its + side.
   Plan &quadrants(const std::string &name, const std::string &parent, const std::string &x_channel,
                   const std::string &y_channel, Point center) & {
-    add_gate(name, parent, gating_Region_quadrants).quadrants = {text(x_channel), text(y_channel), center};
+    add_gate(name, parent, gating_Region_quadrants).quadrants = {text(x_channel), text(y_channel), center, {}};
     return *this;
   }
 

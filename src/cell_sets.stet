@@ -108,9 +108,15 @@ pub fn difference(a: [u64], b: [u64]) -> List<u64> {
 }
 
 // Deals each of `cells` to one of four sets: lower left, lower right, upper left and upper right.
-// A line's low side is whatever its high side leaves, so no cell can be on both or on neither.
-pub fn quarter(cells: [u64], right: [u64], upper: [u64]) -> [List<u64>; 4] {
-  require right.size == cells.size, upper.size == cells.size
+// The lower and upper halves each have their own right side. A line's low side is whatever its high
+// side leaves, so no cell can be on both or on neither.
+pub fn quarter(
+  cells: [u64],
+  upper: [u64],
+  right_below: [u64],
+  right_above: [u64],
+) -> [List<u64>; 4] {
+  require upper.size == cells.size, right_below.size == cells.size, right_above.size == cells.size
 
   claim every part in result { is_subset(part, cells) }
   claim is_partition(cells, result[0], result[1], result[2], result[3])
@@ -120,14 +126,14 @@ pub fn quarter(cells: [u64], right: [u64], upper: [u64]) -> [List<u64>; 4] {
     every cell in 0..cells.size * word_size {
       holds(part, cell)
         == (holds(cells, cell)
-          and holds(right, cell) == (i % 2 == 1)
+          and holds(if i >= 2 { right_above } else { right_below }, cell) == (i % 2 == 1)
           and holds(upper, cell) == (i >= 2))
     }
   }
 
   (below, above) = halve(cells, upper)
-  (lower_left, lower_right) = halve(below, right)
-  (upper_left, upper_right) = halve(above, right)
+  (lower_left, lower_right) = halve(below, right_below)
+  (upper_left, upper_right) = halve(above, right_above)
 
   [lower_left, lower_right, upper_left, upper_right]
 }

@@ -51,8 +51,14 @@ pub data Point { x: F32, y: F32 }
 // is outside. A cell on an edge goes to the edge's right, or above it if it's level.
 pub data Polygon { x_channel: Text, y_channel: Text, corners: List<Point> }
 
-// Two lines that cross at `center`. A cell on a line is on its + side.
-pub data Quadrants { x_channel: Text, y_channel: Text, center: Point }
+// The left and right arms are level, and each has a Y value. The lower and upper arms are upright,
+// and each has an X value. An arm that isn't given stays at the center's value.
+pub data Arms { left: F32? = none, right: F32? = none, lower: F32? = none, upper: F32? = none }
+
+// Each quadrant is marked off by its two arms, and a cell on an arm is on its + side. That alone
+// would put a cell that's between both the level and the upright arms in two quadrants, or in none.
+// Such a cell is Y-, and the lower arm says whether it's X+.
+pub data Quadrants { x_channel: Text, y_channel: Text, center: Point, arms: Arms = Arms {} }
 
 pub type Region =
   // The cells that are in every one of these ranges. Two make a rectangle.

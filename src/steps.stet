@@ -1,7 +1,7 @@
 // Checks a plan's gates, and turns them into steps that use numbers in place of names.
 
 import ./plans {
-  Gate, Plan, PlanProblem, Point, Polygon, Quadrants, Range, Reference, has_places, place_of,
+  Gate, Plan, PlanProblem, Polygon, Quadrants, Range, Reference, has_places, place_of,
 }
 import ./polygons { Outline, curve_of }
 import ./scales { Curve }
@@ -16,8 +16,17 @@ pub type Test =
   | any_of(List<Size>)
   | none_of(List<Size>)
 
-// The names are in the order of plans.Region's quadrants. The center is a pair of thresholds.
-pub data Split { names: [Text; 4], x_channel: Size, y_channel: Size, center: Point }
+// The names are in the order of plans.Region's quadrants. The arms are thresholds, `left` and
+// `right` in the Y channel, and `lower` and `upper` in the X channel.
+pub data Split {
+  names: [Text; 4],
+  x_channel: Size,
+  y_channel: Size,
+  left: F32,
+  right: F32,
+  lower: F32,
+  upper: F32,
+}
 
 pub type Action = keep(Text, Test) | split(Split)
 
@@ -107,13 +116,23 @@ pub spec fn Action.matches(
     :quadrants(lines) => self is :split(split)
       and is_at(channels, split.x_channel, lines.x_channel)
       and is_at(channels, split.y_channel, lines.y_channel)
-      and identical(split.center.x, curve_of(curves, split.x_channel).threshold(lines.center.x))
-      and identical(split.center.y, curve_of(curves, split.y_channel).threshold(lines.center.y))
+      and split.has_arms(
+        lines,
+        curve_of(curves, split.x_channel),
+        curve_of(curves, split.y_channel),
+      )
       and every i in 0..4 { split.names[i] == quadrant_name(gate.name, lines, i) }
     :all_of(names) => self is :keep(_, :all_of(operands)) and are_at(earlier, operands, names)
     :any_of(names) => self is :keep(_, :any_of(operands)) and are_at(earlier, operands, names)
     :none_of(names) => self is :keep(_, :none_of(operands)) and are_at(earlier, operands, names)
   }
+}
+
+pub spec fn Split.has_arms(self, lines: Quadrants, x: Curve, y: Curve) -> Bool {
+  identical(@left, y.threshold(lines.arms.left else lines.center.y))
+    and identical(@right, y.threshold(lines.arms.right else lines.center.y))
+    and identical(@lower, x.threshold(lines.arms.lower else lines.center.x))
+    and identical(@upper, x.threshold(lines.arms.upper else lines.center.x))
 }
 
 pub spec fn is_at(names: [Text], place: Int, name: [u8]) -> Bool {
@@ -235,8 +254,14 @@ fn Names.compile_polygon(self, gate: Gate, polygon: Polygon, curves: [Curve]) ->
 }
 
 fn Names.compile_quadrants(self, gate: Gate, quadrants: Quadrants, curves: [Curve]) -> Split {
-  Quadrants { x_channel: x, y_channel: y, center } = quadrants
-  if not (center.x.is_finite() and center.y.is_finite()) { fail PlanProblem.bad_point(gate.name) }
+  Quadrants { x_channel: x, y_channel: y, center, arms } = quadrants
+  left = arms.left else center.y
+  right = arms.right else center.y
+  lower = arms.lower else center.x
+  upper = arms.upper else center.x
+  if not [center.x, center.y, left, right, lower, upper].all(value => value.is_finite()) {
+    fail PlanProblem.bad_point(gate.name)
+  }
 
   name = gate.name
   x_channel = @channel(gate, x)
@@ -245,9 +270,9 @@ fn Names.compile_quadrants(self, gate: Gate, quadrants: Quadrants, curves: [Curv
     names: ["{name} {x}- {y}-", "{name} {x}+ {y}-", "{name} {x}- {y}+", "{name} {x}+ {y}+"],
     x_channel,
     y_channel,
-    center: Point {
-      x: curves[x_channel].threshold(center.x),
-      y: curves[y_channel].threshold(center.y),
-    },
+    left: curves[y_channel].threshold(left),
+    right: curves[y_channel].threshold(right),
+    lower: curves[x_channel].threshold(lower),
+    upper: curves[x_channel].threshold(upper),
   }
 }

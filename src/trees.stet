@@ -116,8 +116,11 @@ pub spec fn passes(
 
 // Which of a split's four populations a cell goes to.
 pub spec fn quadrant(split: Split, cell: Int, batch: Batch) -> Int {
-  Int(split.center.x <= batch.at(split.x_channel, cell))
-    + 2 * Int(split.center.y <= batch.at(split.y_channel, cell))
+  (x, y) = (batch.at(split.x_channel, cell), batch.at(split.y_channel, cell))
+  (past_lower, past_upper) = (split.lower <= x, split.upper <= x)
+  is_above = (split.left <= y or (past_lower and past_upper))
+    and (split.right <= y or not (past_lower or past_upper))
+  if is_above { 2 + Int(past_upper) } else { Int(past_lower) }
 }
 
 // Each population's medians are of its own members.
@@ -180,9 +183,10 @@ fn add_step(edit tree: List<Population>, step: Step, batch: Batch, curves: [Curv
       tree.push(population(name, step.parent, members))
     }
     :split(split) => {
-      right = at_least(split.x_channel, split.center.x, parent, batch)
-      upper = at_least(split.y_channel, split.center.y, parent, batch)
-      quarters = cell_sets.quarter(parent, right, upper)
+      (left, right) = past_arms(split.y_channel, split.left, split.right, parent, batch)
+      (lower, upper) = past_arms(split.x_channel, split.lower, split.upper, parent, batch)
+      above = upper_half(left, right, lower, upper)
+      quarters = cell_sets.quarter(parent, above, lower, upper)
       for i in 0..4 {
         tree.push(population(split.names[i], step.parent, quarters[i]))
       }
@@ -250,6 +254,28 @@ fn passing(
   }
 
   kept
+}
+
+// Returns those of `cells` that are on the + side of each of two arms. Arms that are in line share
+// one pass over the channel.
+fn past_arms(
+  channel: Size,
+  first: F32,
+  second: F32,
+  cells: [u64],
+  batch: Batch,
+) -> (List<u64>, List<u64>) {
+  past_first = at_least(channel, first, cells, batch)
+  past_second = if second == first { past_first } else { at_least(channel, second, cells, batch) }
+  (past_first, past_second)
+}
+
+// Returns the cells that are Y+, given those on the + side of each arm. The left arm decides left
+// of both upright arms, and the right arm right of both. Between them, a cell has to reach both.
+fn upper_half(left: [u64], right: [u64], lower: [u64], upper: [u64]) -> List<u64> {
+  far_left = cell_sets.difference(left, cell_sets.union(lower, upper))
+  far_right = cell_sets.intersection(right, cell_sets.intersection(lower, upper))
+  cell_sets.union(cell_sets.intersection(left, right), cell_sets.union(far_left, far_right))
 }
 
 fn at_least(channel: Size, low: F32, cells: [u64], batch: Batch) -> List<u64> {

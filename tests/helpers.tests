@@ -2,7 +2,7 @@
 
 import ../gating { Sorter }
 import ../src/cell_sets
-import ../src/plans { Channel, Gate, Plan, Point, Polygon, Quadrants, Range }
+import ../src/plans { Arms, Channel, Gate, Plan, Point, Polygon, Quadrants, Range }
 import ../src/scales { Scale }
 import ../src/trees { Population }
 
@@ -25,8 +25,8 @@ pub fn polygon(name: Str, parent: Str, corners: [(F32, F32)]) -> Gate {
   }
 }
 
-pub fn quadrants(name: Str, parent: Str, x: F32, y: F32) -> Gate {
-  lines = Quadrants { x_channel: "x", y_channel: "y", center: Point { x, y } }
+pub fn quadrants(name: Str, parent: Str, x: F32, y: F32, arms: Arms = Arms {}) -> Gate {
+  lines = Quadrants { x_channel: "x", y_channel: "y", center: Point { x, y }, arms }
   Gate { name, parent, region: :quadrants(lines) }
 }
 
