@@ -60,6 +60,18 @@ test "the box between both pairs of arms is in one lower quadrant" {
   expect members(Arms { right: 300, lower: 300 }, readings) == [[0, 4, 5], [1], [2], [3]]
 }
 
+test "four quadrants share out their parent, for every order of the arms" {
+  (left, right, lower, upper) = (F32(each(0..4)), F32(each(0..4)), F32(each(0..4)), F32(each(0..4)))
+  grid = List.filled_by(25, i => i).flat_map(i => [F32(i % 5 - 1), F32(i / 5 - 1)])
+  gates = [
+    range("P", "all", "x", -1, 3),
+    quadrants("Q", "P", 1, 1, Arms { left, right, lower, upper }),
+  ]
+  tree = sort(gates, grid)
+  expect tree[2..].sum(each => each.count) == tree[1].count
+  expect tree[2..].flat_map(cells_of).sorted() == cells_of(tree[1])
+}
+
 test "an arm at or below a log scale's floor has every cell on its + side" {
   readings: List<F32> = [50, -5, 200, -5]
   at_floor = gate_with(Arms { left: each(F32(10), 0, -5) })

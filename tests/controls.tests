@@ -4,7 +4,7 @@ import ../gating { BleedEstimate, ControlGroups, Sorter }
 import ../src/batches { Place }
 import ../src/controls { BleedRequest, Control, ControlPopulation, Shortage, TubeProblem }
 import ../src/groups { Group }
-import ../src/plans { BleedTable, Channel, Gate, Plan, Point, Quadrants }
+import ../src/plans { Arms, BleedTable, Channel, Gate, Plan, Point, Quadrants }
 import ./helpers { infinity, range }
 
 const tube_a: List<F32> = [10, 20, 30, 40, 920, 255, 1020, 280, 5020, 1280]
@@ -139,6 +139,15 @@ test "a quadrant can be a group, but its gate can't" {
 
   whole = with_controls([Control { ..for_x, stained: "Q" }, for_y])
   expect estimate(whole, Plan { ..plan, gates }) fails :unknown_population(_)
+}
+
+test "a group follows its quadrant's moved arm" {
+  center = Point { x: 500, y: 0 }
+  lines = Quadrants { x_channel: "X", y_channel: "Y", center, arms: Arms { right: 1000 } }
+  gates = plan.gates + [Gate { name: "Q", parent: "all", region: :quadrants(lines) }]
+  request = with_controls([Control { ..for_x, stained: "Q X+ Y-" }, for_y])
+  expect estimate(request, Plan { ..plan, gates }).controls[0].stained
+    == Group { used: 2, left_out: 0, medians: [970, 267.5] }
 }
 
 test "negative shares, and those above 1, are kept" {

@@ -5,7 +5,9 @@
 
 import random { Rng }
 import ../gating { Sorter }
-import ../src/plans { BleedTable, Channel, Gate, Plan, Point, Polygon, Quadrants, Range, Region }
+import ../src/plans {
+  Arms, BleedTable, Channel, Gate, Plan, Point, Polygon, Quadrants, Range, Region,
+}
 import ../src/scales { Logicle }
 import ./helpers { cells_of, infinity }
 
@@ -82,6 +84,19 @@ fn is_in_polygon(cell: Cell, shape: Polygon) -> Bool {
   is_inside
 }
 
+fn signs_of(cell: Cell, lines: Quadrants) -> (Text, Text) {
+  (x, y) = (seen(cell, lines.x_channel), seen(cell, lines.y_channel))
+  (left, right) = (lines.arms.left else lines.center.y, lines.arms.right else lines.center.y)
+  (lower, upper) = (lines.arms.lower else lines.center.x, lines.arms.upper else lines.center.x)
+
+  var marked = List<(Text, Text)>()
+  if x < lower and y < left { marked.push(("-", "-")) }
+  if x >= lower and y < right { marked.push(("+", "-")) }
+  if x < upper and y >= left { marked.push(("-", "+")) }
+  if x >= upper and y >= right { marked.push(("+", "+")) }
+  if marked.size == 1 { marked[0] } else if x < lower { ("-", "-") } else { ("+", "-") }
+}
+
 // Returns the name of the gate's population that takes a cell of its parent, if any does.
 fn destination(gate: Gate, number: Int, cell: Cell, earlier: Map<Text, Expected>) -> Text? {
   passes = match gate.region {
@@ -91,8 +106,7 @@ fn destination(gate: Gate, number: Int, cell: Cell, earlier: Map<Text, Expected>
     :any_of(others) => others.any(name => earlier[name].cells.has(number))
     :none_of(others) => others.all(name => not earlier[name].cells.has(number))
     :quadrants(lines) => {
-      x = if seen(cell, lines.x_channel) < lines.center.x { "-" } else { "+" }
-      y = if seen(cell, lines.y_channel) < lines.center.y { "-" } else { "+" }
+      (x, y) = signs_of(cell, lines)
       return "{gate.name} {lines.x_channel}{x} {lines.y_channel}{y}"
     }
   }
@@ -147,12 +161,25 @@ fn random_point(edit rng: Rng, x_channel: Str, y_channel: Str) -> Point {
   }
 }
 
+fn random_arm(edit rng: Rng, channel: Str) -> F32? {
+  if rng.below(2) == 0 { none } else { random_value(edit rng, channel) }
+}
+
+fn random_arms(edit rng: Rng, x_channel: Str, y_channel: Str) -> Arms {
+  Arms {
+    left: random_arm(edit rng, y_channel),
+    right: random_arm(edit rng, y_channel),
+    lower: random_arm(edit rng, x_channel),
+    upper: random_arm(edit rng, x_channel),
+  }
+}
+
 fn random_region(edit rng: Rng, populations: [Text]) -> Region {
   x_channel = pick(edit rng, names)
   y_channel = pick(edit rng, names)
   points = List.filled_by(3 + rng.below(5), _ => random_point(edit rng, x_channel, y_channel))
   others = List.filled_by(rng.below(4), _ => pick(edit rng, populations))
-  match rng.below(8) {
+  match rng.below(9) {
     0 => :all_of(others)
     1 => :any_of(others)
     2 => :none_of(others)
@@ -161,6 +188,10 @@ fn random_region(edit rng: Rng, populations: [Text]) -> Region {
       Range { channel: x_channel, low: points[0].x, high: infinity },
       Range { channel: y_channel, low: points[0].y - 5, high: points[0].y },
     ])
+    5 => {
+      arms = random_arms(edit rng, x_channel, y_channel)
+      :quadrants(Quadrants { x_channel, y_channel, center: points[0], arms })
+    }
     else => :polygon(Polygon { x_channel, y_channel, corners: points })
   }
 }

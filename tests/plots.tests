@@ -1,6 +1,7 @@
 // Compares each kind of gate with what a host's plot shows, on every kind of scale.
 
 import ../gating { Sorter }
+import ../src/plans { Arms }
 import ../src/scales { Logicle, Scale }
 import ./helpers { cells_of, infinity, polygon, quadrants, range, sorter_on }
 
@@ -115,4 +116,35 @@ test "ranges and quadrants have the cells that are drawn between their lines" (
     expect taken[1].has(cell) == (center.x <= spot.x < end.x)
     expect taken[2 + Int(center.x <= spot.x) + 2 * Int(center.y <= spot.y)].has(cell)
   }
+}
+
+test "quadrants have the cells that are drawn between their arms" (on: [Axis; 2], at: [Mark; 4]) {
+  (left, right, lower, upper) = (marks[at[0]], marks[at[1]], marks[at[2]], marks[at[3]])
+  gate = quadrants("Q", "all", 1, 1, Arms { left, right, lower, upper })
+  sorter = sorter_on(axes[on[0]], axes[on[1]], [gate])
+  (low, high) = (draw_corner(sorter, lower, left), draw_corner(sorter, upper, right))
+  taken = sorter.sort(grid)[1..].map(cells_of)
+  for cell, spot in draw_grid(sorter) {
+    is_in_box = min(low.x, high.x) <= spot.x < max(low.x, high.x)
+      and min(low.y, high.y) <= spot.y < max(low.y, high.y)
+    wanted: List<Bool> = if is_in_box {
+      [high.x < low.x, low.x < high.x, false, false]
+    } else {
+      [
+        spot.x < low.x and spot.y < low.y,
+        spot.x >= low.x and spot.y < high.y,
+        spot.x < high.x and spot.y >= low.y,
+        spot.x >= high.x and spot.y >= high.y,
+      ]
+    }
+
+    expect taken.map(cells => cells.has(cell)) == wanted
+  }
+}
+
+test "arms that are given at the center change nothing" (on: [Axis; 2], at: [Mark; 2]) {
+  (x_scale, y_scale, x, y) = (axes[on[0]], axes[on[1]], marks[at[0]], marks[at[1]])
+  centered = quadrants("Q", "all", x, y, Arms { left: y, right: y, lower: x, upper: x })
+  expect sorter_on(x_scale, y_scale, [centered]).sort(grid)
+    == sorter_on(x_scale, y_scale, [quadrants("Q", "all", x, y)]).sort(grid)
 }
