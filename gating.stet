@@ -110,8 +110,8 @@ export fn Sorter.positions(self, channel: Size, values: [F32]) -> List<F64> {
   @curves[channel].positions(values)
 }
 
-// Returns where a polygon's corner, a range's end or a quadrant's center is drawn. That's what
-// `positions` gives, except below a log scale's floor, where it's the value's log10, or minus
+// Returns where a polygon's corner, a range's end or a quadrant's center or arm is drawn. That's
+// what `positions` gives, except below a log scale's floor, where it's the value's log10, or minus
 // infinity for zero or less.
 export fn Sorter.corner_positions(self, channel: Size, values: [F32]) -> List<F64> {
   require channel < @curves.size, "the plan has no such channel"

@@ -42,12 +42,22 @@ Variant of_kind(uint8_t kind) {
   return variant;
 }
 
+inline gating_F32OrNone or_none(std::optional<float> value) {
+  return {value.has_value(), value.value_or(0)};
+}
+
 }  // namespace detail
 
 // The cells with low <= value < high.
 struct Range {
   std::string channel;
   float low = -INFINITY, high = INFINITY;
+};
+
+// Where a quadrant gate's arms are, in corrected values. One that isn't given stays at the center's.
+struct Arms {
+  std::optional<float> left{}, right{};   // These are level, so each has a Y value.
+  std::optional<float> lower{}, upper{};  // These are upright, so each has an X value.
 };
 
 using Names = std::vector<std::string>;
@@ -217,10 +227,15 @@ class Plan {
     return *this;
   }
 
-  // Makes four populations, such as "name CD4+ CD8-". A cell on a line is on its + side.
+  // Makes four populations, such as "name CD4+ CD8-". Each is marked off by its two arms, and a cell
+  // on an arm is on its + side. A cell that's between both the level and the upright arms is Y-, and
+  // the lower arm says whether it's X+.
   Plan &quadrants(const std::string &name, const std::string &parent, const std::string &x_channel,
-                  const std::string &y_channel, Point center) & {
-    add_gate(name, parent, gating_Region_quadrants).quadrants = {text(x_channel), text(y_channel), center, {}};
+                  const std::string &y_channel, Point center, const Arms &arms = {}) & {
+    using detail::or_none;
+    add_gate(name, parent, gating_Region_quadrants).quadrants = {
+        text(x_channel), text(y_channel), center,
+        {or_none(arms.left), or_none(arms.right), or_none(arms.lower), or_none(arms.upper)}};
     return *this;
   }
 
@@ -255,8 +270,8 @@ class Plan {
     return std::move(polygon(name, parent, x_channel, y_channel, corners));
   }
   Plan quadrants(const std::string &name, const std::string &parent, const std::string &x_channel,
-                 const std::string &y_channel, Point center) && {
-    return std::move(quadrants(name, parent, x_channel, y_channel, center));
+                 const std::string &y_channel, Point center, const Arms &arms = {}) && {
+    return std::move(quadrants(name, parent, x_channel, y_channel, center, arms));
   }
   Plan all_of(const std::string &name, const std::string &parent, const Names &populations) && {
     return std::move(all_of(name, parent, populations));
@@ -358,8 +373,8 @@ class Sorter {
     return {list.data, list.data + list.size};
   }
 
-  // Returns where a polygon's corner, a range's end or a quadrant's center is drawn. That's what
-  // `positions` gives, except below a log scale's floor, where it's the value's log10, or minus
+  // Returns where a polygon's corner, a range's end or a quadrant's center or arm is drawn. That's
+  // what `positions` gives, except below a log scale's floor, where it's the value's log10, or minus
   // infinity for zero or less.
   std::vector<double> corner_positions(size_t channel, const std::vector<float> &values) const {
     detail::Heap heap;
@@ -386,9 +401,8 @@ class Sorter {
                           each.uses_shared_tube});
 
     gating_BleedRequest whole{lend<gating_TextList>(channels), lend<gating_ControlList>(controls),
-                              {}, {}, request.fewest};
+                              {}, detail::or_none(request.top), request.fewest};
     if (request.shared_tube) whole.shared_tube = {true, lend<gating_F32List>(*request.shared_tube)};
-    if (request.top) whole.top = {true, *request.top};
 
     detail::Heap heap;
     auto found = heap.call(gating_Sorter_estimate_bleed, &sorter_, &whole);

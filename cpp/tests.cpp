@@ -42,6 +42,7 @@ RETURNS_A_VALUE(Plan().bleed({}, {}));
 RETURNS_A_VALUE(Plan().ranges("G", "all", {}));
 RETURNS_A_VALUE(Plan().polygon("G", "all", "x", "y", {}));
 RETURNS_A_VALUE(Plan().quadrants("G", "all", "x", "y", {}));
+RETURNS_A_VALUE(Plan().quadrants("G", "all", "x", "y", {}, {}));
 RETURNS_A_VALUE(Plan().all_of("G", "all", {}));
 RETURNS_A_VALUE(Plan().any_of("G", "all", {}));
 RETURNS_A_VALUE(Plan().none_of("G", "all", {}));
@@ -89,6 +90,54 @@ void quadrants_add_up() {
   for (size_t cell = 0; cell < tree[0].count; cell++) {
     float x = readings[2 * cell], y = readings[2 * cell + 1];
     EXPECT(lower_right.has(cell) == (50 <= x && x < 90 && y < 30));
+  }
+}
+
+// Each quadrant's members, for a gate whose center is (100, 100).
+std::vector<uint64_t> quadrant_members(const gating::Arms &arms, const std::vector<float> &readings) {
+  auto tree = Sorter(two_channels().quadrants("Q", "all", "x", "y", {100, 100}, arms)).sort(readings);
+  return {tree[1].members[0], tree[2].members[0], tree[3].members[0], tree[4].members[0]};
+}
+
+void each_arm_moves() {
+  using Members = std::vector<uint64_t>;
+  std::vector<float> readings{50, 50, 200, 50, 50, 200, 200, 200};
+  gating::Arms left, right, lower, upper;
+  left.left = 0;  // Zero is a value like any other.
+  right.right = 300;
+  lower.lower = 40;
+  upper.upper = 300;
+  EXPECT(quadrant_members({}, readings) == Members({0b0001, 0b0010, 0b0100, 0b1000}));
+  EXPECT(quadrant_members(left, readings) == Members({0, 0b0010, 0b0101, 0b1000}));
+  EXPECT(quadrant_members(right, readings) == Members({0b0001, 0b1010, 0b0100, 0}));
+  EXPECT(quadrant_members(lower, readings) == Members({0, 0b0011, 0b0100, 0b1000}));
+  EXPECT(quadrant_members(upper, readings) == Members({0b0001, 0b0010, 0b1100, 0}));
+
+  upper.upper = NAN;
+  left.left = INFINITY;
+  for (const gating::Arms &arms : {upper, left}) {
+    auto refusal = thrown<gating::BadPlan>([&] { quadrant_members(arms, readings); });
+    EXPECT(refusal.kind == gating_PlanProblem_bad_point);
+    EXPECT(refusal.what() == std::string("gate 'Q' has a point that isn't on its plot"));
+  }
+}
+
+void moved_quadrants_add_up() {
+  gating::Arms arms;
+  arms.right = 60;
+  arms.upper = 70;
+  Plan plan = two_channels().ranges("P", "all", {{"x", 10, 90}});
+  auto readings = random_readings(2'000'000);
+  auto tree = Sorter(plan.quadrants("Q", "P", "x", "y", {50, 30}, arms)).sort(readings);
+  EXPECT(tree[2].count + tree[3].count + tree[4].count + tree[5].count == tree[1].count);
+
+  for (size_t cell = 0; cell < tree[0].count; cell++) {
+    float x = readings[2 * cell], y = readings[2 * cell + 1];
+    bool is_in_box = 50 <= x && x < 70 && 30 <= y && y < 60;
+    EXPECT(tree[2].has(cell) == (10 <= x && x < 50 && y < 30));
+    EXPECT(tree[3].has(cell) == (50 <= x && x < 90 && y < 60));
+    EXPECT(tree[4].has(cell) == (10 <= x && x < 70 && y >= 30 && !is_in_box));
+    EXPECT(tree[5].has(cell) == (70 <= x && x < 90 && y >= 60));
   }
 }
 
@@ -416,6 +465,8 @@ int main() {
   nested_ranges();
   population_outlives_its_tree();
   quadrants_add_up();
+  each_arm_moves();
+  moved_quadrants_add_up();
   combinations();
   plan_outlives_its_chain();
   triangles_share_an_edge();

@@ -48,7 +48,7 @@ pub fn Curve.positions(self, values: [F32]) -> List<F64> {
   @cell_offsets(values).map(offset => zero + offset)
 }
 
-// Returns where a gate's corners, ends or center with these values are drawn.
+// Returns where a gate's corners, ends, center or arms with these values are drawn.
 pub fn Curve.corner_positions(self, values: [F32]) -> List<F64> {
   claim result.size == values.size
   claim every i, position in result { identical(position, @corner_drawn_at(values[i])) }
