@@ -183,10 +183,7 @@ fn add_step(edit tree: List<Population>, step: Step, batch: Batch, curves: [Curv
       tree.push(population(name, step.parent, members))
     }
     :split(split) => {
-      (left, right) = past_arms(split.y_channel, split.left, split.right, parent, batch)
-      (lower, upper) = past_arms(split.x_channel, split.lower, split.upper, parent, batch)
-      above = upper_half(left, right, lower, upper)
-      quarters = cell_sets.quarter(parent, above, lower, upper)
+      quarters = quarters_of(split, parent, batch)
       for i in 0..4 {
         tree.push(population(split.names[i], step.parent, quarters[i]))
       }
@@ -256,18 +253,19 @@ fn passing(
   kept
 }
 
-// Returns those of `cells` that are on the + side of each of two arms. Arms that are in line share
-// one pass over the channel.
-fn past_arms(
-  channel: Size,
-  first: F32,
-  second: F32,
-  cells: [u64],
-  batch: Batch,
-) -> (List<u64>, List<u64>) {
-  past_first = at_least(channel, first, cells, batch)
-  past_second = if second == first { past_first } else { at_least(channel, second, cells, batch) }
-  (past_first, past_second)
+// Deals each of `cells` to one of a split's four quadrants.
+fn quarters_of(split: Split, cells: [u64], batch: Batch) -> [List<u64>; 4] {
+  left = at_least(split.y_channel, split.left, cells, batch)
+  lower = at_least(split.x_channel, split.lower, cells, batch)
+
+  // Two straight lines need only half the work.
+  if split.left == split.right and split.lower == split.upper {
+    return cell_sets.quarter(cells, left, lower, lower)
+  }
+
+  right = at_least(split.y_channel, split.right, cells, batch)
+  upper = at_least(split.x_channel, split.upper, cells, batch)
+  cell_sets.quarter(cells, upper_half(left, right, lower, upper), lower, upper)
 }
 
 // Returns the cells that are Y+, given those on the + side of each arm. The left arm decides left
