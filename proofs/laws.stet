@@ -94,13 +94,32 @@ spec fn Analysis.obeys(self, plan: Plan, gate: plans.Gate, cell: Int) -> Bool {
     :any_of(names) => any name in names { @is_in(name, cell) }
     :none_of(names) => every name in names { not @is_in(name, cell) }
     :quadrants(lines) => {
-      is_right = lines.center.x <= @seen(plan, lines.x_channel, cell)
-      is_above = lines.center.y <= @seen(plan, lines.y_channel, cell)
+      (x_value, y_value) = (@seen(plan, lines.x_channel, cell), @seen(plan, lines.y_channel, cell))
+      past_left = (lines.arms.left else lines.center.y) <= y_value
+      past_right = (lines.arms.right else lines.center.y) <= y_value
+      past_lower = (lines.arms.lower else lines.center.x) <= x_value
+      past_upper = (lines.arms.upper else lines.center.x) <= x_value
       (x, y) = (gate.name + " " + lines.x_channel, " " + lines.y_channel)
-      return @is_in(x + "-" + y + "-", cell) == (is_in_parent and not is_right and not is_above)
-        and @is_in(x + "+" + y + "-", cell) == (is_in_parent and is_right and not is_above)
-        and @is_in(x + "-" + y + "+", cell) == (is_in_parent and not is_right and is_above)
-        and @is_in(x + "+" + y + "+", cell) == (is_in_parent and is_right and is_above)
+      taken = (
+        @is_in(x + "-" + y + "-", cell),
+        @is_in(x + "+" + y + "-", cell),
+        @is_in(x + "-" + y + "+", cell),
+        @is_in(x + "+" + y + "+", cell),
+      )
+
+      if not is_in_parent { return taken == (false, false, false, false) }
+
+      // In the box between both pairs of arms, they would mark off two quadrants or none.
+      is_in_box = past_left != past_right and past_lower != past_upper
+      if is_in_box { return taken == (not past_lower, past_lower, false, false) }
+
+      return taken
+        == (
+          not past_lower and not past_left,
+          past_lower and not past_right,
+          not past_upper and past_left,
+          past_upper and past_right,
+        )
     }
   }
 
@@ -131,6 +150,49 @@ pub proof fn ranges_lose_no_cell_of_a_box(
   require every channel in plan.channels { Curve.of(channel.scale) is not none }
 
   claim if analysis.is_in(as_polygon.name, cell) { analysis.is_in(as_ranges.name, cell) }
+}
+
+// A gate whose arms are all at its center, given or not, is two straight lines through it.
+pub proof fn centered_arms_are_two_lines(
+  analysis: Analysis,
+  plan: Plan,
+  gate: plans.Gate,
+  lines: plans.Quadrants,
+  cell: Int,
+) {
+  require analysis.obeys(plan, gate, cell), identical(gate.region, :quadrants(lines))
+  require lines.arms.left is none or lines.arms.left == lines.center.y
+  require lines.arms.right is none or lines.arms.right == lines.center.y
+  require lines.arms.lower is none or lines.arms.lower == lines.center.x
+  require lines.arms.upper is none or lines.arms.upper == lines.center.x
+
+  spec is_in_parent = analysis.is_in(gate.parent, cell)
+  spec is_right = lines.center.x <= analysis.seen(plan, lines.x_channel, cell)
+  spec is_above = lines.center.y <= analysis.seen(plan, lines.y_channel, cell)
+  spec x = gate.name + " " + lines.x_channel
+  spec y = " " + lines.y_channel
+
+  claim analysis.is_in(x + "-" + y + "-", cell) == (is_in_parent and not is_right and not is_above)
+  claim analysis.is_in(x + "+" + y + "-", cell) == (is_in_parent and is_right and not is_above)
+  claim analysis.is_in(x + "-" + y + "+", cell) == (is_in_parent and not is_right and is_above)
+  claim analysis.is_in(x + "+" + y + "+", cell) == (is_in_parent and is_right and is_above)
+}
+
+// Wherever the arms are, a cell counts as having both dyes only if it reaches the upper and right
+// ones.
+pub proof fn no_false_double_positive(
+  analysis: Analysis,
+  plan: Plan,
+  gate: plans.Gate,
+  lines: plans.Quadrants,
+  cell: Int,
+) {
+  require analysis.obeys(plan, gate, cell), identical(gate.region, :quadrants(lines))
+
+  claim if analysis.is_in(gate.name + " " + lines.x_channel + "+ " + lines.y_channel + "+", cell) {
+    (lines.arms.upper else lines.center.x) <= analysis.seen(plan, lines.x_channel, cell)
+      and (lines.arms.right else lines.center.y) <= analysis.seen(plan, lines.y_channel, cell)
+  }
 }
 
 // A population's count and medians are of the cells that it lists, whose values `correct` gives.
