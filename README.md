@@ -37,20 +37,48 @@ Build cpp/demo.cpp the same way to sort a million made-up blood cells, through p
 |-|-|
 | `ranges` | in each of some ranges, `low <= value < high`. Two make a rectangle |
 | `polygon` | inside an outline of any shape, whose edges are straight on the plot |
-| `quadrants` | on each side of two lines, as four populations. A cell on a line is on its + side |
+| `quadrants` | on each side of two lines, as four populations. A cell on a line is on its + side. Each of the four arms can be moved |
 | `all_of`, `any_of`, `none_of` | in all, any or none of some other populations |
 
 - The root is named `all`. Names are unique, and a gate comes after those that it names.
 - Readings are 32-bit floats. Gates and medians are in corrected values, the numbers on an axis's labels.
 - A channel's scale is linear, log, arcsinh or logicle. For a plot, `correct` gives the corrected values, `positions` says where to draw them, and `value_at` turns a click back into a value.
-- A log scale draws a cell that's below its floor at the floor, and every kind of gate sees it there. So a range that ends at or below the floor is empty, and a quadrant line at or below it has every cell on its + side. Medians and `correct` give real values.
+- A log scale draws a cell that's below its floor at the floor, and every kind of gate sees it there. So a range that ends at or below the floor is empty, and a quadrant's line or arm at or below it has every cell on its + side. Medians and `correct` give real values.
 - Gates can't tell the cells below a floor apart, from one another or from those at it. If you need that, give the channel an arcsinh or logicle scale, which has a place for zero and negative values. A lower floor will do if the cells are above zero.
-- Draw a polygon's corners, a range's ends and a quadrant's center by `corner_positions`. It gives what `positions` does, except below a log scale's floor, where it gives the value's log10, or minus infinity for zero or less.
+- Draw a polygon's corners, a range's ends and a quadrant's center and arms by `corner_positions`. It gives what `positions` does, except below a log scale's floor, where it gives the value's log10, or minus infinity for zero or less.
 - Give two neighboring polygons the same corners along a slanted edge that they share. Otherwise rounding can put a cell that's on it in both, or in neither.
 - The bleed table has a row for each dye, in fractions, as an FCS file's `$SPILLOVER` does. A plan is refused unless each dye's share in its own channel is from 0.999 to 1.001, so divide a table in percent by 100. The table is used as given, and its other shares may be negative or above 1.
 - Counts and medians are of one batch. Several threads may share a Sorter.
 
 On four cores, the demo's million cells, with 8 channels and 11 populations, take about 40 ms. With 30 channels and 49 populations they take about 450 ms, and ten million take 4.4 s. `sort` needs about as much memory again as its readings. `correct` needs twice that, and so can `sort` if there are few channels and most values are tied. `gating_limit_threads(n)` limits the cores for the thread that calls it.
+
+## Moving a quadrant gate's arms
+Cells that are bright in one dye spread more widely in the other's channel, so one straight line may not suit the whole plot. In the first example, put this in place of the quadrant gate, to have the CD8 line at 500 on the left and at 1400 on the right.
+```cpp
+  gating::Arms arms;
+  arms.right = 1400;
+  plan.quadrants("T", "cells", "CD4", "CD8", {1000, 500}, arms);
+```
+The `left` and `right` arms are level, and each has a Y value. The `lower` and `upper` arms are upright, and each has an X value. An arm may be on either side of the center, and one that you don't give stays at the center's value. A NaN or infinite arm refuses the plan.
+
+| Quadrant | X is | Y is |
+|-|-|-|
+| X- Y- | below `lower` | below `left` |
+| X+ Y- | at or above `lower` | below `right` |
+| X- Y+ | below `upper` | at or above `left` |
+| X+ Y+ | at or above `upper` | at or above `right` |
+
+**If `left` differs from `right` and `lower` differs from `upper`, the box between the four arms is an exception.** The table would count its cells twice or not at all. So that the quadrants add up to their parent, the whole box is X+ Y- if `lower` is less than `upper`, and otherwise X- Y-. Like a range, it has its low edges and not its high ones. Draw it as part of that quadrant, as here, where `right` and `upper` are both raised:
+```
+                  upper
+                    |
+      X- Y+         |   X+ Y+
+              +-----+---------- right
+              | box
+left ---------+         X+ Y-
+      X- Y-   |
+            lower
+```
 
 ## From control tubes to counts
 `estimate_bleed` works out a new bleed table from a control tube for each dye. It doesn't change the Sorter, so put the table in your plan and compile that again. Build this as you did the first example.
@@ -104,8 +132,8 @@ On four cores, forty tubes of 100,000 cells in 40 channels take 0.3 to 0.7 s. Th
 For any plan and batch that give a result (proofs/laws.stet). A cell's values are those that `correct` returns, and gates see one that's below a log scale's floor at the floor.
 - The root's members are exactly the batch's cells, and no two populations share a name.
 - A population has a cell only if the parent that its gate names has it too.
-- A range gate or a combination takes exactly the parent's cells that the table above says.
-- Each of a parent's cells is in exactly one of its four quadrants, the one whose name has the cell's signs, and their counts add up to the parent's.
+- A range gate or a combination takes exactly the parent's cells that the table of gates says.
+- Wherever a quadrant gate's arms are, each of its parent's cells is in exactly one quadrant, and the four counts add up to the parent's. That quadrant is the one that the table of arms gives, or for a cell in the box between them, the box's. No cell is X+ Y+ unless it reaches both the upper and the right arm. Arms that are all at the center, given or not, take the same cells as two straight lines.
 - A polygon takes exactly the parent's cells that are within its corners' span, and whose ray to the right crosses an odd number of its sides. Where a scale draws a value, and which side of a slanted edge that is on, are only tested. On linear scales, a rectangle that's drawn as a polygon takes the same cells as two ranges, for values up to 10^20. On any scales, the ranges lose none of the polygon's cells. That they take no others is otherwise only tested.
 - A population's count is the number of its members, and its medians are the middle of just their values, given the second check below.
 - A cell's values are its own readings times the inverse that passed the first check below, summed in 64 bits and rounded to 32. A channel that the table leaves out keeps its readings.
