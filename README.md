@@ -129,29 +129,36 @@ int main() {
 On four cores, forty tubes of 100,000 cells in 40 channels take 0.3 to 0.7 s. That's about 1.5 times as long as sorting them if the plan has no gates, and less than sorting them if it has many. Besides your tubes, it needs about as much memory as the largest one.
 
 ## What's proved
-For any plan and batch that give a result (proofs/laws.stet). A cell's values are those that `correct` returns, and gates see one that's below a log scale's floor at the floor.
-- The root's members are exactly the batch's cells, and no two populations share a name.
-- A population has a cell only if the parent that its gate names has it too.
+The proofs are about the answers that the library gives. That it gives one for good input is only tested, and so is the C++ header that carries your plan in and the answers out. The prover takes it as given that several cores give the same result as one.
+
+**Sorting** (proofs/laws.stet). A cell's values are those that `correct` returns, and gates see one that's below a log scale's floor at the floor.
+- `all` has exactly the batch's cells, and no two populations share a name.
+- A cell is in a gate only if it's in that gate's parent.
 - A range gate or a combination takes exactly the parent's cells that the table of gates says.
-- Wherever a quadrant gate's arms are, each of its parent's cells is in exactly one quadrant, and the four counts add up to the parent's. That quadrant is the one that the table of arms gives, or for a cell in the box between them, the box's. No cell is X+ Y+ unless it reaches both the upper and the right arm. Arms that are all at the center, given or not, take the same cells as two straight lines.
-- A polygon takes exactly the parent's cells that are within its corners' span, and whose ray to the right crosses an odd number of its sides. Where a scale draws a value, and which side of a slanted edge that is on, are only tested. On linear scales, a rectangle that's drawn as a polygon takes the same cells as two ranges, for values up to 10^20. On any scales, the ranges lose none of the polygon's cells. That they take no others is otherwise only tested.
-- A population's count is the number of its members, and its medians are the middle of just their values, given the second check below.
-- A cell's values are its own readings times the inverse that passed the first check below, summed in 64 bits and rounded to 32. A channel that the table leaves out keeps its readings.
-- So a cell's populations don't depend on the rest of its batch. The prover takes it as given that several cores give the same result as one.
+- Wherever a quadrant gate's arms are, each of its parent's cells is in exactly one quadrant, and the four counts add up to the parent's.
+- A cell's quadrant is the one that the table of arms gives, or the box's if it's in the box. No cell is X+ Y+ unless it reaches both the upper and the right arm. Arms that are all at the center, given or not, take the same cells as two straight lines.
+- A polygon takes exactly the parent's cells that are inside it. A cell is inside if it's between the outermost corners, and a line from it to the right crosses the outline an odd number of times. Where a scale draws a cell, and which side of a slanted edge that is on, are only tested.
+- A rectangle takes the same cells as a polygon or as two ranges. That's proved on linear scales, for values up to 10^20 and corners that go counterclockwise from the lower left. Otherwise it's only proved that the ranges have all of the polygon's cells.
+- A population's count is the number of its members, and its medians are the middle of just their values. The middle is checked on every call.
+- A cell's values are its own readings times the bleed table's inverse, summed in 64 bits and rounded to 32. The inverse is checked for every plan. A channel that the table leaves out keeps its readings.
+- A cell's populations don't depend on the rest of its batch.
 
-For any request that gives a table (proofs/control_laws.stet):
-- The plan isn't refused with that table in place of its old one. That's because each new table is put through a plan's own check, on every call.
-- Each group is the cells that `sort` gives for its population and tube, without those at or above the top in a listed channel. Its counts are right, it has at least the fewest cells that you trust, and its medians are the middle of just those cells' raw readings, given the second check below.
+**Refusing a bleed table**
+- A table that can't be inverted is refused. That's proved for one with a row of zeros or two identical rows. Others are stopped by the check on the inverse, below.
+- A table is refused unless each dye's share in its own channel is from 0.999 to 1.001. That stops a table in percent, but not one that has 1 for those shares and percent for the rest.
+
+**Tables from control tubes** (proofs/control_laws.stet)
+- Your plan accepts the new table in place of its old one. That's checked on every call, by a plan's own check.
+- Each group is the cells that `sort` gives for its population and tube, without those at or above the top in a listed channel. Its counts are right, and it has at least `fewest` cells. Its medians are the middle of just those cells' raw readings, checked as a population's are.
 - A control's row is its rises divided by its own rise, which is above zero. Every other row is the present table's, by name.
-- The order of a group's cells changes no bit of a median (src/groups.stet). So a row depends only on the raw readings of the cells that were used.
+- A control's row depends only on the raw readings of the cells that were used, and not on their order (src/groups.stet).
 
-For any call:
-- A bleed table with a row of zeros, or with two identical rows, is refused. So is one in which a dye's share in its own channel isn't from 0.999 to 1.001, as in a table in percent.
-- `positions` and `corner_positions` give the places that polygons use for cells and for corners, moved along the axis by one amount and rounded. The two agree except below a log scale's floor.
-- Compiling a plan, `positions`, `corner_positions` and `value_at` always end. So does the work on each piece of a batch in `sort` and `correct`, which includes finding positions. The loops that hand out those pieces have fixed counts, but no claim.
+**Drawing and finishing**
+- `positions` and `corner_positions` draw cells and corners where a polygon gate sees them, apart from rounding and a shift of the whole axis. The two agree except below a log scale's floor.
+- Compiling a plan, `positions`, `corner_positions` and `value_at` never hang. For `sort` and `correct`, that's proved of the work on each piece of a batch, but not of the whole call.
 
 ## What's checked at run time
-- A bleed table is accepted only if multiplying it by the inverse that was found gives the identity, to within 2^-23 and without terms large enough to swamp a reading. It's proved that no accepted plan skips that check. That it stops every other singular table is argued in src/matrices.stet, and tested.
+- A bleed table is accepted only if multiplying it by the inverse that was found gives the identity, to within 2^-23 and without terms so large that a reading's rounding would swamp the answer. It's proved that no accepted plan skips that check. That it stops every table with no inverse is argued in src/matrices.stet, and tested. It doesn't allow for a detector's noise, so a table whose dyes are almost alike can pass, and magnify that noise enormously.
 - The values that a median is made from are checked to be the middle ones, on every call.
 - The search for a position on a curved scale is limited to 100 steps. No value is known to need more than 5.
 
