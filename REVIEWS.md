@@ -26,3 +26,25 @@ Each of these follows README.md or NOTES.md, but can give a misleading count wit
 10. **An outline that's traced twice is empty,** so a lasso loses any part that it circles again.
 
 With two channels, `correct` took 2.7 times its readings' memory (520 MB for 190 MB), where README.md says twice.
+
+## 2027-01-07, at ffc1208
+**No bug found.** This second review looked where the first didn't, again from C++ with a release build.
+
+### What I tried
+- Cells on edges, which the first review left aside on curved scales. In 3,000 meshes of 32 triangles, on every pair of scales and across log floors, no cell was shared or lost. 20,000 boxes, some one float wide, had the same cells as ranges and as polygons in any order of corners. 20,000 polygons, many crossing themselves, matched exact integer answers on linear scales, at tiny and huge sizes.
+- Positions on 3,000 scales, against Gating-ML's formulas in 128-bit floats (the worst error was 5e-16), and 2,000 tables of up to 21 dyes with negative shares and shares above 1, which gave back known dyes exactly.
+- Other builds of one caller: eight sets of compiler flags, including `-Ofast`, LTO, C++23 and sanitizers, with two source files. It also ran as a shared library, as a plugin that was reloaded 200 times, on one to four cores, and under Valgrind, which hides AVX-512. Every answer was the same to the bit. I didn't try a processor without AVX2, or a compiler other than gcc.
+- Awkward hosts: calls before and after `main`, float traps with subnormals flushed, a storm of signals, a fiber, a 32 KB stack, 4,500 short-lived threads, odd thread limits, and read-only readings beside unreadable memory. Nothing went wrong.
+- Time: a million cells exactly on an edge (0.3 s for ten gates), all 1,024 combinations of ten markers (1.4 s for a million cells, and 14 s for five million in 30 channels), and tiny batches (0.9 ms each with 40 dyes).
+
+### For the owner to decide
+The ten above are still open. These can also mislead with no warning, and the likeliest are first.
+
+11. **Control tubes that are mixed up give a table.** CD4's tube has stained cells at (8000, 2000), CD8's at (800, 8000), and both have unstained cells at (0, 0), with README.md's gates at 500. Swap the tubes, and the table is `{1, 10, 4, 1}`, which corrects a cell with only CD4 to (0, 2000), so it counts as CD8+. One noisy CD4 tube given for both dyes passed too, as `{1, 0.252, 4.07, 1}`. Shares above 1 are allowed on purpose. Should a request have to ask for them?
+12. **README.md's `top` of 262144 leaves nothing out if the detector stops at 262143,** as an 18-bit one does, though its file gives the range as 262144. With item 4's cells clipped at 262143, the share is still 0.38. With a top of 262143, it's the true 0.25.
+13. **A batch of the wrong shape is sorted if its size divides by the plan's channels.** With a plan of two channels, 100 cells from a file that has a third, each (8000, 0, 0), count as 150 cells, and 50 are positive in the second channel. `sort(pointer, size)` wants the number of readings, which gating.hpp doesn't say. Given the number of cells, it sorted 500 of 1,000. Should a caller say how many cells it has?
+14. **A second `bleed` replaces the first, even for other channels.** After `{1, 0.25, 0, 1}` for A and B and then for C and D, (1000, 250, 1000, 250) is corrected to (1000, 250, 1000, 0). The harm is item 2's.
+15. **Cells whose true corrected value is zero can fall on both sides of a line at zero.** With `{1, 0.375, 0.1, 1}`, the cells (16n, 6n) have none of Y's dye, but (16, 6) is corrected to a Y of -9e-16. For n up to 1,000, 870 are Y- and 130 are Y+. That's rounding, and it takes readings with no noise.
+16. **A polygon with no area on log scales can have cells.** The corners (10, 20), (300, 600) and (10000, 20000) are in line, and hold the 6,841 cells that item 8 loses. NOTES.md says that such a polygon is empty, but its rule 4 allows this rounding, so I didn't count it as a bug.
+
+README.md's figures for memory leave two things out. Each population takes two bits a cell while `sort` runs, so those 1,024 combinations took 295 MB for 40 MB of readings. And `estimate_bleed` took 2.5 times its largest tube, with two channels of tied values.
