@@ -1,0 +1,67 @@
+// Mistakes that are easy to make with control tubes, and that would give wrong counts.
+
+import ../gating { BleedEstimate, Sorter }
+import ../src/controls { BleedRequest, Control }
+import ../src/plans { BleedTable, Channel, Plan }
+import ./helpers { infinity, range }
+
+const xy: List<Text> = ["X", "Y"]
+const xyz: List<Text> = ["X", "Y", "Z"]
+
+// Each channel has a + and a - gate, which meet at 500.
+fn plan_on(names: [Text], bleed: BleedTable = BleedTable {}) -> Plan {
+  gates = names.flat_map(name => [
+    range("{name}+", "all", name, 500, infinity),
+    range("{name}-", "all", name, -infinity, 500),
+  ])
+
+  Plan { channels: names.map(name => Channel { name }), bleed, gates }
+}
+
+fn with_table(channels: [Text], shares: [F64]) -> Plan {
+  plan_on(channels, BleedTable { channels, shares })
+}
+
+// The tube has one cell that reads 0 in every channel, and one that's stained.
+fn control(dye: Str, cell: [F32]) -> Control {
+  tube = List.filled(cell.size, F32(0)) + cell
+  Control { dye, tube, stained: "{dye}+", unstained: "{dye}-" }
+}
+
+fn estimate(plan: Plan, channels: [Text], controls: [Control]) -> BleedEstimate {
+  sorter = Sorter.new(plan) catch problem { panic("{problem}") }
+  sorter.estimate_bleed(BleedRequest { channels, controls, fewest: 1 })
+}
+
+fn shares_from(x_cell: [F32], y_cell: [F32]) -> List<F64> {
+  estimate(plan_on(xy), xy, [control("X", x_cell), control("Y", y_cell)]).table.shares
+}
+
+test "swapped tubes are refused, though a plan takes the table that they'd give" {
+  expect shares_from([8000, 2000], [800, 8000]) == [1, 0.25, 0.1, 1]
+  expect shares_from([800, 8000], [8000, 2000]) fails _
+  expect Sorter.new(with_table(xy, [1, 10, 4, 1])) succeeds
+}
+
+test "one dye's tube is refused for two dyes" {
+  expect shares_from([8000, 2000], [8000, 2040]) fails _
+  expect shares_from([8000, 2000], [8000, 2000]) fails :singular_table
+}
+
+test "two dyes' shares in each other's channels must multiply to less than 0.9" {
+  expect shares_from([1000, 1000], [900, 1000]) fails _
+  expect shares_from([1000, 1000], [899, 1000]) == [1, 1, 0.899, 1]
+  expect shares_from([1000, 1500], [500, 1000]) == [1, 1.5, 0.5, 1]
+}
+
+test "a new row can be mixed up with a kept one" {
+  plan = with_table(xy, [1, 0, 0.5, 1])
+  expect estimate(plan, xy, [control("X", [10_000, 18_500])]) fails _
+  expect estimate(plan, xy, [control("X", [10_000, 17_000])]).table.shares == [1, 1.7, 0.5, 1]
+}
+
+test "two kept rows are never taken for a mix-up" {
+  plan = with_table(xyz, [1, 0, 0, 0, 1, 1.5, 0, 0.75, 1])
+  expect estimate(plan, xyz, [control("X", [8000, 2000, 0])]).table.shares
+    == [1, 0.25, 0, 0, 1, 1.5, 0, 0.75, 1]
+}
