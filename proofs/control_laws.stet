@@ -27,6 +27,8 @@ pub fn compile_and_estimate(plan: Plan, request: BleedRequest) -> BleedEstimate 
     result.table.channels == request.channels and result.has_true_rows(plan.bleed)
   }
 
+  claim if succeeds { result.tells_dyes_apart() }
+
   sorter = Sorter.new(plan)
   estimate = sorter.estimate_bleed(request)
   prove every i, control in request.controls {

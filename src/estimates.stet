@@ -34,6 +34,17 @@ spec fn BleedEstimate.has_true_rows(self, present: BleedTable) -> Bool {
     }
 }
 
+// Two dyes' shares in each other's channels multiply to less than 0.9, unless both rows were kept.
+spec fn BleedEstimate.tells_dyes_apart(self) -> Bool {
+  every i, dye in @table.channels {
+    every j, other in @table.channels {
+      if i < j and @controls.any(found => found.dye == dye or found.dye == other) {
+        @table.share_at(i, j) * @table.share_at(j, i) < 0.9
+      }
+    }
+  }
+}
+
 spec fn ControlGroups.rise_at(self, channel: Int) -> F64 {
   (@stained.medians.get(channel) else F64.nan()) - (@unstained.medians.get(channel) else F64.nan())
 }
@@ -101,6 +112,8 @@ export fn Sorter.estimate_bleed(self, request: BleedRequest) -> BleedEstimate fa
   claim if succeeds {
     result.table.channels == request.channels and result.has_true_rows(@table)
   }
+
+  claim if succeeds { result.tells_dyes_apart() }
 
   request.check(@numbers, @steps, @table)
   channels = request.channels.map(name => @numbers[name])

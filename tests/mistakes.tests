@@ -1,5 +1,6 @@
 // Mistakes that are easy to make with control tubes, and that would give wrong counts.
 
+import random
 import ../gating { BleedEstimate, Sorter }
 import ../src/controls { BleedRequest, Control }
 import ../src/plans { BleedTable, Channel, Plan }
@@ -64,4 +65,34 @@ test "two kept rows are never taken for a mix-up" {
   plan = with_table(xyz, [1, 0, 0, 0, 1, 1.5, 0, 0.75, 1])
   expect estimate(plan, xyz, [control("X", [8000, 2000, 0])]).table.shares
     == [1, 0.25, 0, 0, 1, 1.5, 0, 0.75, 1]
+}
+
+type DyeCount = Int where 2 <= it <= 6
+
+test "whichever two of a good panel's tubes are swapped, or one is run for both, it's refused" (
+  seed: u64,
+  dye_count: DyeCount,
+) {
+  var rng = random.new(seed)
+  dyes = List.filled_by(dye_count, dye => "{dye}")
+
+  // Every dye shows in every channel, brightly enough that a wrong tube has a stained cell.
+  cells =
+    dyes.map(dye => dyes.map(name => F32(if name == dye { 9000 } else { 600 + rng.below(900) })))
+  controls = List.filled_by(dye_count, i => control(dyes[i], cells[i]))
+  expect estimate(plan_on(dyes), dyes, controls) succeeds
+
+  for i in 0..dye_count {
+    for j in 0..dye_count {
+      if i == j { continue }
+
+      // A second run of a tube differs by up to 2% in each channel.
+      var mixed = copy controls
+      mixed[i] = control(dyes[i], cells[j].map(value => value * F32(0.98 + 0.04 * rng.float())))
+      expect estimate(plan_on(dyes), dyes, mixed) fails _
+
+      mixed[j] = control(dyes[j], cells[i])
+      expect estimate(plan_on(dyes), dyes, mixed) fails _
+    }
+  }
 }
