@@ -119,12 +119,14 @@ int main() {
 ```
 **A control's two groups must be the same kind of cell or bead, and the library can't check that.** Different kinds have different glows of their own. With stained beads and unstained cells, say, that difference is taken for bleed, and you get a wrong table with no refusal.
 
+**Tubes that look mixed up are refused, but that can't catch every mix-up.** For each two of the new table's dyes, the library multiplies each one's share in the other's channel, in 64 bits. If that's 0.9 or more, the request is refused, unless both rows were kept from the present table. The refusal names the first such pair in the new table's order. Swapping two tubes, or running one dye's tube for two dyes, usually gives such a pair. But three tubes that each take the next one's place can pass, and so can a tube of a dye from another panel, so look at the table too. The rule is only for new tables, and a plan doesn't apply it.
+
 - A control's groups are the cells that `sort` gives for its two populations, with the plan's present table and scales. To take the unstained one from a shared tube, set `request.shared_tube`, and the control's `uses_shared_tube`.
 - A cell with a raw reading at or above `top`, in any of the new table's channels, is left out of its group. By default there's no top.
 - A channel's rise is the stained group's median minus the unstained group's. These are medians of raw readings, untouched by the present table or a log scale's floor. Each share is that channel's rise divided by the rise in the dye's own channel, and may be negative or above 1.
 - To rerun some dyes, give just their controls. A listed channel with no control keeps its shares from the plan's present table, by name, and that table must then list all of the new one's channels.
 - For each control's groups you get the cells used, the cells left out, and the raw medians in the new table's channels.
-- A refusal's `kind` is one of gating.h's `gating_ControlProblem_` constants. A bad request comes first. Then each control in turn is refused for a tube that can't be sorted, a cell in both of its populations, too few cells, or a rise of zero or less in its own channel. A table that can't be inverted comes last. NOTES.md has the whole order.
+- A refusal's `kind` is one of gating.h's `gating_ControlProblem_` constants. A bad request comes first. Then each control in turn is refused for a tube that can't be sorted, a cell in both of its populations, too few cells, or a rise of zero or less in its own channel. After those comes a table that can't be inverted, and last a mix-up. NOTES.md has the whole order.
 
 On four cores, forty tubes of 100,000 cells in 40 channels take 0.3 to 0.7 s. That's about 1.5 times as long as sorting them if the plan has no gates, and less than sorting them if it has many. Besides your tubes, it needs about as much memory as the largest one.
 
@@ -151,6 +153,7 @@ The proofs are about the answers that the library gives. That it gives one for g
 - Your plan accepts the new table in place of its old one. That's checked on every call, by a plan's own check.
 - Each group is the cells that `sort` gives for its population and tube, without those at or above the top in a listed channel. Its counts are right, and it has at least `fewest` cells. Its medians are the middle of just those cells' raw readings, checked as a population's are.
 - A control's row is its rises divided by its own rise, which is above zero. Every other row is the present table's, by name.
+- Two dyes' shares in each other's channels multiply to less than 0.9, unless both rows were kept. That's checked on every call.
 - A control's row depends only on the raw readings of the cells that were used, and not on their order (src/groups.stet).
 
 **Drawing and finishing**

@@ -7,7 +7,9 @@ part src/estimates, proofs/laws, proofs/lemmas, proofs/control_laws, proofs/cont
 import ./src/batches { Batch, BatchProblem }
 import ./src/bleed { Correction }
 import ./src/cell_sets
-import ./src/controls { BleedRequest, Control, ControlProblem, Role, Shortage, TubeProblem }
+import ./src/controls {
+  BleedRequest, Control, ControlProblem, DyePair, Role, Shortage, TubeProblem,
+}
 import ./src/groups { Group }
 import ./src/matrices
 import ./src/medians

@@ -434,6 +434,13 @@ void control_refusals() {
   expect_refusal(gating_ControlProblem_singular_table,
                  "the new table can't be inverted, so its dyes can't be told apart",
                  [](auto &request, auto &y) { y = request.controls[0], y.dye = "Y"; });
+  expect_refusal(gating_ControlProblem_mixed_up_tubes,
+                 "the tubes for 'X' and 'Y' may be mixed up, since those dyes' shares in each other's "
+                 "channels multiply to 0.9 or more",
+                 [](auto &request, auto &y) {
+                   request.controls[0].tube = {0, 0, 800, 8000};
+                   y.tube = {0, 0, 8000, 2000};
+                 });
   EXPECT(gating::BleedRequest().fewest == 100);
 }
 

@@ -44,7 +44,11 @@ pub type Role = stained | unstained
 // A group that has too few cells left.
 pub data Shortage { dye: Text, role: Role, population: Text, used: Int }
 
-// Why a request was refused. A Text is the name of the channel or dye at fault.
+// Two dyes, in the new table's order.
+pub data DyePair { first: Text, second: Text }
+
+// Why a request was refused. A Text is the name of the channel or dye at fault. A new kind goes
+// last, so that the others keep their numbers in C.
 pub type ControlProblem =
   | no_controls
   | unknown_channel(Text)
@@ -62,6 +66,7 @@ pub type ControlProblem =
   | too_few_cells(Shortage)
   | no_rise(Text)
   | singular_table
+  | mixed_up_tubes(DyePair)
 
 ControlProblem is Shown {
   fn text(self) -> Text {
@@ -90,6 +95,9 @@ ControlProblem is Shown {
       :no_rise(dye) =>
         "the stained group for '{dye}' is no brighter in that channel than the unstained group"
       :singular_table => "the new table can't be inverted, so its dyes can't be told apart"
+      :mixed_up_tubes(dyes) =>
+        "the tubes for '{dyes.first}' and '{dyes.second}' may be mixed up, since those dyes' "
+          + "shares in each other's channels multiply to 0.9 or more"
     }
   }
 }

@@ -127,7 +127,28 @@ export fn Sorter.estimate_bleed(self, request: BleedRequest) -> BleedEstimate fa
     panic("a table that was worked out has no other fault")
   }
 
+  if estimate.first_mix_up() is some(dyes) { fail :mixed_up_tubes(dyes) }
   estimate
+}
+
+// One dye's tube run for two gives shares that multiply to about 1, and swapped tubes give the
+// reciprocal of the true product.
+fn BleedEstimate.first_mix_up(self) -> DyePair? {
+  claim (result is none) == @tells_dyes_apart()
+
+  dyes = @table.channels
+  n = dyes.size
+  is_new = dyes.map(dye => @controls.any(found => found.dye == dye))
+  for i in 0..n {
+    for j in i + 1..n {
+      product = @table.shares[i * n + j] * @table.shares[j * n + i]
+      if (is_new[i] or is_new[j]) and not (product < 0.9) {
+        return DyePair { first: dyes[i], second: dyes[j] }
+      }
+    }
+  }
+
+  none
 }
 
 fn BleedEstimate.of(

@@ -197,10 +197,21 @@ test "with extreme readings, any table that's given is one that a plan takes" (
   })
 
   request = BleedRequest { channels: ["0", "1"], controls, fewest: 1 }
+  rises = List.filled_by(4, i => F64(values[i]) + F64(values[4 + i % 2].abs()))
+  shares = [1, rises[1] / rises[0], rises[2] / rises[3], 1]
+  is_mixed_up = shares[1] * shares[2] >= 0.9
   found = Sorter.new(experiment.plan).estimate_bleed(request) catch ControlProblem(problem) {
-    expect problem is :no_rise(_) | :singular_table
+    if problem is :mixed_up_tubes(_) {
+      bleed = BleedTable { channels: request.channels, shares }
+      expect is_mixed_up
+      expect Sorter.new(Plan { ..experiment.plan, bleed }) succeeds
+    } else {
+      expect problem is :no_rise(_) | :singular_table
+    }
+
     return
   }
 
+  expect not is_mixed_up
   expect Sorter.new(Plan { ..experiment.plan, bleed: found.table }) succeeds
 }
