@@ -169,3 +169,33 @@ test "just the mix-ups are refused, each for its first pair in the new table's o
     expect estimate(plan, channels, controls) succeeds
   }
 }
+
+// Half of X's glow shows in Z.
+const three_dyes: List<F64> = [1, 0.25, 0.5, 0, 1, 0, 0, 0, 1]
+
+fn rerun_x(channels: [Text]) -> BleedTable {
+  estimate(with_table(xyz, three_dyes), channels, [control("X", [8000, 2000, 4000])]).table
+}
+
+test "a request that drops a channel of the present table is refused" {
+  expect rerun_x(["X", "Y"]) fails _
+  expect rerun_x(["X"]) fails _
+  expect rerun_x(["Z", "X", "Y"]).shares == [1, 0, 0, 0.5, 1, 0.25, 0, 0, 1]
+}
+
+test "a missing channel comes after a fewest of 0, and before a tube's fault" {
+  sorter = Sorter.new(with_table(xyz, three_dyes))
+  request = BleedRequest { channels: xy, controls: [control("X", [8000, 2000, 4000])], fewest: 0 }
+  expect sorter.estimate_bleed(request) fails :zero_fewest
+
+  spoiled = BleedRequest { channels: xy, controls: [control("X", [8000, F32.nan(), 4000])] }
+  _ = sorter.estimate_bleed(spoiled) catch problem {
+    expect problem is not :bad_tube(_)
+    return
+  }
+}
+
+test "a channel that the present table doesn't have needn't be listed" {
+  plan = plan_on(xyz, BleedTable { channels: xy, shares: [1, 0.1, 0, 1] })
+  expect estimate(plan, xy, [control("X", [8000, 2000, 4000])]).table.shares == [1, 0.25, 0, 1]
+}
