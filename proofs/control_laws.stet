@@ -29,6 +29,11 @@ pub fn compile_and_estimate(plan: Plan, request: BleedRequest) -> BleedEstimate 
 
   claim if succeeds { result.tells_dyes_apart() }
 
+  // No channel stops being corrected.
+  claim if succeeds {
+    every name in plan.bleed.channels { result.table.channels.has(name) }
+  }
+
   sorter = Sorter.new(plan)
   estimate = sorter.estimate_bleed(request)
   prove every i, control in request.controls {

@@ -114,6 +114,9 @@ export fn Sorter.estimate_bleed(self, request: BleedRequest) -> BleedEstimate fa
   }
 
   claim if succeeds { result.tells_dyes_apart() }
+  claim if succeeds {
+    every name in @table.channels { result.table.channels.has(name) }
+  }
 
   request.check(@numbers, @steps, @table)
   channels = request.channels.map(name => @numbers[name])

@@ -199,3 +199,47 @@ test "a channel that the present table doesn't have needn't be listed" {
   plan = plan_on(xyz, BleedTable { channels: xy, shares: [1, 0.1, 0, 1] })
   expect estimate(plan, xy, [control("X", [8000, 2000, 4000])]).table.shares == [1, 0.25, 0, 1]
 }
+
+// At least one of the names, in any order.
+fn some_of(edit rng: Rng, names: [Text]) -> List<Text> {
+  var mixed = copy names
+  rng.shuffle(edit mixed)
+  mixed.split_off(rng.below(mixed.size))
+}
+
+test "rerunning dyes that haven't changed corrects a cell as before, whatever is listed" (
+  seed: u64,
+  dye_count: DyeCount,
+) {
+  var rng = random.new(seed)
+  dyes = List.filled_by(dye_count, dye => "{dye}")
+  present = some_of(edit rng, dyes)
+  var reading = Map<(Text, Text), F32>()
+  for dye in dyes {
+    for name in dyes {
+      spill = if present.has(dye) and present.has(name) { 100 + rng.below(900) } else { 0 }
+      reading[(dye, name)] = F32(if name == dye { 8000 } else { spill })
+    }
+  }
+
+  shares = present.flat_map(dye => present.map(name => F64(reading[(dye, name)]) / 8000))
+  plan = plan_on(dyes, BleedTable { channels: present, shares })
+  channels = some_of(edit rng, dyes)
+  rerun = if channels.all(name => present.has(name)) {
+    some_of(edit rng, channels)
+  } else {
+    channels
+  }
+
+  controls = rerun.map(dye => control(dye, dyes.map(name => reading[(dye, name)])))
+  found = estimate(plan, channels, controls) catch _ {
+    expect present.any(name => not channels.has(name))
+    return
+  }
+
+  cell = dyes.map(_ => F32(1000 + rng.below(9000)))
+  before = Sorter.new(plan).correct(cell)
+  for channel, after in Sorter.new(Plan { ..plan, bleed: found.table }).correct(cell) {
+    expect (after[0] - before[channel][0]).abs() < 0.01
+  }
+}
