@@ -18,6 +18,7 @@
 12. A control's row depends only on the raw readings of the cells that are counted as used, and not on their order, the other controls or my cores.
 13. A quadrant gate whose arms are all at its center, whether I give them or not, has exactly the members, counts and medians of two straight lines through that center.
 14. In a table from my controls, two dyes' shares in each other's channels multiply to less than 0.9, unless both rows were kept.
+15. A table from my controls lists every channel that the plan's present table does.
 
 ## Other rules
 - A cell on a line goes to the higher side: right of an upright or slanted line, and above a level one. Gating-ML agrees for ranges and quadrants, but counts a polygon's whole outline as inside.
@@ -36,7 +37,7 @@
 - A NaN or infinite reading refuses its batch, since dropping the cell would change the counts silently.
 - Corrected values are rounded to 32 bits before gates see them, and may be negative. A batch is refused if one overflows, or if its readings end partway through a cell.
 - The median of an even number of cells is the mean of the middle two. An empty population has no median.
-- A request for a table is refused for its first fault, in this order: no controls, an unknown channel, an unknown population, a channel listed twice, a control for an unlisted channel, two controls for one dye, a row that can't be kept, a missing shared tube, a NaN top, and a fewest of 0. A dye that isn't one of the plan's channels is an unknown channel, and is reported after those in the list.
+- A request for a table is refused for its first fault, in this order: no controls, an unknown channel, an unknown population, a channel listed twice, a control for an unlisted channel, two controls for one dye, a row that can't be kept, a missing shared tube, a NaN top, a fewest of 0, and a missing channel of the present table. A dye that isn't one of the plan's channels is an unknown channel, and is reported after those in the list.
 - Then each control is checked in the order given: its tube, the shared tube if it uses that, a cell in common (even an off-scale one), too few stained cells, too few unstained cells, and its rise. After those comes a table that can't be inverted, and last a mix-up.
 - The pair that a mix-up names is the one whose first dye is earliest in the new table, and then whose second is. So of A, B, C and D, it names A and D before B and C.
 - A shared tube that no control uses isn't looked at. One that's empty counts as given, and has too few cells.

@@ -125,6 +125,7 @@ int main() {
 - A cell with a raw reading at or above `top`, in any of the new table's channels, is left out of its group. By default there's no top.
 - A channel's rise is the stained group's median minus the unstained group's. These are medians of raw readings, untouched by the present table or a log scale's floor. Each share is that channel's rise divided by the rise in the dye's own channel, and may be negative or above 1.
 - To rerun some dyes, give just their controls. A listed channel with no control keeps its shares from the plan's present table, by name, and that table must then list all of the new one's channels.
+- A request must list every channel of the plan's present table, since one that was dropped would stop being corrected. The refusal names the first that's missing, in the present table's order. To drop a dye, first take it out of your plan's table.
 - For each control's groups you get the cells used, the cells left out, and the raw medians in the new table's channels.
 - A refusal's `kind` is one of gating.h's `gating_ControlProblem_` constants. A bad request comes first. Then each control in turn is refused for a tube that can't be sorted, a cell in both of its populations, too few cells, or a rise of zero or less in its own channel. After those comes a table that can't be inverted, and last a mix-up. NOTES.md has the whole order.
 
@@ -153,6 +154,7 @@ The proofs are about the answers that the library gives. That it gives one for g
 - Your plan accepts the new table in place of its old one. That's checked on every call, by a plan's own check.
 - Each group is the cells that `sort` gives for its population and tube, without those at or above the top in a listed channel. Its counts are right, and it has at least `fewest` cells. Its medians are the middle of just those cells' raw readings, checked as a population's are.
 - A control's row is its rises divided by its own rise, which is above zero. Every other row is the present table's, by name.
+- The new table lists every channel that the present table does.
 - Two dyes' shares in each other's channels multiply to less than 0.9, unless both rows were kept. That's checked on every call.
 - A control's row depends only on the raw readings of the cells that were used, and not on their order (src/groups.stet).
 

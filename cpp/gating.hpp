@@ -120,8 +120,8 @@ struct Control {
 };
 
 struct BleedRequest {
-  // The new table's channels, in order. One that has no control keeps its shares from the plan's
-  // present table, which then has to list all of them.
+  // The new table's channels, in order, which must include all those of the plan's present table.
+  // One that has no control keeps its shares from that table, which then has to list all of them.
   Names channels{};
   std::vector<Control> controls{};
   std::optional<std::vector<float>> shared_tube{};

@@ -442,6 +442,11 @@ void control_refusals() {
                    y.tube = {0, 0, 8000, 2000};
                  });
   EXPECT(gating::BleedRequest().fewest == 100);
+
+  sorter = Sorter(control_plan().bleed({"X", "Y"}, {1, 0.25, 0, 1}));
+  expect_refusal(gating_ControlProblem_missing_channel,
+                 "the request doesn't list 'Y', which is in the plan's present table",
+                 [](auto &request, auto &) { request.channels.pop_back(), request.controls.pop_back(); });
 }
 
 void threads_work_out_one_table() {

@@ -16,8 +16,8 @@ pub data Control {
 }
 
 pub data BleedRequest {
-  // The new table's channels, in order. One that has no control keeps its shares from the plan's
-  // present table, which then has to list all of them.
+  // The new table's channels, in order, which must include all those of the plan's present table.
+  // One that has no control keeps its shares from that table, which then has to list all of them.
   channels: List<Text>,
   controls: List<Control>,
   // The readings of an unstained tube. It's only looked at if a control uses it.
@@ -67,6 +67,7 @@ pub type ControlProblem =
   | no_rise(Text)
   | singular_table
   | mixed_up_tubes(DyePair)
+  | missing_channel(Text)
 
 ControlProblem is Shown {
   fn text(self) -> Text {
@@ -98,6 +99,8 @@ ControlProblem is Shown {
       :mixed_up_tubes(dyes) =>
         "the tubes for '{dyes.first}' and '{dyes.second}' may be mixed up, since those dyes' "
           + "shares in each other's channels multiply to 0.9 or more"
+      :missing_channel(name) =>
+        "the request doesn't list '{name}', which is in the plan's present table"
     }
   }
 }
@@ -115,6 +118,9 @@ pub fn BleedRequest.check(self, numbers: Map<Text, Size>, gates: [Step], present
   }
 
   claim if succeeds { @fewest > 0 and not (@top is some(top) and top.is_nan()) }
+  claim if succeeds {
+    every name in present.channels { @channels.has(name) }
+  }
 
   dyes = @controls.map(control => control.dye)
   if dyes.is_empty() { fail :no_controls }
@@ -142,6 +148,7 @@ pub fn BleedRequest.check(self, numbers: Map<Text, Size>, gates: [Step], present
 
   if @top is some(top) and top.is_nan() { fail :nan_top }
   if @fewest == 0 { fail :zero_fewest }
+  if first_missing(present.channels, @channels) is some(name) { fail :missing_channel(name) }
 }
 
 fn first_repeat(names: [Text]) -> Text? {

@@ -11,7 +11,8 @@ import ./helpers { infinity, range }
 
 type DyeCount = Int where 1 <= it <= 5
 
-// Dye i's channel is named "i". The request may list only some dyes, and have controls for fewer.
+// Dye i's channel is named "i". The plan's table and the request may list only some dyes, each in
+// its own order, and the request may have controls for fewer.
 data Experiment { plan: Plan, request: BleedRequest }
 
 fn shuffled(edit rng: Rng, names: [Text]) -> List<Text> {
@@ -52,14 +53,14 @@ fn random_tube(edit rng: Rng, row: [F64], cell_count: Size) -> List<F32> {
 fn random_experiment(seed: u64, dye_count: Size, cell_count: Size) -> Experiment {
   var rng = random.new(seed)
   dyes = List.filled_by(dye_count, dye => "{dye}")
-  rows = List.filled_by(dye_count, dye => random_row(edit rng, dye, dye_count))
+  channels = shuffled(edit rng, dyes).split_off(rng.below(dye_count))
+  rows = List.filled_by(channels.size, dye => random_row(edit rng, dye, channels.size))
   plan = Plan {
     channels: (dyes + ["mark"]).map(name => Channel { name, scale: :log(0.25) }),
-    bleed: BleedTable { channels: shuffled(edit rng, dyes), shares: rows.flat_map(row => row) },
+    bleed: BleedTable { channels: shuffled(edit rng, channels), shares: rows.flat_map(row => row) },
     gates: [range("+", "all", "mark", 1, infinity), range("-", "all", "mark", -infinity, 1)],
   }
 
-  channels = shuffled(edit rng, dyes).split_off(rng.below(dye_count))
   controls = shuffled(edit rng, channels).split_off(rng.below(channels.size)).map(dye => {
     row = random_row(edit rng, number_of(dye), dye_count)
     tube = random_tube(edit rng, row, cell_count)

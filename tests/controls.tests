@@ -283,14 +283,19 @@ test "a channel with no control keeps its shares, by name" {
   expect found.controls == estimate(usual).controls[..1]
 }
 
-test "a kept row loses its shares in channels that the new table doesn't list" {
+test "a kept row loses its share in a channel only once that's taken out of the plan's table" {
   present = Plan {
     ..with_table(["Y", "Z", "X"], [1, 0.4, 0.3, 0, 1, 0, 0.2, 0, 1]),
     channels: [Channel { name: "Z" }] + plan.channels,
   }
 
   request = with_controls([Control { ..for_x, tube: widened(tube_a) }])
-  expect estimate(request, present).table.shares == [1, 0.25, 0.3, 1]
+  expect estimate(request, present) fails :missing_channel("Z")
+  expect estimate(BleedRequest { ..request, channels: ["X", "Y", "Z"] }, present).table.shares
+    == [1, 0.25, 0, 0.3, 1, 0.4, 0, 0, 1]
+
+  bleed = BleedTable { channels: ["Y", "X"], shares: [1, 0.3, 0.2, 1] }
+  expect estimate(request, Plan { ..present, bleed }).table.shares == [1, 0.25, 0.3, 1]
 }
 
 test "a row is only kept from a table that lists all of the new one's channels" {

@@ -178,8 +178,8 @@ fn rerun_x(channels: [Text]) -> BleedTable {
 }
 
 test "a request that drops a channel of the present table is refused" {
-  expect rerun_x(["X", "Y"]) fails _
-  expect rerun_x(["X"]) fails _
+  expect rerun_x(["X", "Y"]) fails :missing_channel("Z")
+  expect rerun_x(["X"]) fails :missing_channel("Y")
   expect rerun_x(["Z", "X", "Y"]).shares == [1, 0, 0, 0.5, 1, 0.25, 0, 0, 1]
 }
 
@@ -189,10 +189,7 @@ test "a missing channel comes after a fewest of 0, and before a tube's fault" {
   expect sorter.estimate_bleed(request) fails :zero_fewest
 
   spoiled = BleedRequest { channels: xy, controls: [control("X", [8000, F32.nan(), 4000])] }
-  _ = sorter.estimate_bleed(spoiled) catch problem {
-    expect problem is not :bad_tube(_)
-    return
-  }
+  expect sorter.estimate_bleed(spoiled) fails :missing_channel("Z")
 }
 
 test "a channel that the present table doesn't have needn't be listed" {
@@ -232,11 +229,12 @@ test "rerunning dyes that haven't changed corrects a cell as before, whatever is
   }
 
   controls = rerun.map(dye => control(dye, dyes.map(name => reading[(dye, name)])))
-  found = estimate(plan, channels, controls) catch _ {
-    expect present.any(name => not channels.has(name))
+  if present.first_where(name => not channels.has(name)) is some(missing) {
+    expect estimate(plan, channels, controls) fails :missing_channel(missing)
     return
   }
 
+  found = estimate(plan, channels, controls)
   cell = dyes.map(_ => F32(1000 + rng.below(9000)))
   before = Sorter.new(plan).correct(cell)
   for channel, after in Sorter.new(Plan { ..plan, bleed: found.table }).correct(cell) {
