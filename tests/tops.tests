@@ -1,0 +1,36 @@
+// README.md's advice on cells that are piled at a detector's highest reading.
+
+import ../gating { BleedEstimate, Sorter }
+import ../src/controls { BleedRequest, Control }
+import ../src/groups { Group }
+import ./helpers { infinity, plan_of, range }
+
+const readme: [u8] = embed "../README.md"
+
+// An 18-bit detector stops here, though its files give the range as 262,144.
+const highest: F32 = 262_143
+
+fn top_in_readme() -> F32 {
+  rest = readme.cut_bytes("request.top = ").1 else panic("the example sets a top")
+  rest.cut(';').0.to_f32() else panic("the top is a number")
+}
+
+fn estimate(x_stained: [F32]) -> BleedEstimate {
+  gates = ["x", "y"].flat_map(dye => [
+    range("{dye}+", "all", dye, 500, infinity),
+    range("{dye}-", "all", dye, -infinity, 500),
+  ])
+
+  controls = [
+    Control { dye: "x", tube: [0, 0] + x_stained, stained: "x+", unstained: "x-" },
+    Control { dye: "y", tube: [0, 0, 800, 8000], stained: "y+", unstained: "y-" },
+  ]
+  request = BleedRequest { channels: ["x", "y"], controls, top: top_in_readme(), fewest: 1 }
+  Sorter.new(plan_of(gates)).estimate_bleed(request)
+}
+
+test "the example's top leaves out the cells at a detector's highest reading" {
+  found = estimate([100_000, 25_000, highest, 100_000, highest, 100_000])
+  expect found.table.shares == [1, 0.25, 0.1, 1]
+  expect found.controls[0].stained == Group { used: 1, left_out: 2, medians: [100_000, 25_000] }
+}
