@@ -34,3 +34,20 @@ test "the example's top leaves out the cells at a detector's highest reading" {
   expect found.table.shares == [1, 0.25, 0.1, 1]
   expect found.controls[0].stained == Group { used: 1, left_out: 2, medians: [100_000, 25_000] }
 }
+
+type Reading = Int where 500 <= it < 262_143
+
+test "the example's top leaves out just the cells that a detector clips, in either channel" (
+  cells: List<(Reading, Reading)>,
+  clipped: List<(Reading, Bool)>,
+) {
+  on_scale: List<F32> = [highest - 1, 0] + cells.flat_map(((x, y)) => [F32(x), F32(y) / 1000])
+  off_scale: List<F32> = clipped.flat_map(((other, is_x)) => {
+    if is_x { [highest, F32(other)] } else { [F32(other), highest] }
+  })
+
+  found = estimate(on_scale + off_scale)
+  stained = found.controls[0].stained
+  expect stained.used == cells.size + 1 and stained.left_out == clipped.size
+  expect found.table == estimate(on_scale).table
+}
