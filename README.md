@@ -46,6 +46,7 @@ Build cpp/demo.cpp the same way to sort a million made-up blood cells, through p
 - A log scale draws a cell that's below its floor at the floor, and every kind of gate sees it there. So a range that ends at or below the floor is empty, and a quadrant's line or arm at or below it has every cell on its + side. Medians and `correct` give real values.
 - Gates can't tell the cells below a floor apart, from one another or from those at it. If you need that, give the channel an arcsinh or logicle scale, which has a place for zero and negative values. A lower floor will do if the cells are above zero.
 - Draw a polygon's corners, a range's ends and a quadrant's center and arms by `corner_positions`. It gives what `positions` does, except below a log scale's floor, where it gives the value's log10, or minus infinity for zero or less.
+- A detector piles its brightest cells at its highest reading, such as 262143. A polygon or range that ends at that reading loses the cells piled there, so draw past it.
 - Give two neighboring polygons the same corners along a slanted edge that they share. Otherwise rounding can put a cell that's on it in both, or in neither.
 - The bleed table has a row for each dye, in fractions, as an FCS file's `$SPILLOVER` does. A plan is refused unless each dye's share in its own channel is from 0.999 to 1.001, so divide a table in percent by 100. The table is used as given, and its other shares may be negative or above 1.
 - Counts and medians are of one batch. Several threads may share a Sorter.
@@ -95,7 +96,7 @@ int main() {
   }
 
   // Each cell's CD4 and CD8. Your program would read these from its files.
-  std::vector<float> cd4_tube{10, 20,  30, 40,  920, 255,  1020, 280,  5020, 1280,  262144, 90000};
+  std::vector<float> cd4_tube{10, 20,  30, 40,  920, 255,  1020, 280,  5020, 1280,  262143, 90000};
   std::vector<float> cd8_tube{20, 30,  120, 1030,  320, 3030};
 
   gating::BleedRequest request;
@@ -103,7 +104,7 @@ int main() {
   // The dye, its tube, and the stained and unstained populations. Moving a tube saves copying it.
   request.controls.push_back({"CD4", std::move(cd4_tube), "CD4+", "CD4-"});
   request.controls.push_back({"CD8", std::move(cd8_tube), "CD8+", "CD8-"});
-  request.top = 262144;  // Without this, cells that are off the scale would skew the shares.
+  request.top = 262143;  // The highest reading. Without it, off-scale cells would skew the shares.
   request.fewest = 1;    // Only because these tubes are tiny. The default is 100.
 
   // Throws gating::BadControls, which says what's wrong.
@@ -123,6 +124,7 @@ int main() {
 
 - A control's groups are the cells that `sort` gives for its two populations, with the plan's present table and scales. To take the unstained one from a shared tube, set `request.shared_tube`, and the control's `uses_shared_tube`.
 - A cell with a raw reading at or above `top`, in any of the new table's channels, is left out of its group. By default there's no top.
+- The top is the highest reading that a detector gives, which may be less than the range in its files. An 18-bit detector's files say 262144, but it stops at 262143, so a top of 262144 would leave nothing out.
 - A channel's rise is the stained group's median minus the unstained group's. These are medians of raw readings, untouched by the present table or a log scale's floor. Each share is that channel's rise divided by the rise in the dye's own channel, and may be negative or above 1.
 - To rerun some dyes, give just their controls. A listed channel with no control keeps its shares from the plan's present table, by name, and that table must then list all of the new one's channels.
 - A request must list every channel of the plan's present table, since one that was dropped would stop being corrected. The refusal names the first that's missing, in the present table's order. To drop a dye, first take it out of your plan's table.

@@ -125,7 +125,8 @@ struct BleedRequest {
   Names channels{};
   std::vector<Control> controls{};
   std::optional<std::vector<float>> shared_tube{};
-  // A cell with a raw reading at or above this, in any of `channels`, is left out of its group.
+  // The highest reading that a detector gives, such as 262143 where a file's range is 262144. A
+  // cell with a raw reading at or above it, in any of `channels`, is left out of its group.
   std::optional<float> top{};
   size_t fewest = 100;  // A group that has fewer cells left than this is refused.
 };

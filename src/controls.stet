@@ -22,7 +22,8 @@ pub data BleedRequest {
   controls: List<Control>,
   // The readings of an unstained tube. It's only looked at if a control uses it.
   shared_tube: List<F32>? = none,
-  // A cell with a raw reading at or above this, in any of those channels, is left out of its group.
+  // The highest reading that a detector gives, such as 262143 where a file's range is 262144. A
+  // cell with a raw reading at or above it, in any of those channels, is left out of its group.
   top: F32? = none,
   // A group that has fewer cells left than this is refused.
   fewest: u64 = 100,

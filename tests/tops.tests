@@ -3,7 +3,7 @@
 import ../gating { BleedEstimate, Sorter }
 import ../src/controls { BleedRequest, Control }
 import ../src/groups { Group }
-import ./helpers { infinity, plan_of, range }
+import ./helpers { infinity, plan_of, polygon, range, sort }
 
 const readme: [u8] = embed "../README.md"
 
@@ -50,4 +50,11 @@ test "the example's top leaves out just the cells that a detector clips, in eith
   stained = found.controls[0].stained
   expect stained.used == cells.size + 1 and stained.left_out == clipped.size
   expect found.table == estimate(on_scale).table
+}
+
+test "a gate has the cells at the highest reading only if it's drawn past them" {
+  end = each(highest, highest + 1)
+  box = polygon("box", "all", [(1000, 0), (end, 0), (end, end), (1000, end)])
+  tree = sort([range("bright", "all", "x", 10_000, end), box], [highest, 5000, 5000, highest])
+  expect [tree[1].count, tree[2].count] == if end > highest { [1, 2] } else { [0, 0] }
 }
