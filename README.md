@@ -42,6 +42,8 @@ Build cpp/demo.cpp the same way to sort a million made-up blood cells, through p
 
 - The root is named `all`. Names are unique, and a gate comes after those that it names.
 - Readings are 32-bit floats. Gates and medians are in corrected values, the numbers on an axis's labels.
+- A batch's size counts readings, which is cells times channels. The plan must have every channel in the batch, in order, even those that no gate uses. The same goes for a control tube.
+- The library can't tell that a batch has the wrong shape, so long as its size divides by the plan's channels. With a plan of two channels, 100 cells from a file of three count as 150. To catch that, check the count of `all` against your file's number of cells.
 - A channel's scale is linear, log, arcsinh or logicle. For a plot, `correct` gives the corrected values, `positions` says where to draw them, and `value_at` turns a click back into a value.
 - A log scale draws a cell that's below its floor at the floor, and every kind of gate sees it there. So a range that ends at or below the floor is empty, and a quadrant's line or arm at or below it has every cell on its + side. Medians and `correct` give real values.
 - Gates can't tell the cells below a floor apart, from one another or from those at it. If you need that, give the channel an arcsinh or logicle scale, which has a place for zero and negative values. A lower floor will do if the cells are above zero.

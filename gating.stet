@@ -66,6 +66,9 @@ export fn Sorter.new(plan: Plan) -> Sorter fails PlanProblem {
 
 // Sorts a batch, whose readings are one cell's channels, then the next cell's, and so on.
 // Returns the population "all", and then each gate's, in the plan's order.
+//
+// The size counts readings, not cells, and the plan must have every channel in the batch. The
+// library can't tell if either is wrong, so check the count of "all" against the file's cells.
 export fn Sorter.sort(self, readings: [F32]) -> List<Population> fails BatchProblem {
   claim if succeeds {
     trees.is_nested(result) and result[0].count * @curves.size == readings.size
@@ -91,7 +94,8 @@ export fn Sorter.sort(self, readings: [F32]) -> List<Population> fails BatchProb
   tree
 }
 
-// Returns a batch's corrected values, as a list for each channel, ready to plot.
+// Returns a batch's corrected values, as a list for each channel, ready to plot. The batch is as
+// for `sort`, so its size counts readings.
 export fn Sorter.correct(self, readings: [F32]) -> List<List<F32>> fails BatchProblem {
   claim if succeeds {
     Batch.new(readings, @curves.size, @correction) returns batch and batch.has_columns(result)

@@ -197,7 +197,7 @@ class Heap {
 // been moved from is empty.
 class Plan {
  public:
-  // Add the channels in the order of each cell's readings.
+  // Add every channel that a batch has, in the order of each cell's readings.
   Plan &channel(const std::string &name, Scale scale = linear_scale()) & {
     channels_.push_back({text(name), scale});
     return *this;
@@ -334,6 +334,9 @@ class Sorter {
 
   // The readings are one cell's channels, then the next cell's, and so on. Returns "all", and then
   // each gate's populations in the plan's order. Throws BadBatch.
+  //
+  // `size` counts readings, not cells, and the plan must have every channel in the batch. The library
+  // can't tell if either is wrong, so check the count of "all" against your file's number of cells.
   std::vector<Population> sort(const float *readings, size_t size) const {
     detail::Heap heap;
     auto sorted = heap.call(gating_Sorter_sort, &sorter_, gating_F32Slice{readings, size});
@@ -348,7 +351,8 @@ class Sorter {
     return sort(readings.data(), readings.size());
   }
 
-  // Returns the corrected values, as a list for each channel. Throws BadBatch.
+  // Returns the corrected values, as a list for each channel. The batch is as for `sort`, so `size`
+  // counts readings. Throws BadBatch.
   std::vector<std::vector<float>> correct(const float *readings, size_t size) const {
     detail::Heap heap;
     auto corrected = heap.call(gating_Sorter_correct, &sorter_, gating_F32Slice{readings, size});

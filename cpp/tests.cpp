@@ -322,6 +322,15 @@ void refusals() {
   EXPECT(sorter.sort({1, 2})[0].count == 1);
 }
 
+// Neither mistake can be refused, but each shows in the count of "all".
+void size_counts_readings() {
+  Sorter sorter(two_channels());
+  auto readings = random_readings(1000 * 2);
+  EXPECT(gating::find(sorter.sort(readings.data(), 1000 * 2), "all").count == 1000);
+  EXPECT(gating::find(sorter.sort(readings.data(), 1000), "all").count == 500);
+  EXPECT(gating::find(sorter.sort(random_readings(100 * 3)), "all").count == 150);
+}
+
 void threads_share_a_sorter() {
   Sorter sorter(two_channels().ranges("box", "all", {{"x", 10, 60}, {"y", 20, 70}}));
   auto readings = random_readings(400'000);
@@ -490,6 +499,7 @@ int main() {
   plans_are_values();
   plan_is_reused_after_a_move();
   refusals();
+  size_counts_readings();
   threads_share_a_sorter();
   bleed_from_controls();
   control_refusals();
