@@ -53,7 +53,17 @@ Build cpp/demo.cpp the same way to sort a million made-up blood cells, through p
 - The bleed table has a row for each dye, in fractions, as an FCS file's `$SPILLOVER` does. A plan is refused unless each dye's share in its own channel is from 0.999 to 1.001, so divide a table in percent by 100. The table is used as given, and its other shares may be negative or above 1.
 - Counts and medians are of one batch. Several threads may share a Sorter.
 
-On four cores, the demo's million cells, with 8 channels and 11 populations, take about 40 ms. With 30 channels and 49 populations they take about 450 ms, and ten million take 4.4 s. `sort` needs about as much memory again as its readings. `correct` needs twice that, and so can `sort` if there are few channels and most values are tied. `gating_limit_threads(n)` limits the cores for the thread that calls it.
+On four cores, the demo's million cells, with 8 channels and 11 populations, take about 40 ms. With 30 channels and 49 populations they take about 450 ms, and ten million take 4.4 s. `gating_limit_threads(n)` limits the cores for the thread that calls it.
+
+A call needs memory besides your readings. Allow the amounts in its row here, and about 10 MB more. These cover what was measured on four cores.
+
+| Call | For the readings | For each population | Measured |
+|-|-|-|-|
+| `correct` | 3 times their size | Nothing | 525 MB for 190 MB in two channels |
+| `sort` | 3 times their size | 0.25 MB for each million cells, and 100 bytes for each channel | 260 MB for 38 MB in ten channels, through 1,000 gates |
+| `estimate_bleed` | 4 times the largest tube | 0.125 MB for each million cells in that tube | 170 MB for tubes of 38 MB, with 1,000 gates |
+
+`sort` and `estimate_bleed` usually need 1 to 1.5 times for the readings, and only come near those figures if there are few channels and most values are tied. Then 190 MB in two channels took 575 MB to sort, and tubes of that size took 600 MB. A new table also takes up to 100 bytes for each of its shares.
 
 ## Moving a quadrant gate's arms
 Cells that are bright in one dye spread more widely in the other's channel, so one straight line may not suit the whole plot. In the first example, put this in place of the quadrant gate, to have the CD8 line at 500 on the left and at 1400 on the right.
@@ -133,7 +143,7 @@ int main() {
 - For each control's groups you get the cells used, the cells left out, and the raw medians in the new table's channels.
 - A refusal's `kind` is one of gating.h's `gating_ControlProblem_` constants. A bad request comes first. Then each control in turn is refused for a tube that can't be sorted, a cell in both of its populations, too few cells, or a rise of zero or less in its own channel. After those comes a table that can't be inverted, and last a mix-up. NOTES.md has the whole order.
 
-On four cores, forty tubes of 100,000 cells in 40 channels take 0.3 to 0.7 s. That's about 1.5 times as long as sorting them if the plan has no gates, and less than sorting them if it has many. Besides your tubes, it needs about as much memory as the largest one.
+On four cores, forty tubes of 100,000 cells in 40 channels take 0.3 to 0.7 s. That's about 1.5 times as long as sorting them if the plan has no gates, and less than sorting them if it has many. Besides your tubes, it needs about 25 MB. The table under "Using it" gives the memory for other sizes.
 
 ## What's proved
 The proofs are about the answers that the library gives. That it gives one for good input is only tested, and so is the C++ header that carries your plan in and the answers out. The prover takes it as given that several cores give the same result as one.
