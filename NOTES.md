@@ -1,18 +1,18 @@
 # Notes
 
 ## Open questions
-- **Which quadrant should have the box between a quadrant gate's arms?** If the level arms differ and the upright arms do too, the ticket's table puts the cells that are between both pairs in two quadrants, or in none. With the center at (500, 500) and the right and upper arms at 1400, (900, 900) would be both X+ Y- and X- Y+. That would break rules 2 and 4, so for now the box is Y-, and the lower arm says whether it's X+ or X-. Where the table gives two quadrants, that's one of them, and no cell counts as having both dyes unless the table says so. But it favors X's dye over Y's. Would you rather cut the box along a diagonal, or choose for each gate?
+There are none.
 
 ## What must always hold
 1. A cell belongs to a gate only if it belongs to that gate's parent.
 2. The counts in four quadrants add up exactly to their parent's count, including cells on the dividing lines.
 3. A bleed table that can't be inverted is refused, and one that is accepted undoes the bleed.
-4. A gate holds the cells that I see inside it on my plot, and two gates that share an edge neither share a cell nor lose one. On a curved scale, rounding may pick the side of a cell that's on a slanted edge. Neighbors that have the same corners along it must still agree.
+4. A gate holds the cells that I see inside it on my plot, and two gates that share an edge neither share a cell nor lose one. On a curved scale, rounding may pick the side of a cell that's on a slanted edge. Neighbors that have the same corners along it must still agree. That rounding can also give cells to a polygon with no area.
 5. A population's count and medians describe exactly the cells that are listed as its members.
 6. A cell's populations don't depend on which other cells are in its batch, or on how many cores I have.
 7. A box holds the same cells whether I give it as ranges or as a polygon, also at and below a log scale's floor.
 8. A polygon holds the cells that I see inside it, when I draw its corners by `corner_positions` and the cells by `positions`, apart from the rounding in rule 4.
-9. A bleed table in percent never gives me counts.
+9. A bleed table in percent never gives me counts. This goes by the diagonal, so a table that has 1 there and percent elsewhere isn't caught.
 10. A table that's worked out from controls is always accepted in place of the plan's old one.
 11. That table corrects each control's rises to its own dye alone, apart from rounding.
 12. A control's row depends only on the raw readings of the cells that are counted as used, and not on their order, the other controls or my cores.
@@ -24,7 +24,7 @@
 - A cell on a line goes to the higher side: right of an upright or slanted line, and above a level one. Gating-ML agrees for ranges and quadrants, but counts a polygon's whole outline as inside.
 - Gates are given in corrected readings, the numbers on an axis's labels. So apart from a log scale's floor, a scale changes only what a polygon's slanted edges enclose.
 - A plan is refused if it has no channels, two channels with one name, a range that is backwards, a NaN anywhere, an infinite corner, center or arm, or a polygon with fewer than three corners.
-- A range whose ends are equal is accepted and is empty, and so is a polygon with no area on its plot.
+- A range whose ends are equal is accepted and is empty, and so is a polygon with no area on its plot, apart from the rounding in rule 4.
 - A part of a plot that a polygon's outline goes around twice is outside it.
 - `all_of`, `none_of` and `ranges` with an empty list take the whole parent, and `any_of` takes nothing.
 - A quadrant gate G on X and Y makes "G X- Y-", "G X+ Y-", "G X- Y+" and "G X+ Y+", in that order. G itself isn't a population, so another gate may have that name.

@@ -92,6 +92,7 @@ left ---------+         X+ Y-
       X- Y-   |
             lower
 ```
+**Swapping the axes can change the type of a cell in the box,** since the box is always Y-. With the center at (500, 500) and `right` and `upper` at 1400, a cell with CD4 600 and CD8 1300 is CD4+ CD8- if CD4 is on X, and CD8+ CD4- if CD8 is.
 
 ## From control tubes to counts
 `estimate_bleed` works out a new bleed table from a control tube for each dye. It doesn't change the Sorter, so put the table in your plan and compile that again. Build this as you did the first example.
@@ -190,4 +191,4 @@ If either of the last two ever failed, the call would throw `gating::Stopped`.
 - How nearly a new table corrects each control's rises to its own dye alone, and that working one out ends.
 - The C++ header, including that it reads no freed memory, and several threads sharing a Sorter.
 
-Random plans, with all four scales, are compared with a plain version that takes one cell at a time, and small tables' refusals with exact determinants. Tables from random control tubes are compared with a plain version too, and cpp/panel.cpp checks a 40-dye panel's against its true shares. The tests use made-up cells, and not files from a real instrument.
+Random plans, with all four scales, are compared with a plain version that takes one cell at a time, and small tables' refusals with exact determinants. Tables from random control tubes are compared with a plain version too, as are refusals for a mix-up, and cpp/panel.cpp checks a 40-dye panel's against its true shares. The tests use made-up cells, and not files from a real instrument.

@@ -48,3 +48,6 @@ The ten above are still open. These can also mislead with no warning, and the li
 16. **A polygon with no area on log scales can have cells.** The corners (10, 20), (300, 600) and (10000, 20000) are in line, and hold the 6,841 cells that item 8 loses. NOTES.md says that such a polygon is empty, but its rule 4 allows this rounding, so I didn't count it as a bug.
 
 README.md's figures for memory leave two things out. Each population takes two bits a cell while `sort` runs, so those 1,024 combinations took 295 MB for 40 MB of readings. And `estimate_bleed` took 2.5 times its largest tube, with two channels of tied values.
+
+## The owner's decisions
+Items 2 and 11 are now refused. README.md now covers items 1, 3, 12 and 13 and the memory figures, and NOTES.md items 6 and 16. Everything else stays as built, so none of the sixteen is open.

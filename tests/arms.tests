@@ -60,6 +60,11 @@ test "the box between both pairs of arms is in one lower quadrant" {
   expect members(Arms { right: 300, lower: 300 }, readings) == [[0, 4, 5], [1], [2], [3]]
 }
 
+test "swapping the axes can change the type of a cell in the box" {
+  gate = quadrants("Q", "all", 500, 500, Arms { right: 1400, upper: 1400 })
+  expect sort([gate], [600, 1300, 1300, 600])[1..].map(cells_of) == [[], [0, 1], [], []]
+}
+
 test "four quadrants share out their parent, for every order of the arms" {
   (left, right, lower, upper) = (F32(each(0..4)), F32(each(0..4)), F32(each(0..4)), F32(each(0..4)))
   grid = List.filled_by(25, i => i).flat_map(i => [F32(i % 5 - 1), F32(i / 5 - 1)])
