@@ -1,38 +1,27 @@
 # Notes
 
-## Open questions
-There are none.
-
 ## What must always hold
 1. A cell belongs to a gate only if it belongs to that gate's parent.
 2. The counts in four quadrants add up exactly to their parent's count, including cells on the dividing lines.
-3. A bleed table that can't be inverted is refused, and one that is accepted undoes the bleed.
-4. A gate holds the cells that I see inside it on my plot, and two gates that share an edge neither share a cell nor lose one. On a curved scale, rounding may pick the side of a cell that's on a slanted edge. Neighbors that have the same corners along it must still agree. That rounding can also give cells to a polygon with no area.
+3. A bleed table that can't be inverted, or that is in percent, is refused, and one that is accepted undoes the bleed. Percent is told by the diagonal, so a table that has 1 there and percent elsewhere isn't caught.
+4. A gate holds the cells that I see inside it, when I draw its corners by `corner_positions` and the cells by `positions`. So a box holds the same cells as ranges or as a polygon, also at and below a log scale's floor, and two gates that share an edge neither share a cell nor lose one. On a curved scale, rounding may pick the side of a cell that's on a slanted edge, and so give cells to a polygon with no area. Neighbors that have the same corners along that edge must still agree.
 5. A population's count and medians describe exactly the cells that are listed as its members.
 6. A cell's populations don't depend on which other cells are in its batch, or on how many cores I have.
-7. A box holds the same cells whether I give it as ranges or as a polygon, also at and below a log scale's floor.
-8. A polygon holds the cells that I see inside it, when I draw its corners by `corner_positions` and the cells by `positions`, apart from the rounding in rule 4.
-9. A bleed table in percent never gives me counts. This goes by the diagonal, so a table that has 1 there and percent elsewhere isn't caught.
-10. A table that's worked out from controls is always accepted in place of the plan's old one.
-11. That table corrects each control's rises to its own dye alone, apart from rounding.
-12. A control's row depends only on the raw readings of the cells that are counted as used, and not on their order, the other controls or my cores.
-13. A quadrant gate whose arms are all at its center, whether I give them or not, has exactly the members, counts and medians of two straight lines through that center.
-14. In a table from my controls, two dyes' shares in each other's channels multiply to less than 0.9, unless both rows were kept.
-15. A table from my controls lists every channel that the plan's present table does.
+7. A table from my controls can always take the place of the plan's present one. The plan accepts it, it lists every channel that the present one does, and it corrects each control's rises to that control's dye alone, apart from rounding.
+8. A control's row depends only on the raw readings of the cells that are counted as used, and not on their order, the other controls or my cores.
+9. In a table from my controls, two dyes' shares in each other's channels multiply to less than 0.9, unless both rows were kept.
 
 ## Other rules
-- A cell on a line goes to the higher side: right of an upright or slanted line, and above a level one. Gating-ML agrees for ranges and quadrants, but counts a polygon's whole outline as inside.
-- Gates are given in corrected readings, the numbers on an axis's labels. So apart from a log scale's floor, a scale changes only what a polygon's slanted edges enclose.
-- A plan is refused if it has no channels, two channels with one name, a range that is backwards, a NaN anywhere, an infinite corner, center or arm, or a polygon with fewer than three corners.
+- A cell on a polygon's edge goes to the right of an upright or slanted edge, and above a level one. Gating-ML counts the whole outline as inside, though it agrees with the library about ranges and quadrants.
+- Apart from a log scale's floor, a scale changes only what a polygon's slanted edges enclose.
+- A plan is refused if it has no channels, two channels with one name, a range that is backwards, a NaN anywhere, an infinite corner or center, or a polygon with fewer than three corners. A quadrant gate's center must be finite even if all four arms are given, though it then decides nothing.
 - A range whose ends are equal is accepted and is empty, and so is a polygon with no area on its plot, apart from the rounding in rule 4.
 - A part of a plot that a polygon's outline goes around twice is outside it.
 - `all_of`, `none_of` and `ranges` with an empty list take the whole parent, and `any_of` takes nothing.
 - A quadrant gate G on X and Y makes "G X- Y-", "G X+ Y-", "G X- Y+" and "G X+ Y+", in that order. G itself isn't a population, so another gate may have that name.
-- A quadrant gate's center must be finite even if all four arms are given, though it then decides nothing.
 - On a log scale, a polygon's corner may be below the floor, but must be above zero. A range's end or a quadrant's center or arm may also be zero or less.
 - A log scale's floor and an arcsinh cofactor must be positive and finite. A logicle scale's settings must be in Gating-ML's ranges, give or take their rounding to 32 bits, and not have so many decades (hundreds) that they overflow.
-- A channel that the bleed table doesn't list isn't corrected, and no channel may be listed twice.
-- A bleed table can't be inverted when it has no inverse, and also when it is so near to having none that the rounding of a 32-bit reading could outweigh the corrected value.
+- A bleed table may not list a channel twice.
 - A bleed table that isn't in fractions is refused for that only if it has no other fault. The refusal names the first channel at fault in the table's order, and comes before any about a gate.
 - A NaN or infinite reading refuses its batch, since dropping the cell would change the counts silently.
 - Corrected values are rounded to 32 bits before gates see them, and may be negative. A batch is refused if one overflows, or if its readings end partway through a cell.
