@@ -243,6 +243,13 @@ void bleed() {
          std::string("the bleed table must be in fractions, but the share of 'x' in its own channel isn't 1"));
 }
 
+void second_table_replaces_the_first() {
+  Plan plan = Plan().channel("A").channel("B").channel("C").channel("D");
+  plan.bleed({"A", "B"}, {1, 0.25, 0, 1}).bleed({"C", "D"}, {1, 0.25, 0, 1});
+  EXPECT(Sorter(plan).correct({1000, 250, 1000, 250}) ==
+         std::vector<std::vector<float>>({{1000}, {250}, {1000}, {0}}));
+}
+
 void plan_is_reused_after_a_move() {
   Plan plan = two_channels().bleed({"x", "y"}, {1, 0.25, 0, 1});
   EXPECT(Sorter(std::move(plan)).correct({1000, 250})[1][0] == 0);
@@ -319,6 +326,16 @@ void refusals() {
   readings[100'001] = readings[190'000] = NAN;
   auto bad = thrown<gating::BadBatch>([&] { sorter.sort(readings); });
   EXPECT(bad.what() == std::string("the reading of cell 50000 in channel 1 is NaN or infinite"));
+  EXPECT(sorter.sort({1, 2})[0].count == 1);
+}
+
+void unknown_population_or_channel() {
+  Sorter sorter(two_channels());
+  auto tree = sorter.sort({1, 2});
+  auto missing = thrown<std::out_of_range>([&] { gating::find(tree, "nope"); });
+  EXPECT(missing.what() == std::string("no population is named 'nope'"));
+
+  thrown<gating::Stopped>([&] { sorter.positions(2, {1}); });
   EXPECT(sorter.sort({1, 2})[0].count == 1);
 }
 
@@ -496,9 +513,11 @@ int main() {
   corner_positions();
   gates_see_cells_at_the_floor();
   bleed();
+  second_table_replaces_the_first();
   plans_are_values();
   plan_is_reused_after_a_move();
   refusals();
+  unknown_population_or_channel();
   size_counts_readings();
   threads_share_a_sorter();
   bleed_from_controls();

@@ -1,7 +1,7 @@
 // Quadrant gates whose arms are moved. Populations are in the order x- y-, x+ y-, x- y+ and x+ y+.
 
 import ../gating { Sorter }
-import ../src/plans { Arms, BleedTable, Gate, Plan }
+import ../src/plans { Arms, BleedTable, Gate, Plan, Point, Quadrants }
 import ../src/trees { Population }
 import ./helpers { cells_of, infinity, plan_of, quadrants, range, sort, sorter_on }
 
@@ -63,6 +63,14 @@ test "the box between both pairs of arms is in one lower quadrant" {
 test "swapping the axes can change the type of a cell in the box" {
   gate = quadrants("Q", "all", 500, 500, Arms { right: 1400, upper: 1400 })
   expect sort([gate], [600, 1300, 1300, 600])[1..].map(cells_of) == [[], [0, 1], [], []]
+}
+
+test "one channel can be on both axes" {
+  center = Point { x: 5, y: 2 }
+  lines = Quadrants { x_channel: "x", y_channel: "x", center, arms: Arms { right: 8 } }
+  gate = Gate { name: "Q", parent: "all", region: :quadrants(lines) }
+  expect sort([gate], [1, 0, 3, 0, 6, 0, 9, 0])[1..].map(each => (each.name, cells_of(each)))
+    == [("Q x- x-", [0]), ("Q x+ x-", [2]), ("Q x- x+", [1]), ("Q x+ x+", [3])]
 }
 
 test "four quadrants share out their parent, for every order of the arms" {

@@ -83,6 +83,25 @@ test "a table in percent that has another fault is refused for that one" {
   expect sorter_with(["x", "x"], [100, 25, 0, 100]) fails :duplicate_channel("x")
 }
 
+fn refusal_of(plan: Plan) -> Text? {
+  _ = Sorter.new(plan) catch problem { return gating.explain_plan_problem(problem) }
+  none
+}
+
+test "a table in percent is refused after a bad scale, and before a bad gate" {
+  var plan = Plan {
+    channels: [Channel { name: "X" }, Channel { name: "Y" }, Channel { name: "Z", scale: :log(0) }],
+    bleed: BleedTable { channels: ["X", "Y"], shares: [100, 25, 0, 100] },
+    gates: [range("G", "all", "X", 2, 1)],
+  }
+
+  expect refusal_of(plan) == "the scale of channel 'Z' has settings that are out of range"
+  plan.channels.truncate(2)
+  expect Sorter.new(plan) fails :bleed_table_not_in_fractions("X")
+  plan.bleed.shares = [1, 0.25, 0, 1]
+  expect refusal_of(plan) == "gate 'G' has a range that is backwards or has a NaN for an end"
+}
+
 test "a table whose own shares are near 1 is used as given, whatever its others are" {
   expect sorter_with(["x", "y"], [0.999, 0, 0, 1.001]) succeeds
   expect sorter_with(["x", "y"], [1, 1.5, -0.1, 1]) succeeds

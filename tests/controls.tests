@@ -325,6 +325,23 @@ test "an unstained group can come from the shared tube" {
   expect estimate(with_controls([x_shares, for_y])) fails :no_shared_tube("X")
 }
 
+test "with a shared tube, each group can be a whole tube, so the plan needs no gates" {
+  no_gates = Plan { ..plan, gates: [] }
+  x = Control {
+    dye: "X",
+    tube: [1010, 270],
+    stained: "all",
+    unstained: "all",
+    uses_shared_tube: true,
+  }
+
+  y = Control { ..x, dye: "Y", tube: [110, 1020] }
+  expect estimate(with_shared([x, y], [10, 20]), no_gates).table.shares == [1, 0.25, 0.1, 1]
+
+  request = with_shared([Control { ..x, uses_shared_tube: false }, y], [10, 20])
+  expect estimate(request, no_gates) fails :cell_in_common("X")
+}
+
 test "each control takes its own population from the shared tube, without off-scale cells" {
   request = with_shared([x_shares, y_shares], blank + [0, 600, 10_000, 0])
   expect estimate(BleedRequest { ..request, top: 10_000 }).controls.map(each => each.unstained) == [

@@ -192,6 +192,13 @@ test "a missing channel comes after a fewest of 0, and before a tube's fault" {
   expect sorter.estimate_bleed(spoiled) fails :missing_channel("Z")
 }
 
+test "a missing channel comes after a row that can't be kept" {
+  plan = plan_on(xyz, BleedTable { channels: ["X", "Z"], shares: [1, 0.5, 0, 1] })
+  controls = [control("X", [8000, 2000, 4000]), control("Y", [800, 8000, 0])]
+  expect estimate(plan, xy, controls[..1]) fails :row_not_kept("Y")
+  expect estimate(plan, xy, controls) fails :missing_channel("Z")
+}
+
 test "a channel that the present table doesn't have needn't be listed" {
   plan = plan_on(xyz, BleedTable { channels: xy, shares: [1, 0.1, 0, 1] })
   expect estimate(plan, xy, [control("X", [8000, 2000, 4000])]).table.shares == [1, 0.25, 0, 1]

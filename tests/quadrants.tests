@@ -34,6 +34,16 @@ test "a quadrant's name can't be taken already" {
   expect sort(gates, []) fails :duplicate_population("Q x+ y+")
 }
 
+test "a later gate may have a quadrant gate's name, and be a parent" {
+  gates = [
+    quadrants("Q", "all", 5, 5),
+    range("Q", "all", "x", 5, infinity),
+    range("R", "Q", "y", 5, infinity),
+  ]
+  tree = sort(gates, [1, 9, 9, 9, 9, 1])
+  expect tree[5..].map(each => (each.name, cells_of(each))) == [("Q", [1, 2]), ("R", [1])]
+}
+
 test "a center that isn't finite is refused" {
   bad = each(F32.nan(), infinity)
   expect sort([quadrants("Q", "all", bad, 0)], []) fails :bad_point("Q")

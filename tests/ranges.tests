@@ -24,6 +24,15 @@ test "two ranges make a rectangle" {
   expect cells_of(tree[1]) == [1]
 }
 
+test "a range whose ends are equal is empty, and no ranges at all take the whole parent" {
+  gates = [
+    range("P", "all", "x", 5, infinity),
+    range("none", "P", "x", 5, 5),
+    Gate { name: "whole", parent: "P", region: :ranges([]) },
+  ]
+  expect sort(gates, [1, 0, 5, 0, 9, 0])[2..].map(cells_of) == [[], [1, 2]]
+}
+
 test "a cell in a gate's region but not in its parent is left out" {
   gates = [range("right", "all", "x", 5, infinity), range("top", "right", "y", 5, infinity)]
   tree = sort(gates, [0, 9, 9, 9, 9, 0])
