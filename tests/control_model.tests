@@ -7,6 +7,7 @@ import ../gating { BleedEstimate, Sorter }
 import ../src/controls { BleedRequest, Control, ControlProblem }
 import ../src/groups { Group }
 import ../src/plans { BleedTable, Channel, Plan }
+import ./control_helpers { shuffled, some_of }
 import ./helpers { infinity, range }
 
 type DyeCount = Int where 1 <= it <= 5
@@ -14,12 +15,6 @@ type DyeCount = Int where 1 <= it <= 5
 // Dye i's channel is named "i". The plan's table and the request may list only some dyes, each in
 // its own order, and the request may have controls for fewer.
 data Experiment { plan: Plan, request: BleedRequest }
-
-fn shuffled(edit rng: Rng, names: [Text]) -> List<Text> {
-  var mixed = copy names
-  rng.shuffle(edit mixed)
-  mixed
-}
 
 fn random_row(edit rng: Rng, dye: Int, dye_count: Size) -> List<F64> {
   List.filled_by(dye_count, i => if i == dye { 1 } else { (rng.float() - 0.3) / F64(dye_count) })
@@ -53,7 +48,7 @@ fn random_tube(edit rng: Rng, row: [F64], cell_count: Size) -> List<F32> {
 fn random_experiment(seed: u64, dye_count: Size, cell_count: Size) -> Experiment {
   var rng = random.new(seed)
   dyes = List.filled_by(dye_count, dye => "{dye}")
-  channels = shuffled(edit rng, dyes).split_off(rng.below(dye_count))
+  channels = some_of(edit rng, dyes)
   rows = List.filled_by(channels.size, dye => random_row(edit rng, dye, channels.size))
   plan = Plan {
     channels: (dyes + ["mark"]).map(name => Channel { name, scale: :log(0.25) }),
@@ -61,7 +56,7 @@ fn random_experiment(seed: u64, dye_count: Size, cell_count: Size) -> Experiment
     gates: [range("+", "all", "mark", 1, infinity), range("-", "all", "mark", -infinity, 1)],
   }
 
-  controls = shuffled(edit rng, channels).split_off(rng.below(channels.size)).map(dye => {
+  controls = some_of(edit rng, channels).map(dye => {
     row = random_row(edit rng, number_of(dye), dye_count)
     tube = random_tube(edit rng, row, cell_count)
     Control { dye, tube, stained: "+", unstained: "-", uses_shared_tube: rng.below(2) == 0 }

@@ -1,48 +1,23 @@
 // Mistakes that are easy to make with control tubes, and that would give wrong counts.
 
 import random { Rng }
-import ../gating { BleedEstimate, Sorter }
+import ../gating { Sorter }
 import ../src/controls { BleedRequest, Control, DyePair }
-import ../src/plans { BleedTable, Channel, Plan }
-import ./helpers { infinity, range }
+import ../src/plans { BleedTable, Plan }
+import ./control_helpers {
+  control, estimate, plan_on, request_for, some_of, with_table, xy, xy_plan, xyz,
+}
 
-const xy: List<Text> = ["X", "Y"]
-const xyz: List<Text> = ["X", "Y", "Z"]
 const x_and_y = DyePair { first: "X", second: "Y" }
 
-// Each channel has a + and a - gate, which meet at 500.
-fn plan_on(names: [Text], bleed: BleedTable = BleedTable {}) -> Plan {
-  gates = names.flat_map(name => [
-    range("{name}+", "all", name, 500, infinity),
-    range("{name}-", "all", name, -infinity, 500),
-  ])
-
-  Plan { channels: names.map(name => Channel { name }), bleed, gates }
-}
-
-fn with_table(channels: [Text], shares: [F64]) -> Plan {
-  plan_on(channels, BleedTable { channels, shares })
-}
-
-// The tube has one cell that reads 0 in every channel, and one that's stained.
-fn control(dye: Str, cell: [F32]) -> Control {
-  tube = List.filled(cell.size, F32(0)) + cell
-  Control { dye, tube, stained: "{dye}+", unstained: "{dye}-" }
-}
-
-fn estimate(plan: Plan, channels: [Text], controls: [Control]) -> BleedEstimate {
-  sorter = Sorter.new(plan) catch problem { panic("{problem}") }
-  sorter.estimate_bleed(BleedRequest { channels, controls, fewest: 1 })
-}
-
 fn shares_from(x_cell: [F32], y_cell: [F32]) -> List<F64> {
-  estimate(plan_on(xy), xy, [control("X", x_cell), control("Y", y_cell)]).table.shares
+  estimate(request_for([control("X", x_cell), control("Y", y_cell)])).table.shares
 }
 
 test "swapped tubes are refused, though a plan takes the table that they'd give" {
   expect shares_from([8000, 2000], [800, 8000]) == [1, 0.25, 0.1, 1]
   expect shares_from([800, 8000], [8000, 2000]) fails :mixed_up_tubes(x_and_y)
-  expect Sorter.new(with_table(xy, [1, 10, 4, 1])) succeeds
+  expect Sorter.new(with_table(xy_plan, xy, [1, 10, 4, 1])) succeeds
 }
 
 test "one dye's tube is refused for two dyes" {
@@ -62,20 +37,23 @@ test "two negative shares can multiply to too much, but one can't" {
 }
 
 test "a new row can be mixed up with a kept one" {
-  plan = with_table(xy, [1, 0, 0.5, 1])
-  expect estimate(plan, xy, [control("X", [10_000, 18_500])]) fails :mixed_up_tubes(x_and_y)
-  expect estimate(plan, xy, [control("X", [10_000, 17_000])]).table.shares == [1, 1.7, 0.5, 1]
+  plan = with_table(xy_plan, xy, [1, 0, 0.5, 1])
+  too_high = request_for([control("X", [10_000, 18_500])])
+  expect estimate(too_high, plan) fails :mixed_up_tubes(x_and_y)
+
+  lower = request_for([control("X", [10_000, 17_000])])
+  expect estimate(lower, plan).table.shares == [1, 1.7, 0.5, 1]
 }
 
 test "two kept rows are never taken for a mix-up" {
-  plan = with_table(xyz, [1, 0, 0, 0, 1, 1.5, 0, 0.75, 1])
-  expect estimate(plan, xyz, [control("X", [8000, 2000, 0])]).table.shares
+  plan = with_table(plan_on(xyz), xyz, [1, 0, 0, 0, 1, 1.5, 0, 0.75, 1])
+  expect estimate(request_for([control("X", [8000, 2000, 0])], xyz), plan).table.shares
     == [1, 0.25, 0, 0, 1, 1.5, 0, 0.75, 1]
 }
 
 test "a mix-up comes after a later control's fault" {
   controls = [control("X", [800, 8000, 0]), control("Y", [8000, 2000, 0]), control("Z", [0, 0, 0])]
-  expect estimate(plan_on(xyz), xyz, controls) fails :too_few_cells(_)
+  expect estimate(request_for(controls, xyz), plan_on(xyz)) fails :too_few_cells(_)
 }
 
 test "three tubes that each take the next one's place can pass" {
@@ -84,7 +62,8 @@ test "three tubes that each take the next one's place can pass" {
     control("Y", [0, 2000, 8000]),
     control("Z", [8000, 0, 2000]),
   ]
-  expect estimate(plan_on(xyz), xyz, controls).table.shares == [1, 4, 0, 0, 1, 4, 4, 0, 1]
+  expect estimate(request_for(controls, xyz), plan_on(xyz)).table.shares
+    == [1, 4, 0, 0, 1, 4, 4, 0, 1]
 }
 
 type DyeCount = Int where 2 <= it <= 6
@@ -100,7 +79,8 @@ test "whichever two of a good panel's tubes are swapped, or one is run for both,
   cells =
     dyes.map(dye => dyes.map(name => F32(if name == dye { 9000 } else { 600 + rng.below(900) })))
   controls = List.filled_by(dye_count, i => control(dyes[i], cells[i]))
-  expect estimate(plan_on(dyes), dyes, controls) succeeds
+  plan = plan_on(dyes)
+  expect estimate(request_for(controls, dyes), plan) succeeds
 
   for i in 0..dye_count {
     for j in 0..dye_count {
@@ -109,10 +89,10 @@ test "whichever two of a good panel's tubes are swapped, or one is run for both,
       // A second run of a tube differs by up to 2% in each channel.
       var mixed = copy controls
       mixed[i] = control(dyes[i], cells[j].map(value => value * F32(0.98 + 0.04 * rng.float())))
-      expect estimate(plan_on(dyes), dyes, mixed) fails :mixed_up_tubes(_) | :singular_table
+      expect estimate(request_for(mixed, dyes), plan) fails :mixed_up_tubes(_) | :singular_table
 
       mixed[j] = control(dyes[j], cells[i])
-      expect estimate(plan_on(dyes), dyes, mixed) fails :mixed_up_tubes(_)
+      expect estimate(request_for(mixed, dyes), plan) fails :mixed_up_tubes(_)
     }
   }
 }
@@ -140,7 +120,7 @@ test "just the mix-ups are refused, each for its first pair in the new table's o
   // The last channel marks the stained cell, whatever the present table makes of the others.
   var rows = random_rows(edit rng, dye_count)
   shares = rows.flat_map(row => row.map(share => F64(share) / 1000))
-  plan = plan_on(dyes + ["mark"], BleedTable { channels: dyes, shares })
+  plan = with_table(plan_on(dyes + ["mark"]), dyes, shares)
   if Sorter.new(plan) fails { return }
 
   new_rows = random_rows(edit rng, dye_count)
@@ -161,12 +141,12 @@ test "just the mix-ups are refused, each for its first pair in the new table's o
   }
 
   new_shares = rows.flat_map(row => row.map(share => F64(share) / 1000))
-  if Sorter.new(with_table(dyes, new_shares)) fails {
-    expect estimate(plan, channels, controls) fails :singular_table
+  if Sorter.new(with_table(plan_on(dyes), dyes, new_shares)) fails {
+    expect estimate(request_for(controls, channels), plan) fails :singular_table
   } else if wanted is some(pair) {
-    expect estimate(plan, channels, controls) fails :mixed_up_tubes(pair)
+    expect estimate(request_for(controls, channels), plan) fails :mixed_up_tubes(pair)
   } else {
-    expect estimate(plan, channels, controls) succeeds
+    expect estimate(request_for(controls, channels), plan) succeeds
   }
 }
 
@@ -174,7 +154,8 @@ test "just the mix-ups are refused, each for its first pair in the new table's o
 const three_dyes: List<F64> = [1, 0.25, 0.5, 0, 1, 0, 0, 0, 1]
 
 fn rerun_x(channels: [Text]) -> BleedTable {
-  estimate(with_table(xyz, three_dyes), channels, [control("X", [8000, 2000, 4000])]).table
+  request = request_for([control("X", [8000, 2000, 4000])], channels)
+  estimate(request, with_table(plan_on(xyz), xyz, three_dyes)).table
 }
 
 test "a request that drops a channel of the present table is refused" {
@@ -184,7 +165,7 @@ test "a request that drops a channel of the present table is refused" {
 }
 
 test "a missing channel comes after a fewest of 0, and before a tube's fault" {
-  sorter = Sorter.new(with_table(xyz, three_dyes))
+  sorter = Sorter.new(with_table(plan_on(xyz), xyz, three_dyes))
   request = BleedRequest { channels: xy, controls: [control("X", [8000, 2000, 4000])], fewest: 0 }
   expect sorter.estimate_bleed(request) fails :zero_fewest
 
@@ -193,22 +174,16 @@ test "a missing channel comes after a fewest of 0, and before a tube's fault" {
 }
 
 test "a missing channel comes after a row that can't be kept" {
-  plan = plan_on(xyz, BleedTable { channels: ["X", "Z"], shares: [1, 0.5, 0, 1] })
+  plan = with_table(plan_on(xyz), ["X", "Z"], [1, 0.5, 0, 1])
   controls = [control("X", [8000, 2000, 4000]), control("Y", [800, 8000, 0])]
-  expect estimate(plan, xy, controls[..1]) fails :row_not_kept("Y")
-  expect estimate(plan, xy, controls) fails :missing_channel("Z")
+  expect estimate(request_for(controls[..1]), plan) fails :row_not_kept("Y")
+  expect estimate(request_for(controls), plan) fails :missing_channel("Z")
 }
 
 test "a channel that the present table doesn't have needn't be listed" {
-  plan = plan_on(xyz, BleedTable { channels: xy, shares: [1, 0.1, 0, 1] })
-  expect estimate(plan, xy, [control("X", [8000, 2000, 4000])]).table.shares == [1, 0.25, 0, 1]
-}
-
-// At least one of the names, in any order.
-fn some_of(edit rng: Rng, names: [Text]) -> List<Text> {
-  var mixed = copy names
-  rng.shuffle(edit mixed)
-  mixed.split_off(rng.below(mixed.size))
+  plan = with_table(plan_on(xyz), xy, [1, 0.1, 0, 1])
+  expect estimate(request_for([control("X", [8000, 2000, 4000])]), plan).table.shares
+    == [1, 0.25, 0, 1]
 }
 
 test "rerunning dyes that haven't changed corrects a cell as before, whatever is listed" (
@@ -227,7 +202,7 @@ test "rerunning dyes that haven't changed corrects a cell as before, whatever is
   }
 
   shares = present.flat_map(dye => present.map(name => F64(reading[(dye, name)]) / 8000))
-  plan = plan_on(dyes, BleedTable { channels: present, shares })
+  plan = with_table(plan_on(dyes), present, shares)
   channels = some_of(edit rng, dyes)
   rerun = if channels.all(name => present.has(name)) {
     some_of(edit rng, channels)
@@ -237,11 +212,11 @@ test "rerunning dyes that haven't changed corrects a cell as before, whatever is
 
   controls = rerun.map(dye => control(dye, dyes.map(name => reading[(dye, name)])))
   if present.first_where(name => not channels.has(name)) is some(missing) {
-    expect estimate(plan, channels, controls) fails :missing_channel(missing)
+    expect estimate(request_for(controls, channels), plan) fails :missing_channel(missing)
     return
   }
 
-  found = estimate(plan, channels, controls)
+  found = estimate(request_for(controls, channels), plan)
   cell = dyes.map(_ => F32(1000 + rng.below(9000)))
   before = Sorter.new(plan).correct(cell)
   for channel, after in Sorter.new(Plan { ..plan, bleed: found.table }).correct(cell) {

@@ -1,9 +1,9 @@
 // README.md's advice on cells that are piled at a detector's highest reading.
 
-import ../gating { BleedEstimate, Sorter }
 import ../src/controls { BleedRequest, Control }
 import ../src/groups { Group }
-import ./helpers { infinity, plan_of, polygon, range, sort }
+import ./control_helpers { control, estimate, request_for }
+import ./helpers { polygon, range, sort }
 
 const readme: [u8] = embed "../README.md"
 
@@ -15,22 +15,14 @@ fn top_in_readme() -> F32 {
   rest.cut(';').0.to_f32() else panic("the top is a number")
 }
 
-fn estimate(x_stained: [F32]) -> BleedEstimate {
-  gates = ["x", "y"].flat_map(dye => [
-    range("{dye}+", "all", dye, 500, infinity),
-    range("{dye}-", "all", dye, -infinity, 500),
-  ])
-
-  controls = [
-    Control { dye: "x", tube: [0, 0] + x_stained, stained: "x+", unstained: "x-" },
-    Control { dye: "y", tube: [0, 0, 800, 8000], stained: "y+", unstained: "y-" },
-  ]
-  request = BleedRequest { channels: ["x", "y"], controls, top: top_in_readme(), fewest: 1 }
-  Sorter.new(plan_of(gates)).estimate_bleed(request)
+// X's tube has one unstained cell, and then these.
+fn request_as_in_readme(x_stained: [F32]) -> BleedRequest {
+  x = Control { dye: "X", tube: [0, 0] + x_stained, stained: "X+", unstained: "X-" }
+  BleedRequest { ..request_for([x, control("Y", [800, 8000])]), top: top_in_readme() }
 }
 
 test "the example's top leaves out the cells at a detector's highest reading" {
-  found = estimate([100_000, 25_000, highest, 100_000, highest, 100_000])
+  found = estimate(request_as_in_readme([100_000, 25_000, highest, 100_000, highest, 100_000]))
   expect found.table.shares == [1, 0.25, 0.1, 1]
   expect found.controls[0].stained == Group { used: 1, left_out: 2, medians: [100_000, 25_000] }
 }
@@ -46,10 +38,10 @@ test "the example's top leaves out just the cells that a detector clips, in eith
     if is_x { [highest, F32(other)] } else { [F32(other), highest] }
   })
 
-  found = estimate(on_scale + off_scale)
+  found = estimate(request_as_in_readme(on_scale + off_scale))
   stained = found.controls[0].stained
   expect stained.used == cells.size + 1 and stained.left_out == clipped.size
-  expect found.table == estimate(on_scale).table
+  expect found.table == estimate(request_as_in_readme(on_scale)).table
 }
 
 test "a gate has the cells at the highest reading only if it's drawn past them" {
