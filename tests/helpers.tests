@@ -8,6 +8,9 @@ import ../src/trees { Population }
 
 pub const infinity = F32.infinity()
 
+// An 18-bit detector stops here, though its files give the range as 262,144.
+pub const highest_reading: F32 = 262_143
+
 pub fn plan_of(gates: [Gate]) -> Plan {
   Plan { channels: [Channel { name: "x" }, Channel { name: "y" }], gates }
 }

@@ -1,7 +1,7 @@
 import ../gating { Sorter }
 import ../src/plans { Channel, Gate, Plan }
 import ../src/scales { Logicle, Scale }
-import ./helpers { cells_of, infinity, plan_of, polygon, range, sort }
+import ./helpers { cells_of, highest_reading, infinity, plan_of, polygon, range, sort }
 
 type Tick = u8 where it < 8
 
@@ -33,6 +33,14 @@ test "a rectangle has the same cells as its two ranges" {
   tree = sort(gates, grid)
   expect tree[1].count == 16
   expect tree[1].members == tree[3].members
+}
+
+test "a gate has the cells at the highest reading only if it's drawn past them" {
+  end = each(highest_reading, highest_reading + 1)
+  box = polygon("box", "all", [(1000, 0), (end, 0), (end, end), (1000, end)])
+  readings: List<F32> = [highest_reading, 5000, 5000, highest_reading]
+  tree = sort([range("bright", "all", "x", 10_000, end), box], readings)
+  expect [tree[1].count, tree[2].count] == if end > highest_reading { [1, 2] } else { [0, 0] }
 }
 
 test "triangles around a point share no cell and lose none" (x: Tick, y: Tick) {

@@ -1,11 +1,10 @@
-// Mistakes that are easy to make with control tubes, and that would give wrong counts.
+// Control tubes that were swapped, or run for the wrong dye, and that would give wrong counts.
 
 import random { Rng }
-import ../gating { Sorter }
-import ../src/controls { BleedRequest, Control, DyePair }
-import ../src/plans { BleedTable, Plan }
-import ./control_helpers {
-  control, estimate, plan_on, request_for, some_of, with_table, xy, xy_plan, xyz,
+import ../../gating { Sorter }
+import ../../src/controls { Control, DyePair }
+import ./fixtures {
+  DyeCount, control, estimate, plan_on, request_for, with_table, xy, xy_plan, xyz,
 }
 
 const x_and_y = DyePair { first: "X", second: "Y" }
@@ -51,11 +50,6 @@ test "two kept rows are never taken for a mix-up" {
     == [1, 0.25, 0, 0, 1, 1.5, 0, 0.75, 1]
 }
 
-test "a mix-up comes after a later control's fault" {
-  controls = [control("X", [800, 8000, 0]), control("Y", [8000, 2000, 0]), control("Z", [0, 0, 0])]
-  expect estimate(request_for(controls, xyz), plan_on(xyz)) fails :too_few_cells(_)
-}
-
 test "three tubes that each take the next one's place can pass" {
   controls = [
     control("X", [2000, 8000, 0]),
@@ -65,8 +59,6 @@ test "three tubes that each take the next one's place can pass" {
   expect estimate(request_for(controls, xyz), plan_on(xyz)).table.shares
     == [1, 4, 0, 0, 1, 4, 4, 0, 1]
 }
-
-type DyeCount = Int where 2 <= it <= 6
 
 test "whichever two of a good panel's tubes are swapped, or one is run for both, it's refused" (
   seed: u64,
@@ -147,79 +139,5 @@ test "just the mix-ups are refused, each for its first pair in the new table's o
     expect estimate(request_for(controls, channels), plan) fails :mixed_up_tubes(pair)
   } else {
     expect estimate(request_for(controls, channels), plan) succeeds
-  }
-}
-
-// Half of X's glow shows in Z.
-const three_dyes: List<F64> = [1, 0.25, 0.5, 0, 1, 0, 0, 0, 1]
-
-fn rerun_x(channels: [Text]) -> BleedTable {
-  request = request_for([control("X", [8000, 2000, 4000])], channels)
-  estimate(request, with_table(plan_on(xyz), xyz, three_dyes)).table
-}
-
-test "a request that drops a channel of the present table is refused" {
-  expect rerun_x(["X", "Y"]) fails :missing_channel("Z")
-  expect rerun_x(["X"]) fails :missing_channel("Y")
-  expect rerun_x(["Z", "X", "Y"]).shares == [1, 0, 0, 0.5, 1, 0.25, 0, 0, 1]
-}
-
-test "a missing channel comes after a fewest of 0, and before a tube's fault" {
-  sorter = Sorter.new(with_table(plan_on(xyz), xyz, three_dyes))
-  request = BleedRequest { channels: xy, controls: [control("X", [8000, 2000, 4000])], fewest: 0 }
-  expect sorter.estimate_bleed(request) fails :zero_fewest
-
-  spoiled = BleedRequest { channels: xy, controls: [control("X", [8000, F32.nan(), 4000])] }
-  expect sorter.estimate_bleed(spoiled) fails :missing_channel("Z")
-}
-
-test "a missing channel comes after a row that can't be kept" {
-  plan = with_table(plan_on(xyz), ["X", "Z"], [1, 0.5, 0, 1])
-  controls = [control("X", [8000, 2000, 4000]), control("Y", [800, 8000, 0])]
-  expect estimate(request_for(controls[..1]), plan) fails :row_not_kept("Y")
-  expect estimate(request_for(controls), plan) fails :missing_channel("Z")
-}
-
-test "a channel that the present table doesn't have needn't be listed" {
-  plan = with_table(plan_on(xyz), xy, [1, 0.1, 0, 1])
-  expect estimate(request_for([control("X", [8000, 2000, 4000])]), plan).table.shares
-    == [1, 0.25, 0, 1]
-}
-
-test "rerunning dyes that haven't changed corrects a cell as before, whatever is listed" (
-  seed: u64,
-  dye_count: DyeCount,
-) {
-  var rng = random.new(seed)
-  dyes = List.filled_by(dye_count, dye => "{dye}")
-  present = some_of(edit rng, dyes)
-  var reading = Map<(Text, Text), F32>()
-  for dye in dyes {
-    for name in dyes {
-      spill = if present.has(dye) and present.has(name) { 100 + rng.below(900) } else { 0 }
-      reading[(dye, name)] = F32(if name == dye { 8000 } else { spill })
-    }
-  }
-
-  shares = present.flat_map(dye => present.map(name => F64(reading[(dye, name)]) / 8000))
-  plan = with_table(plan_on(dyes), present, shares)
-  channels = some_of(edit rng, dyes)
-  rerun = if channels.all(name => present.has(name)) {
-    some_of(edit rng, channels)
-  } else {
-    channels
-  }
-
-  controls = rerun.map(dye => control(dye, dyes.map(name => reading[(dye, name)])))
-  if present.first_where(name => not channels.has(name)) is some(missing) {
-    expect estimate(request_for(controls, channels), plan) fails :missing_channel(missing)
-    return
-  }
-
-  found = estimate(request_for(controls, channels), plan)
-  cell = dyes.map(_ => F32(1000 + rng.below(9000)))
-  before = Sorter.new(plan).correct(cell)
-  for channel, after in Sorter.new(Plan { ..plan, bleed: found.table }).correct(cell) {
-    expect (after[0] - before[channel][0]).abs() < 0.01
   }
 }

@@ -3,12 +3,12 @@
 // The plan's last channel says which cells are stained, so that the groups are known without gates.
 
 import random { Rng }
-import ../gating { BleedEstimate, Sorter }
-import ../src/controls { BleedRequest, Control, ControlProblem }
-import ../src/groups { Group }
-import ../src/plans { BleedTable, Channel, Plan }
-import ./control_helpers { shuffled, some_of }
-import ./helpers { infinity, range }
+import ../../gating { BleedEstimate, Sorter }
+import ../../src/controls { BleedRequest, Control, ControlProblem }
+import ../../src/groups { Group }
+import ../../src/plans { BleedTable, Channel, Plan }
+import ./fixtures { shuffled, some_of }
+import ../helpers { infinity, range }
 
 type DyeCount = Int where 1 <= it <= 5
 
