@@ -3,13 +3,21 @@
 import ../gating { Sorter }
 import ../src/cell_sets
 import ../src/plans { Arms, Channel, Gate, Plan, Point, Polygon, Quadrants, Range }
-import ../src/scales { Scale }
+import ../src/scales { Logicle, Scale }
 import ../src/trees { Population }
 
 pub const infinity = F32.infinity()
 
 // An 18-bit detector stops here, though its files give the range as 262,144.
 pub const highest_reading: F32 = 262_143
+
+// The usual scale for that detector's readings.
+pub const usual_logicle = Scale.logicle(Logicle {
+  top: 262144,
+  linear_decades: 0.5,
+  decades: 4.5,
+  extra_negative_decades: 0,
+})
 
 pub fn plan_of(gates: [Gate]) -> Plan {
   Plan { channels: [Channel { name: "x" }, Channel { name: "y" }], gates }

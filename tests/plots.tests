@@ -2,16 +2,10 @@
 
 import ../gating { Sorter }
 import ../src/plans { Arms }
-import ../src/scales { Logicle, Scale }
-import ./helpers { cells_of, infinity, polygon, quadrants, range, sorter_on }
+import ../src/scales { Scale }
+import ./helpers { cells_of, infinity, polygon, quadrants, range, sorter_on, usual_logicle }
 
-const axes: List<Scale> = [
-  :linear,
-  :log(10),
-  :log(0.3),
-  :arcsinh(150),
-  :logicle(Logicle { top: 262144, linear_decades: 0.5, decades: 4.5, extra_negative_decades: 0 }),
-]
+const axes: List<Scale> = [:linear, :log(10), :log(0.3), :arcsinh(150), usual_logicle]
 
 // These are in order, and include each log scale's floor and the floats on either side of it.
 const marks: List<F32> = [

@@ -1,15 +1,19 @@
-import ../gating { Sorter }
-import ../src/plans { Channel, Gate, Plan }
-import ../src/scales { Logicle, Scale }
-import ./helpers { cells_of, highest_reading, infinity, plan_of, polygon, range, sort }
+import ../src/scales { Scale }
+import ./helpers {
+  cells_of, highest_reading, infinity, polygon, range, sort, sorter_on, usual_logicle,
+}
 
 type Tick = u8 where it < 8
 
 // A cell at each whole x and y from 0 to 7.
 const grid = List.filled_by(128, i => F32(if i % 2 == 0 { i / 2 % 8 } else { i / 16 }))
 
+fn inside_on(scale: Scale, corners: [(F32, F32)], readings: [F32]) -> List<Int> {
+  cells_of(sorter_on(scale, :linear, [polygon("P", "all", corners)]).sort(readings)[1])
+}
+
 fn inside(corners: [(F32, F32)], readings: [F32]) -> List<Int> {
-  cells_of(sort([polygon("P", "all", corners)], readings)[1])
+  inside_on(:linear, corners, readings)
 }
 
 fn corners_at(ticks: [(Tick, Tick)]) -> List<(F32, F32)> { ticks.map(((x, y)) => (F32(x), F32(y))) }
@@ -90,25 +94,12 @@ test "a polygon needs three finite corners" {
   expect inside([(0, 0), (1, 1), (0, each(infinity, F32.nan()))], []) fails :bad_point("P")
 }
 
-const logicle = Scale.logicle(Logicle {
-  top: 262144,
-  linear_decades: 0.5,
-  decades: 4.5,
-  extra_negative_decades: 0,
-})
-
-fn inside_on(scale: Scale, corners: [(F32, F32)], readings: [F32]) -> List<Int> {
-  channels = [Channel { name: "x", scale }, Channel { name: "y" }]
-  plan = Plan { ..plan_of([polygon("P", "all", corners)]), channels }
-  cells_of(Sorter.new(plan).sort(readings)[1])
-}
-
 test "an edge is straight on the plot" {
   // Halfway up, the slanted edge is at 5050 on a linear axis, and near 1000 on the others.
   triangle: List<(F32, F32)> = [(100, 0), (10_000, 2), (100, 2)]
   readings: List<F32> = [500, 1, 2000, 1, 6000, 1]
   expect inside_on(:linear, triangle, readings) == [0, 1]
-  expect inside_on(each(:log(1), :arcsinh(5), logicle), triangle, readings) == [0]
+  expect inside_on(each(:log(1), :arcsinh(5), usual_logicle), triangle, readings) == [0]
 }
 
 test "cells below a log scale's floor are where they're drawn" {
@@ -124,6 +115,6 @@ test "a corner must be above zero on a log scale" {
 
 test "a cell that is barely below zero isn't lost between two polygons" {
   readings: List<F32> = [-1e-30, 1, 0, 1, 1e-30, 1]
-  expect inside_on(logicle, [(-9, 0), (0, 0), (0, 2), (-9, 2)], readings) == [0]
-  expect inside_on(logicle, [(9, 0), (0, 0), (0, 2), (9, 2)], readings) == [1, 2]
+  expect inside_on(usual_logicle, [(-9, 0), (0, 0), (0, 2), (-9, 2)], readings) == [0]
+  expect inside_on(usual_logicle, [(9, 0), (0, 0), (0, 2), (9, 2)], readings) == [1, 2]
 }

@@ -2,14 +2,10 @@
 
 import random { Rng }
 import ../gating { Sorter }
-import ../src/scales { Logicle, Scale }
-import ./helpers { cells_of, infinity, polygon, sorter_on }
+import ../src/scales { Scale }
+import ./helpers { cells_of, infinity, polygon, sorter_on, usual_logicle }
 
-const curved: List<Scale> = [
-  :log(1),
-  :arcsinh(150),
-  :logicle(Logicle { top: 262144, linear_decades: 0.5, decades: 4.5, extra_negative_decades: 0 }),
-]
+const curved: List<Scale> = [:log(1), :arcsinh(150), usual_logicle]
 
 const highest = F32(200_000)
 
