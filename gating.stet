@@ -2,7 +2,8 @@
 //
 // Compile a Plan once, and then give its Sorter any number of batches.
 
-part src/estimates, proofs/laws, proofs/lemmas, proofs/control_laws, proofs/control_lemmas
+part src/estimates, src/estimate_specs
+part proofs/laws, proofs/lemmas, proofs/control_laws, proofs/control_lemmas
 
 import ./src/batches { Batch, BatchProblem }
 import ./src/bleed { Correction }
