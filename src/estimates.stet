@@ -11,9 +11,14 @@ pub data BleedEstimate { table: BleedTable, controls: List<ControlGroups> }
 // A tube's populations, without their medians, and its readings as they were before any correction.
 type SortedTube { tree: List<Population>, raw: Batch }
 
-// The groups that controls take from the shared tube, by population. They're found once, however
-// many controls use them. A refusal is kept until the first of those controls has its turn.
-type SharedTube = sorted(Map<Text, Group>) | refused(BatchProblem)
+// What controls take from the shared tube, which is sorted once, however many of them use it.
+type SharedTube =
+  // No control uses it, so it wasn't looked at.
+  | unused
+  // The groups that controls ask for, by their populations' names.
+  | sorted(Map<Text, Group>)
+  // The refusal is kept until the first control that uses the tube has its turn.
+  | refused(BatchProblem)
 
 // Works out a new bleed table from control tubes. Their cells are sorted with this plan's table and
 // scales, but the shares come from raw readings.
@@ -30,9 +35,9 @@ export fn Sorter.estimate_bleed(self, request: BleedRequest) -> BleedEstimate fa
   }
 
   request.check(@numbers, @steps, @table)
-  channels = request.channels.map(name => @numbers[name])
-  shared_tube = @sort_shared_tube(request, channels)
-  measured = request.controls.map(control => @measure(control, request, channels, shared_tube))
+  places = request.channels.map(name => @numbers[name])
+  shared_tube = @sort_shared_tube(request, places)
+  measured = request.controls.map(control => @measure(control, request, places, shared_tube))
   estimate = BleedEstimate.of(request.channels, measured, @table)
 
   // It's a plan's own check that decides, so that a plan will take any table that's returned.
@@ -45,24 +50,115 @@ export fn Sorter.estimate_bleed(self, request: BleedRequest) -> BleedEstimate fa
   estimate
 }
 
-// One dye's tube run for two gives shares that multiply to about 1, and swapped tubes give the
-// reciprocal of the true product.
-fn BleedEstimate.first_mix_up(self) -> DyePair? {
-  claim (result is none) == @tells_dyes_apart()
+// Returns a control's groups, if a row can be made from them. `places` says where each of the
+// request's channels is among a cell's readings.
+fn Sorter.measure(
+  self,
+  control: Control,
+  request: BleedRequest,
+  places: [Size],
+  shared_tube: SharedTube,
+) -> ControlGroups fails ControlProblem {
+  proved require places == @places(request)
+  proved require every channel in request.channels { @numbers.has(channel) }
 
-  dyes = @table.channels
-  n = dyes.size
-  is_new = dyes.map(dye => @controls.any(found => found.dye == dye))
-  for i in 0..n {
-    for j in i + 1..n {
-      product = @table.shares[i * n + j] * @table.shares[j * n + i]
-      if (is_new[i] or is_new[j]) and not (product < 0.9) {
-        return DyePair { first: dyes[i], second: dyes[j] }
-      }
+  claim if succeeds and @is_cached(shared_tube, request) {
+    @are_groups_of(result, control, request)
+  }
+
+  claim if succeeds { result.dye == control.dye }
+  claim if succeeds {
+    request.channels.find(control.dye) is some(own) and result.rise_at(own) > 0
+  }
+
+  dye = control.dye
+  tube = @sort_tube(control.tube) catch reason { fail :bad_tube(TubeProblem { dye, reason }) }
+  unstained = if control.uses_shared_tube {
+    shared_tube.group_for(control)
+  } else {
+    tube.check_no_cell_in_common(control)
+    tube.group(control.unstained, places, request.top)
+  }
+
+  stained = tube.group(control.stained, places, request.top)
+  check_size(stained, request.fewest, dye, :stained, control.stained)
+  check_size(unstained, request.fewest, dye, :unstained, control.unstained)
+
+  measured = ControlGroups { dye, stained, unstained }
+  measured.check_rise(request.channels)
+  measured
+}
+
+fn Sorter.sort_tube(self, readings: [F32]) -> SortedTube fails BatchProblem {
+  claim if succeeds { result.raw.is_uncorrected(readings, @curves.size) }
+  claim if succeeds {
+    if @sort(readings) returns sorted { trees.has_same_cells(sorted, result.tree) }
+  }
+
+  tree = trees.grow(@steps, Batch.new(readings, @curves.size, @correction), @curves)
+  SortedTube { tree, raw: Batch.new(readings, @curves.size, bleed.no_correction()) }
+}
+
+fn SortedTube.members(self, population: Str) -> [u64] {
+  at = @tree.find_where(each => each.name == population) else panic("the plan has the population")
+  @tree[at].members
+}
+
+fn SortedTube.group(self, population: Str, places: [Size], top: F32?) -> Group {
+  Group.of(@members(population), @raw, places, top)
+}
+
+fn SortedTube.check_no_cell_in_common(self, control: Control) fails ControlProblem {
+  common = cell_sets.intersection(@members(control.stained), @members(control.unstained))
+  if cell_sets.count(common) > 0 { fail :cell_in_common(control.dye) }
+}
+
+fn Sorter.sort_shared_tube(self, request: BleedRequest, places: [Size]) -> SharedTube {
+  proved require places == @places(request)
+  proved require every channel in request.channels { @numbers.has(channel) }
+
+  claim @is_cached(result, request)
+
+  if not request.controls.any(control => control.uses_shared_tube) { return :unused }
+
+  readings = request.shared_tube else panic("a shared tube that's needed was given")
+  tube = @sort_tube(readings) catch reason { return :refused(reason) }
+  var by_name = Map<Text, Group>()
+  for control in request.controls {
+    name = control.unstained
+    if control.uses_shared_tube and not by_name.has(name) {
+      by_name[name] = tube.group(name, places, request.top)
     }
   }
 
-  none
+  :sorted(by_name)
+}
+
+// Returns the unstained group of a control that uses the shared tube.
+fn SharedTube.group_for(self, control: Control) -> Group fails ControlProblem {
+  match self {
+    :sorted(by_name) => by_name[control.unstained]
+    :refused(reason) => fail :bad_shared_tube(TubeProblem { dye: control.dye, reason })
+    :unused => panic("a shared tube that a control uses was looked at")
+  }
+}
+
+fn check_size(group: Group, fewest: u64, dye: Str, role: Role, population: Str)
+    fails ControlProblem {
+  if u64(group.used) < fewest {
+    fail :too_few_cells(Shortage { dye, role, population, used: group.used })
+  }
+}
+
+// The rise in the dye's own channel is what its row is divided by.
+fn ControlGroups.check_rise(self, channels: [Text]) fails ControlProblem {
+  own = channels.find(@dye) else panic("each dye is listed")
+  if not (@rise(own) > 0) { fail :no_rise(@dye) }
+}
+
+// Columns are counted in the new table's order.
+fn ControlGroups.rise(self, column: Size) -> F64 {
+  @stained.medians[column] - @unstained.medians[column]
 }
 
 fn BleedEstimate.of(
@@ -109,97 +205,25 @@ fn row_of(
   dye = channels[own]
   found = measured.first_where(each => each.dye == dye)
     else return channels.map(channel => present.share(dye, channel))
-  List.filled_by(channels.size, channel => found.rise(channel) / found.rise(own))
+  List.filled_by(channels.size, column => found.rise(column) / found.rise(own))
 }
 
-// Returns a control's groups, if a row can be made from them. `channels` has the positions of the
-// request's channels among a cell's readings.
-fn Sorter.measure(
-  self,
-  control: Control,
-  request: BleedRequest,
-  channels: [Size],
-  shared_tube: SharedTube,
-) -> ControlGroups fails ControlProblem {
-  proved require channels == @places(request)
-  proved require every channel in request.channels { @numbers.has(channel) }
+// One dye's tube run for two gives shares that multiply to about 1, and swapped tubes give the
+// reciprocal of the true product.
+fn BleedEstimate.first_mix_up(self) -> DyePair? {
+  claim (result is none) == @tells_dyes_apart()
 
-  claim if succeeds and @is_cached(shared_tube, request) {
-    @are_groups_of(result, control, request)
-  }
-
-  claim if succeeds { result.dye == control.dye }
-  claim if succeeds {
-    request.channels.find(control.dye) is some(own) and result.rise_at(own) > 0
-  }
-
-  dye = control.dye
-  tube = @sort_tube(control.tube) catch reason { fail :bad_tube(TubeProblem { dye, reason }) }
-  unstained = if control.uses_shared_tube {
-    match shared_tube {
-      :sorted(by_name) => by_name[control.unstained]
-      :refused(reason) => fail :bad_shared_tube(TubeProblem { dye, reason })
-    }
-  } else {
-    common = cell_sets.intersection(tube.members(control.stained), tube.members(control.unstained))
-    if cell_sets.count(common) > 0 { fail :cell_in_common(dye) }
-    Group.of(tube.members(control.unstained), tube.raw, channels, request.top)
-  }
-
-  stained = Group.of(tube.members(control.stained), tube.raw, channels, request.top)
-  check_size(stained, request.fewest, dye, :stained, control.stained)
-  check_size(unstained, request.fewest, dye, :unstained, control.unstained)
-
-  measured = ControlGroups { dye, stained, unstained }
-  own = request.channels.find(dye) else panic("each dye is listed")
-  if not (measured.rise(own) > 0) { fail :no_rise(dye) }
-  measured
-}
-
-fn check_size(group: Group, fewest: u64, dye: Str, role: Role, population: Str)
-    fails ControlProblem {
-  if u64(group.used) < fewest {
-    fail :too_few_cells(Shortage { dye, role, population, used: group.used })
-  }
-}
-
-fn Sorter.sort_shared_tube(self, request: BleedRequest, channels: [Size]) -> SharedTube {
-  proved require channels == @places(request)
-  proved require every channel in request.channels { @numbers.has(channel) }
-
-  claim @is_cached(result, request)
-
-  var by_name = Map<Text, Group>()
-  if not request.controls.any(control => control.uses_shared_tube) { return :sorted(by_name) }
-
-  readings = request.shared_tube else panic("a shared tube that's needed was given")
-  tube = @sort_tube(readings) catch reason { return :refused(reason) }
-  for control in request.controls {
-    name = control.unstained
-    if control.uses_shared_tube and not by_name.has(name) {
-      by_name[name] = Group.of(tube.members(name), tube.raw, channels, request.top)
+  dyes = @table.channels
+  n = dyes.size
+  is_new = dyes.map(dye => @controls.any(found => found.dye == dye))
+  for i in 0..n {
+    for j in i + 1..n {
+      product = @table.shares[i * n + j] * @table.shares[j * n + i]
+      if (is_new[i] or is_new[j]) and not (product < 0.9) {
+        return DyePair { first: dyes[i], second: dyes[j] }
+      }
     }
   }
 
-  :sorted(by_name)
-}
-
-fn Sorter.sort_tube(self, readings: [F32]) -> SortedTube fails BatchProblem {
-  claim if succeeds { result.raw.is_uncorrected(readings, @curves.size) }
-  claim if succeeds {
-    if @sort(readings) returns sorted { trees.has_same_cells(sorted, result.tree) }
-  }
-
-  tree = trees.grow(@steps, Batch.new(readings, @curves.size, @correction), @curves)
-  SortedTube { tree, raw: Batch.new(readings, @curves.size, bleed.no_correction()) }
-}
-
-fn SortedTube.members(self, name: Str) -> [u64] {
-  at = @tree.find_where(each => each.name == name) else panic("the plan has the population")
-  @tree[at].members
-}
-
-// Channels are counted in the new table's order.
-fn ControlGroups.rise(self, channel: Size) -> F64 {
-  @stained.medians[channel] - @unstained.medians[channel]
+  none
 }
