@@ -4,6 +4,10 @@ import ./batches { BatchProblem }
 import ./plans { BleedTable }
 import ./steps { Step }
 
+// Two dyes' shares in each other's channels have to multiply to less than this. One dye's tube run
+// for both gives about 1, and swapped tubes give the reciprocal of the true product.
+pub const mix_up_limit = 0.9
+
 // A tube that's stained with one dye, which is named for its own channel. The tube has the readings
 // of a batch, and `stained` and `unstained` name two of the plan's populations.
 pub data Control {
@@ -99,7 +103,7 @@ ControlProblem is Shown {
       :singular_table => "the new table can't be inverted, so its dyes can't be told apart"
       :mixed_up_tubes(dyes) =>
         "the tubes for '{dyes.first}' and '{dyes.second}' may be mixed up, since those dyes' "
-          + "shares in each other's channels multiply to 0.9 or more"
+          + "shares in each other's channels multiply to {mix_up_limit} or more"
       :missing_channel(name) =>
         "the request doesn't list '{name}', which is in the plan's present table"
     }

@@ -208,22 +208,24 @@ fn row_of(
   List.filled_by(channels.size, column => found.rise(column) / found.rise(own))
 }
 
-// One dye's tube run for two gives shares that multiply to about 1, and swapped tubes give the
-// reciprocal of the true product.
+// Returns the first pair of dyes, in the table's order, whose tubes look mixed up. Two rows that
+// were both kept came from no tubes, so they aren't compared.
 fn BleedEstimate.first_mix_up(self) -> DyePair? {
   claim (result is none) == @tells_dyes_apart()
 
   dyes = @table.channels
-  n = dyes.size
   is_new = dyes.map(dye => @controls.any(found => found.dye == dye))
-  for i in 0..n {
-    for j in i + 1..n {
-      product = @table.shares[i * n + j] * @table.shares[j * n + i]
-      if (is_new[i] or is_new[j]) and not (product < 0.9) {
+  for i in 0..dyes.size {
+    for j in i + 1..dyes.size {
+      if (is_new[i] or is_new[j]) and look_mixed_up(@table, i, j) {
         return DyePair { first: dyes[i], second: dyes[j] }
       }
     }
   }
 
   none
+}
+
+fn look_mixed_up(table: BleedTable, dye: Size, other: Size) -> Bool {
+  not (table.row(dye)[other] * table.row(other)[dye] < controls.mix_up_limit)
 }

@@ -14,11 +14,14 @@ pub data Channel { name: Text, scale: Scale = :linear }
 // corrected.
 pub data BleedTable { channels: List<Text> = [], shares: List<F64> = [] }
 
+// A dye's share in each of the table's channels. Dyes count from 0, in the table's order.
+pub fn BleedTable.row(self, dye: Size) -> [F64] { @shares.chunk(dye, @channels.size) }
+
 // What a channel reads from one unit of a dye. The table has to list both.
 pub fn BleedTable.share(self, dye: Str, channel: Str) -> F64 {
   row = @channels.find_where(name => name == dye) else panic("the table lists the dye")
   column = @channels.find_where(name => name == channel) else panic("the table lists the channel")
-  @shares[row * @channels.size + column]
+  @row(row)[column]
 }
 
 // Like `share`, but by position, and it takes any numbers.
