@@ -107,16 +107,18 @@ pub fn difference(a: [u64], b: [u64]) -> List<u64> {
   List.filled_by(a.size, i => a[i] & ~b[i])
 }
 
-// Deals each of `cells` to one of four sets: lower left, lower right, upper left and upper right.
-// The lower and upper halves each have their own right side. A line's low side is whatever its high
-// side leaves, so no cell can be on both or on neither.
+// Deals each of `cells` to one of four sets: X- Y-, X+ Y-, X- Y+ and X+ Y+. The halves below and
+// above the Y line each have their own X+ side. A line's - side is whatever its + side leaves, so
+// no cell can be on both or on neither.
 pub fn quarter(
   cells: [u64],
-  upper: [u64],
-  right_below: [u64],
-  right_above: [u64],
+  y_plus: [u64],
+  x_plus_below: [u64],
+  x_plus_above: [u64],
 ) -> [List<u64>; 4] {
-  require upper.size == cells.size, right_below.size == cells.size, right_above.size == cells.size
+  require y_plus.size == cells.size,
+    x_plus_below.size == cells.size,
+    x_plus_above.size == cells.size
 
   claim every part in result { is_subset(part, cells) }
   claim is_partition(cells, result[0], result[1], result[2], result[3])
@@ -126,16 +128,16 @@ pub fn quarter(
     every cell in 0..cells.size * word_size {
       holds(part, cell)
         == (holds(cells, cell)
-          and holds(if i >= 2 { right_above } else { right_below }, cell) == (i % 2 == 1)
-          and holds(upper, cell) == (i >= 2))
+          and holds(if i >= 2 { x_plus_above } else { x_plus_below }, cell) == (i % 2 == 1)
+          and holds(y_plus, cell) == (i >= 2))
     }
   }
 
-  (below, above) = halve(cells, upper)
-  (lower_left, lower_right) = halve(below, right_below)
-  (upper_left, upper_right) = halve(above, right_above)
+  (below, above) = halve(cells, y_plus)
+  (neither, only_x) = halve(below, x_plus_below)
+  (only_y, both) = halve(above, x_plus_above)
 
-  [lower_left, lower_right, upper_left, upper_right]
+  [neither, only_x, only_y, both]
 }
 
 // Returns the cells that aren't in `high_side`, and then those that are.

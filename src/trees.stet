@@ -114,13 +114,17 @@ pub spec fn passes(
   }
 }
 
-// Which of a split's four populations a cell goes to.
+// Which of a split's four populations a cell goes to: 0 for X- Y-, 1 for X+ Y-, 2 for X- Y+ and 3
+// for X+ Y+. To be past an arm is to be on its + side.
 pub spec fn quadrant(split: Split, cell: Int, batch: Batch) -> Int {
   (x, y) = (batch.at(split.x_channel, cell), batch.at(split.y_channel, cell))
+  (past_left, past_right) = (split.left <= y, split.right <= y)
   (past_lower, past_upper) = (split.lower <= x, split.upper <= x)
-  is_above = (split.left <= y or (past_lower and past_upper))
-    and (split.right <= y or not (past_lower or past_upper))
-  if is_above { 2 + Int(past_upper) } else { Int(past_lower) }
+
+  // In the box between both pairs of arms, they would mark off two quadrants or none, so it's Y-.
+  is_in_box = past_left != past_right and past_lower != past_upper
+  is_y_plus = not is_in_box and if past_lower { past_right } else { past_left }
+  if is_y_plus { 2 + Int(past_upper) } else { Int(past_lower) }
 }
 
 // Each population's medians are of its own members.
@@ -253,27 +257,35 @@ fn passing(
   kept
 }
 
-// Deals each of `cells` to one of a split's four quadrants.
+// Deals each of `cells` to one of a split's four quadrants. Each `past_` set has the cells that are
+// on one arm's + side.
 fn quarters_of(split: Split, cells: [u64], batch: Batch) -> [List<u64>; 4] {
-  left = at_least(split.y_channel, split.left, cells, batch)
-  lower = at_least(split.x_channel, split.lower, cells, batch)
+  past_left = at_least(split.y_channel, split.left, cells, batch)
+  past_lower = at_least(split.x_channel, split.lower, cells, batch)
 
   // Two straight lines need only half the work.
   if split.left == split.right and split.lower == split.upper {
-    return cell_sets.quarter(cells, left, lower, lower)
+    return cell_sets.quarter(cells, past_left, past_lower, past_lower)
   }
 
-  right = at_least(split.y_channel, split.right, cells, batch)
-  upper = at_least(split.x_channel, split.upper, cells, batch)
-  cell_sets.quarter(cells, upper_half(left, right, lower, upper), lower, upper)
+  past_right = at_least(split.y_channel, split.right, cells, batch)
+  past_upper = at_least(split.x_channel, split.upper, cells, batch)
+  y_plus = y_plus_half(past_left, past_right, past_lower, past_upper)
+  cell_sets.quarter(cells, y_plus, past_lower, past_upper)
 }
 
-// Returns the cells that are Y+, given those on the + side of each arm. The left arm decides left
-// of both upright arms, and the right arm right of both. Between them, a cell has to reach both.
-fn upper_half(left: [u64], right: [u64], lower: [u64], upper: [u64]) -> List<u64> {
-  far_left = cell_sets.difference(left, cell_sets.union(lower, upper))
-  far_right = cell_sets.intersection(right, cell_sets.intersection(lower, upper))
-  cell_sets.union(cell_sets.intersection(left, right), cell_sets.union(far_left, far_right))
+// Returns the cells that are Y+. The left arm decides left of both upright arms, and the right arm
+// right of both. Between them, a cell has to be past both level arms, which leaves the box Y-.
+fn y_plus_half(
+  past_left: [u64],
+  past_right: [u64],
+  past_lower: [u64],
+  past_upper: [u64],
+) -> List<u64> {
+  far_left = cell_sets.difference(past_left, cell_sets.union(past_lower, past_upper))
+  far_right = cell_sets.intersection(past_right, cell_sets.intersection(past_lower, past_upper))
+  past_both = cell_sets.intersection(past_left, past_right)
+  cell_sets.union(past_both, cell_sets.union(far_left, far_right))
 }
 
 fn at_least(channel: Size, low: F32, cells: [u64], batch: Batch) -> List<u64> {
