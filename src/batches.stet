@@ -6,10 +6,7 @@ import masks
 import parallel
 import ./bleed { Correction }
 import ./cell_sets { holds, word_size }
-
-// A tile is one job for a core, and is small enough to stay in its cache.
-pub const words_per_tile = 64
-pub const tile_size = words_per_tile * word_size
+import ./tiles { in_tile, is_tile, tile_size, words_per_tile }
 
 // Where a reading is in a batch. Both numbers count from 0.
 pub data Place { cell: Int, channel: Int }
@@ -32,7 +29,7 @@ BatchProblem is Shown {
   }
 }
 
-// Each tile has a column of `tile_size` values for each channel. The last is padded with zeros.
+// Each tile has `tile_size` cells, and the last is padded with zeros.
 pub type Batch {
   pub readonly cell_count: Size,
   pub readonly channel_count: Size,
@@ -41,10 +38,6 @@ pub type Batch {
   claim @tiles.size == @cell_count.ceil_div(tile_size)
   claim every tile in @tiles { is_tile(tile, @channel_count) }
 
-spec fn is_tile(tile: [F32], channel_count: Int) -> Bool {
-  tile.size == tile_size * channel_count and every value in tile { value.is_finite() }
-}
-
 // A cell's corrected value in a channel. Like `value`, but it takes any numbers.
 pub spec fn Batch.at(self, channel: Int, cell: Int) -> F32 {
   opaque
@@ -52,7 +45,7 @@ pub spec fn Batch.at(self, channel: Int, cell: Int) -> F32 {
   claim result.is_finite()
 
   tile = @tiles.get(cell / tile_size) else return 0
-  tile.get(channel * tile_size + cell % tile_size) else 0
+  tile.get(tiles.index_in_tile(channel, cell % tile_size)) else 0
 }
 
 // The readings are one cell's channels, then the next cell's, and so on.
@@ -66,11 +59,11 @@ pub fn Batch.new(readings: [F32], channel_count: Size, correction: Correction) -
 
   if readings.size % channel_count != 0 { fail :partial_cell }
   cell_count = readings.size / channel_count
-  tiles = parallel.filled_by(cell_count.ceil_div(tile_size), tile => {
+  corrected = parallel.filled_by(cell_count.ceil_div(tile_size), tile => {
     corrected_tile(readings, tile, channel_count, correction)
   })
 
-  Batch { cell_count, channel_count, tiles }
+  Batch { cell_count, channel_count, tiles: corrected }
 }
 
 // Each value comes from its own cell's readings, and from no others.
@@ -119,7 +112,7 @@ spec fn is_tile_of(
     every channel in 0..channel_count {
       if (tile * tile_size + cell + 1) * channel_count <= readings.size {
         identical(
-          bleed.in_tile(columns, channel, cell),
+          in_tile(columns, channel, cell),
           correction.corrected(
             readings_of(readings, channel_count, tile * tile_size + cell),
             channel,
@@ -149,52 +142,17 @@ fn corrected_tile(
     fail :not_finite(Place { cell, channel: at % channel_count })
   }
 
-  var columns = to_columns(rows, channel_count)
+  var columns = tiles.from_rows(rows, channel_count)
   correction.apply(edit columns)
   if find_not_finite(columns) is some(at) {
-    cell = tile * tile_size + at % tile_size
-    fail :overflow(Place { cell, channel: at / tile_size })
+    (channel, cell) = tiles.channel_and_cell(at)
+    fail :overflow(Place { cell: tile * tile_size + cell, channel })
   }
 
   columns
 }
 
 simd fn find_not_finite(values: [F32]) -> Int? { values.find_where(value => not value.is_finite()) }
-
-fn to_columns(rows: [F32], channel_count: Size) -> List<F32> {
-  require channel_count > 0
-
-  claim result.size == tile_size * channel_count
-  claim every channel in 0..channel_count {
-    every cell in 0..rows.size / channel_count {
-      identical(bleed.in_tile(result, channel, cell), rows[cell * channel_count + channel])
-    }
-  }
-
-  var columns = List.filled(tile_size * channel_count, F32(0))
-  for channel in 0..channel_count {
-    copy_channel(edit columns.chunk(channel, tile_size), rows, channel, channel_count)
-  }
-
-  columns
-}
-
-inline fn copy_channel(edit column: [F32], rows: [F32], channel: Size, channel_count: Size) {
-  require channel < channel_count
-
-  claim rows.size / channel_count <= column.size
-  claim every cell in 0..rows.size / channel_count {
-    identical(column[cell], rows[cell * channel_count + channel])
-  }
-
-  for cell in 0..rows.size / channel_count {
-    invariant cell <= column.size and every done in 0..cell {
-      identical(column[done], rows[done * channel_count + channel])
-    }
-
-    column[cell] = rows[cell * channel_count + channel]
-  }
-}
 
 // There's a column for each channel, with its value for every cell.
 pub spec fn Batch.has_columns(self, columns: [List<F32>]) -> Bool {
@@ -210,7 +168,7 @@ pub fn Batch.column(self, channel: Size) -> List<F32> {
   claim every cell, value in result { identical(value, @at(channel, cell)) }
 
   var values = List<F32>()
-  for tile in @tiles { values.extend(tile.chunk(channel, tile_size)) }
+  for tile in @tiles { values.extend(tiles.column(tile, channel)) }
   values.truncate(@cell_count)
   values
 }
@@ -220,12 +178,12 @@ pub inline fn Batch.block(self, channel: Size, word: Size) -> [F32] {
   claim result.size == word_size
   claim every lane, value in result { identical(value, @at(channel, word * word_size + lane)) }
 
-  start = channel * tile_size + word % words_per_tile * word_size
+  start = tiles.index_of(channel, word % words_per_tile * word_size)
   @tiles[word / words_per_tile][start..start + word_size]
 }
 
 pub fn Batch.value(self, channel: Size, cell: Size) -> F32 {
-  @tiles[cell / tile_size][channel * tile_size + cell % tile_size]
+  @tiles[cell / tile_size][tiles.index_of(channel, cell % tile_size)]
 }
 
 // Returns a channel's value for each cell of `words`, which are a cell set's from word `first` on.

@@ -1,8 +1,8 @@
 // Undoes the bleed of dyes into one another's channels, which is also called compensation.
 
-import ./batches { tile_size }
 import ./matrices
 import ./plans { BleedTable, PlanProblem, has_places, place_of }
+import ./tiles { cell_at, cell_of, channel_at, in_tile, tile_size }
 
 // How many cells are corrected side by side.
 const lanes = 32
@@ -37,20 +37,6 @@ spec fn reading(cell: [F32], channel: Int) -> F32 { cell.get(channel) else F32.n
 spec fn total(terms: [Term], cell: [F32]) -> F64 {
   last = terms.last() else return 0
   total(terms[..terms.size - 1], cell) + F64(reading(cell, last.channel)) * last.weight
-}
-
-// One cell's readings, from a tile's columns.
-pub spec fn cell_of(columns: [F32], cell: Int) -> [F32] {
-  opaque
-
-  claim result.size == columns.size / tile_size
-  claim every channel, value in result { identical(value, in_tile(columns, channel, cell)) }
-
-  range_list(0, columns.size / tile_size).map(channel => in_tile(columns, channel, cell))
-}
-
-pub spec fn in_tile(columns: [F32], channel: Int, cell: Int) -> F32 {
-  columns.get(channel * tile_size + cell) else F32.nan()
 }
 
 // What one cell's corrected value in a channel should be. `channels` has the plan's channels'
@@ -187,22 +173,22 @@ fn terms_of(dye: Size, channels: [Size], inverse: [List<F64>]) -> List<Term> {
   terms
 }
 
-// Corrects a tile, which has a column of values for each channel. Each sum is taken in 64 bits and
-// then rounded, so one that's too large for a reading becomes infinite.
+// Corrects a tile. Each sum is taken in 64 bits and then rounded, so one that's too large for a
+// reading becomes infinite.
 pub simd fn Correction.apply(self, edit columns: [F32]) {
   proved require columns.size % tile_size == 0
 
   claim every at, value in columns {
-    identical(value, @corrected(cell_of(old columns, at % tile_size), at / tile_size))
+    identical(value, @corrected(cell_of(old columns, cell_at(at)), channel_at(at)))
   }
 
-  var readings = List.filled(columns.size / tile_size, [0.0; lanes])
+  var readings = List.filled(tiles.column_count(columns), [0.0; lanes])
   for group in 0..tile_size / lanes {
     invariant every at, value in columns {
       identical(
         value,
-        if at % tile_size < group * lanes {
-          @corrected(cell_of(old columns, at % tile_size), at / tile_size)
+        if cell_at(at) < group * lanes {
+          @corrected(cell_of(old columns, cell_at(at)), channel_at(at))
         } else {
           (old columns)[at]
         },
@@ -230,7 +216,7 @@ inline fn Correction.read_lanes(self, edit readings: [[F64; lanes]], columns: [F
   claim @has_read(readings, columns, start)
 
   for mix in @mixes {
-    column = columns[mix.channel * tile_size + start..][..lanes]
+    column = columns[tiles.index_of(mix.channel, start)..][..lanes]
     edit row = readings[mix.channel]
     for k in 0..lanes { row[k] = column[k] }
   }
@@ -250,14 +236,14 @@ inline fn Correction.write_lanes(
     readings.size * tile_size == columns.size
   proved require @has_read(readings, raw, start)
   proved require every at, value in columns {
-    if at % tile_size >= start { identical(value, raw[at]) }
+    if cell_at(at) >= start { identical(value, raw[at]) }
   }
 
   claim every at, value in columns {
     identical(
       value,
-      if start <= at % tile_size < start + lanes {
-        @corrected(cell_of(raw, at % tile_size), at / tile_size)
+      if start <= cell_at(at) < start + lanes {
+        @corrected(cell_of(raw, cell_at(at)), channel_at(at))
       } else {
         (old columns)[at]
       },
@@ -275,7 +261,7 @@ inline fn Correction.write_lanes(
       for k in 0..lanes { sums[k] += row[k] * term.weight }
     }
 
-    edit column = columns[mix.channel * tile_size + start..][..lanes]
+    edit column = columns[tiles.index_of(mix.channel, start)..][..lanes]
     for k in 0..lanes { column[k] = F32(sums[k]) }
   }
 }

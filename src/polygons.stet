@@ -9,10 +9,11 @@ part proofs/polygons
 
 import masks
 import math
-import ./batches { Batch, words_per_tile }
+import ./batches { Batch }
 import ./cell_sets { holds, listed_below, word_size }
 import ./plans { Point }
 import ./scales { Curve }
+import ./tiles { words_per_tile }
 
 // The most that rounding can move a cross product, as a share of the size of its two terms. Each
 // term is rounded three times and their difference once, and this is twice what that needs.
