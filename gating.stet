@@ -25,7 +25,10 @@ pub type Sorter {
   // Each channel's position among a cell's readings.
   numbers: Map<Text, Size>,
   curves: List<Curve>,
+  // The plan's table as it was given, which only `estimate_bleed` reads. A new table keeps some of
+  // its rows, by name and to the bit, and `correction` has neither the names nor the shares.
   table: BleedTable,
+  // That table's inverse, in the form that corrects a batch.
   correction: Correction,
   steps: List<Step>,
 } where curves.size > 0

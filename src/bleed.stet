@@ -88,44 +88,16 @@ pub fn Correction.new(table: BleedTable, numbers: Map<Text, Size>) -> Correction
     every dye in 0..table.channels.size { table.is_in_fractions(dye) }
   }
 
-  var channels = List<Size>()
-  for done, name in table.channels {
-    invariant channels.size == done
-      and every i, channel in channels { numbers.get(table.channels[i]) == channel }
-    invariant every i, channel in channels {
-      every j in 0..i { channels[j] != channel }
-    }
+  places = places_of(table, numbers)
+  check_shape(table)
+  inverse = inverse_of(table)
 
-    channel = numbers.get(name) else fail :unknown_bleed_channel(name)
-    if channels.has(channel) { fail :duplicate_channel(name) }
-    channels.push(channel)
-  }
+  // This comes last, since its refusal tells the caller to change the table's units, which wouldn't
+  // mend any other fault. A row of zeros has no 1 on the diagonal either, but what's wrong with it
+  // is that it can't be inverted.
+  check_fractions(table)
 
-  n = channels.size
-  if table.shares.size != n * n or not table.shares.all(share => share.is_finite()) {
-    fail :malformed_bleed_table
-  }
-
-  // A cell's readings, as a row, are its dyes times the table. So each dye is the readings times
-  // one of the inverse's columns.
-  rows = List.filled_by(n, dye => copy table.shares.chunk(dye, n))
-
-  // allow(slow-guard): testing that the rows are square takes far less time than inverting them.
-  inverse = matrices.invert(rows) else fail :singular_bleed_table
-  prove identical(rows, table.rows())
-
-  // A table in other units, such as percent, has an inverse too, which would rescale every value.
-  for dye, name in table.channels {
-    if not (0.999 <= rows[dye][dye] <= 1.001) { fail :bleed_table_not_in_fractions(name) }
-  }
-
-  mixes = List.filled_by(n, dye => Mix {
-    channel: channels[dye],
-    terms: terms_of(dye, channels, inverse),
-  })
-
-  prove every dye, mix in mixes { mix.channel == channels[dye] }
-  correction = Correction { mixes, inverse: proof_only(inverse) }
+  correction = Correction.from_inverse(places, inverse)
   prove every cell: List<F32> {
     every channel in 0..numbers.size {
       identical(
@@ -134,11 +106,92 @@ pub fn Correction.new(table: BleedTable, numbers: Map<Text, Size>) -> Correction
       )
     }
   } by {
-    prove channels.map(each => Int(each))
+    prove places.map(each => Int(each))
       == table.channels.map(name => place_of(numbers.keys(), name))
   }
 
   correction
+}
+
+// Returns where each of the table's channels is among a cell's readings.
+fn places_of(table: BleedTable, numbers: Map<Text, Size>) -> List<Size> fails PlanProblem {
+  var places = List<Size>()
+  for done, name in table.channels {
+    invariant places.size == done
+      and every i, place in places { numbers.get(table.channels[i]) == place }
+    invariant every i, place in places {
+      every j in 0..i { places[j] != place }
+    }
+
+    place = numbers.get(name) else fail :unknown_bleed_channel(name)
+    if places.has(place) { fail :duplicate_channel(name) }
+    places.push(place)
+  }
+
+  places
+}
+
+fn check_shape(table: BleedTable) fails PlanProblem {
+  n = table.channels.size
+  if table.shares.size != n * n or not table.shares.all(share => share.is_finite()) {
+    fail :malformed_bleed_table
+  }
+}
+
+fn inverse_of(table: BleedTable) -> List<List<F64>> fails PlanProblem {
+  proved require table.shares.size == table.channels.size * table.channels.size
+
+  claim if succeeds { matrices.is_inverse(table.rows(), result) }
+
+  rows = List.filled_by(table.channels.size, dye => copy table.row(dye))
+  prove identical(rows, table.rows())
+
+  // allow(slow-guard): testing that the rows are square takes far less time than inverting them.
+  matrices.invert(rows) else fail :singular_bleed_table
+}
+
+// A table in other units, such as percent, has an inverse too, which would rescale every value.
+fn check_fractions(table: BleedTable) fails PlanProblem {
+  for dye, name in table.channels {
+    if not (0.999 <= table.row(dye)[dye] <= 1.001) { fail :bleed_table_not_in_fractions(name) }
+  }
+}
+
+// A cell's readings, as a row, are its dyes times the table. So each dye is the readings times one
+// of the inverse's columns.
+fn Correction.from_inverse(places: [Size], inverse: [List<F64>]) -> Correction {
+  proved require every i, place in places {
+    every j in 0..i { places[j] != place }
+  }
+
+  mixes = List.filled_by(places.size, dye => Mix {
+    channel: places[dye],
+    terms: terms_of(dye, places, inverse),
+  })
+
+  prove every dye, mix in mixes { mix.channel == places[dye] }
+  Correction { mixes, inverse: proof_only(inverse) }
+}
+
+// Returns one of the inverse's columns, without its zeros.
+fn terms_of(dye: Size, places: [Size], inverse: [List<F64>]) -> List<Term> {
+  claim every term in result { places.has(term.channel) }
+  claim every cell: List<F32> {
+    identical(
+      total(result, cell),
+      times_column(cell, places.map(each => Int(each)), inverse, dye, places.size),
+    )
+  }
+
+  var terms = List<Term>()
+  for i, place in places {
+    invariant every term in terms { places.has(term.channel) }
+
+    weight = inverse[i][dye]
+    if weight != 0 { terms.push(Term { channel: place, weight }) }
+  }
+
+  terms
 }
 
 // Leaves every reading as it is.
@@ -150,27 +203,6 @@ pub fn no_correction() -> Correction {
   }
 
   Correction { mixes: [], inverse: proof_only([]) }
-}
-
-// Returns one of the inverse's columns, without its zeros.
-fn terms_of(dye: Size, channels: [Size], inverse: [List<F64>]) -> List<Term> {
-  claim every term in result { channels.has(term.channel) }
-  claim every cell: List<F32> {
-    identical(
-      total(result, cell),
-      times_column(cell, channels.map(each => Int(each)), inverse, dye, channels.size),
-    )
-  }
-
-  var terms = List<Term>()
-  for i, channel in channels {
-    invariant every term in terms { channels.has(term.channel) }
-
-    weight = inverse[i][dye]
-    if weight != 0 { terms.push(Term { channel, weight }) }
-  }
-
-  terms
 }
 
 // Corrects a tile. Each sum is taken in 64 bits and then rounded, so one that's too large for a
