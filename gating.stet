@@ -86,6 +86,8 @@ export fn Sorter.sort(self, readings: [F32]) -> List<Population> fails BatchProb
       and trees.has_true_medians(result, batch)
   }
 
+  // `estimate_bleed` skips the medians, and only grows each tube's tree. This says that the cells
+  // it gets that way are those that `sort` gives.
   claim if succeeds {
     if Batch.new(readings, @curves.size, @correction) returns batch {
       if trees.grow(@steps, batch, @curves) returns grown { trees.has_same_cells(result, grown) }

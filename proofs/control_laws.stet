@@ -10,16 +10,7 @@ pub fn compile_and_estimate(plan: Plan, request: BleedRequest) -> BleedEstimate 
   // Each group is made from the population that sorting its tube gives.
   claim if succeeds {
     result.controls.size == request.controls.size and every i, control in request.controls {
-      found = result.controls[i]
-      found.dye == control.dye
-        and is_taken_from(found.stained, control.tube, control.stained, plan, request)
-        and is_taken_from(
-          found.unstained,
-          request.unstained_tube(control),
-          control.unstained,
-          plan,
-          request,
-        )
+      are_taken_from(result.controls[i], control, plan, request)
     }
   }
 
@@ -37,38 +28,25 @@ pub fn compile_and_estimate(plan: Plan, request: BleedRequest) -> BleedEstimate 
   sorter = Sorter.new(plan)
   estimate = sorter.estimate_bleed(request)
   prove every i, control in request.controls {
-    is_taken_from(estimate.controls[i].stained, control.tube, control.stained, plan, request)
+    are_taken_from(estimate.controls[i], control, plan, request)
   } by {
-    group_is_taken(
-      sorter,
-      estimate.controls[i].stained,
-      control.tube,
-      control.stained,
-      plan,
-      request,
-    )
-  }
-
-  prove every i, control in request.controls {
-    is_taken_from(
-      estimate.controls[i].unstained,
-      request.unstained_tube(control),
-      control.unstained,
-      plan,
-      request,
-    )
-  } by {
-    group_is_taken(
-      sorter,
-      estimate.controls[i].unstained,
-      request.unstained_tube(control),
-      control.unstained,
-      plan,
-      request,
-    )
+    groups_are_taken(sorter, estimate.controls[i], control, plan, request)
   }
 
   estimate
+}
+
+// The two groups are those of this control's dye, tubes and populations.
+spec fn are_taken_from(
+  found: ControlGroups,
+  control: Control,
+  plan: Plan,
+  request: BleedRequest,
+) -> Bool {
+  unstained_tube = request.unstained_tube(control)
+  found.dye == control.dye
+    and is_taken_from(found.stained, control.tube, control.stained, plan, request)
+    and is_taken_from(found.unstained, unstained_tube, control.unstained, plan, request)
 }
 
 // The group is made from the population that has this name, when the tube is sorted with the plan.

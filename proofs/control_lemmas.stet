@@ -2,6 +2,24 @@
 
 part of gating
 
+proof fn groups_are_taken(
+  sorter: Sorter,
+  found: ControlGroups,
+  control: Control,
+  plan: Plan,
+  request: BleedRequest,
+) {
+  require Sorter.new(plan) returns made and identical(made, sorter)
+  require sorter.are_groups_of(found, control, request), request.fewest > 0
+  require not (request.top is some(top) and top.is_nan())
+
+  claim are_taken_from(found, control, plan, request)
+
+  unstained_tube = request.unstained_tube(control)
+  group_is_taken(sorter, found.stained, control.tube, control.stained, plan, request)
+  group_is_taken(sorter, found.unstained, unstained_tube, control.unstained, plan, request)
+}
+
 proof fn group_is_taken(
   sorter: Sorter,
   group: Group,

@@ -37,13 +37,6 @@ proof fn word_is_listed(cells: [u64], at: Int, lane: Int) {
   if lane + 1 < word_size { word_is_listed(cells, at, lane + 1) }
 }
 
-pub proof fn lowest_bit_counts(word: u64, lane: Int) {
-  require 0 <= lane < word_size
-
-  claim (word >> lane).count_ones()
-    == Int(has_bit(word, lane)) + if lane < 63 { (word >> (lane + 1)).count_ones() } else { 0 }
-}
-
 // A member's place in the list is the number of members below it.
 pub proof fn member_is_listed(cells: [u64], cell: Int, end: Int) {
   require 0 <= cell < end
