@@ -69,7 +69,8 @@ spec fn Analysis.is_in(self, population: [u8], cell: Int) -> Bool {
   }
 }
 
-spec fn curve_of(plan: Plan, channel: [u8]) -> Curve {
+// The curve of the channel that has this name.
+spec fn curve_named(plan: Plan, channel: [u8]) -> Curve {
   found = plan.channels.get(plans.place_of(plan.channel_names(), channel)) else return :linear
   Curve.of(found.scale) else :linear
 }
@@ -85,8 +86,8 @@ spec fn Analysis.obeys(self, plan: Plan, gate: plans.Gate, cell: Int) -> Bool {
     }
     :polygon(shape) => polygons.is_inside(
       shape.corners,
-      curve_of(plan, shape.x_channel),
-      curve_of(plan, shape.y_channel),
+      curve_named(plan, shape.x_channel),
+      curve_named(plan, shape.y_channel),
       @value(plan, shape.x_channel, cell),
       @value(plan, shape.y_channel, cell),
     )

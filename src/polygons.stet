@@ -12,7 +12,7 @@ import math
 import ./batches { Batch }
 import ./cell_sets { holds, listed_below, word_size }
 import ./plans { Point }
-import ./scales { Curve }
+import ./scales { Curve, curve_at }
 import ./tiles { words_per_tile }
 
 // The most that rounding can move a cross product, as a share of the size of its two terms. Each
@@ -88,7 +88,7 @@ pub spec fn Outline.draws(
   corners: [Point],
   curves: [Curve],
 ) -> Bool {
-  (x_curve, y_curve) = (curve_of(curves, x_channel), curve_of(curves, y_channel))
+  (x_curve, y_curve) = (curve_at(curves, x_channel), curve_at(curves, y_channel))
   @x.channel == x_channel and @y.channel == y_channel and every x: F32 {
     every y: F32 {
       if x.is_finite() and y.is_finite() {
@@ -161,12 +161,10 @@ pub spec fn Outline.has_cell(self, cell: Int, batch: Batch, curves: [Curve]) -> 
   @has(
     batch.at(@x.channel, cell),
     batch.at(@y.channel, cell),
-    curve_of(curves, @x.channel),
-    curve_of(curves, @y.channel),
+    curve_at(curves, @x.channel),
+    curve_at(curves, @y.channel),
   )
 }
-
-pub spec fn curve_of(curves: [Curve], channel: Int) -> Curve { curves.get(channel) else :linear }
 
 spec fn is_enclosed(edges: [Edge], x: F64, y: F64) -> Bool {
   opaque
@@ -238,8 +236,8 @@ fn Outline.keep_words_enclosed(
 }
 
 spec fn Outline.encloses_cell(self, cell: Int, batch: Batch, curves: [Curve]) -> Bool {
-  x = curve_of(curves, @x.channel).cell_offset(batch.at(@x.channel, cell))
-  y = curve_of(curves, @y.channel).cell_offset(batch.at(@y.channel, cell))
+  x = curve_at(curves, @x.channel).cell_offset(batch.at(@x.channel, cell))
+  y = curve_at(curves, @y.channel).cell_offset(batch.at(@y.channel, cell))
   is_enclosed(@edges, x, y)
 }
 

@@ -37,6 +37,9 @@ pub fn Curve.of(scale: Scale) -> Curve? {
   }
 }
 
+// The curve of the channel that has this number. Like an index, but it takes any number.
+pub spec fn curve_at(curves: [Curve], channel: Int) -> Curve { curves.get(channel) else :linear }
+
 fn is_positive(x: F32) -> Bool { x > 0 and x.is_finite() }
 
 // Returns where cells with these values are drawn.

@@ -3,8 +3,8 @@
 import ./plans {
   Gate, Plan, PlanProblem, Polygon, Quadrants, Range, Reference, has_places, place_of,
 }
-import ./polygons { Outline, curve_of }
-import ./scales { Curve }
+import ./polygons { Outline }
+import ./scales { Curve, curve_at }
 
 // The ends are thresholds, so that a cell's real value can be compared with them.
 pub data Interval { channel: Size, low: F32, high: F32 }
@@ -97,11 +97,11 @@ pub spec fn Action.matches(
         is_at(channels, intervals[i].channel, range.channel)
           and identical(
             intervals[i].low,
-            curve_of(curves, intervals[i].channel).threshold(range.low),
+            curve_at(curves, intervals[i].channel).threshold(range.low),
           )
           and identical(
             intervals[i].high,
-            curve_of(curves, intervals[i].channel).threshold(range.high),
+            curve_at(curves, intervals[i].channel).threshold(range.high),
           )
       }
     :polygon(shape) => self is :keep(_, :polygon(outline))
@@ -118,8 +118,8 @@ pub spec fn Action.matches(
       and is_at(channels, split.y_channel, lines.y_channel)
       and split.has_arms(
         lines,
-        curve_of(curves, split.x_channel),
-        curve_of(curves, split.y_channel),
+        curve_at(curves, split.x_channel),
+        curve_at(curves, split.y_channel),
       )
       and every i in 0..4 { split.names[i] == quadrant_name(gate.name, lines, i) }
     :all_of(names) => self is :keep(_, :all_of(operands)) and are_at(earlier, operands, names)
