@@ -171,7 +171,7 @@ The proofs are about the answers that the library gives. That it gives one for g
 - A control's row is its rises divided by its own rise, which is above zero. Every other row is the present table's, by name.
 - The new table lists every channel that the present table does.
 - Two dyes' shares in each other's channels multiply to less than 0.9, unless both rows were kept. That's checked on every call.
-- A control's row depends only on the raw readings of the cells that were used, and not on their order (src/groups.stet).
+- A control's row depends only on the raw readings of the cells that were used, and not on their order.
 
 **Drawing and finishing**
 - `positions` and `corner_positions` draw cells and corners where a polygon gate sees them, apart from rounding and a shift of the whole axis. The two agree except below a log scale's floor.

@@ -14,8 +14,8 @@ import ./src/controls {
 import ./src/groups { Group }
 import ./src/matrices
 import ./src/medians
-import ./src/plans { BleedTable, Plan, PlanProblem, place_of }
-import ./src/polygons
+import ./src/plans { BleedTable, Plan, PlanProblem, Point, place_of }
+import ./src/polygons { have_gap }
 import ./src/scales { Curve }
 import ./src/steps { Step }
 import ./src/trees { Population }

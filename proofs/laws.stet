@@ -153,6 +153,22 @@ pub proof fn ranges_lose_no_cell_of_a_box(
   claim if analysis.is_in(as_polygon.name, cell) { analysis.is_in(as_ranges.name, cell) }
 }
 
+// A check on `is_inside` that doesn't follow its steps. On linear scales, a polygon that's drawn as
+// an upright rectangle has the same cells as two ranges. The limit on the values keeps their
+// products within what the prover can follow.
+pub proof fn rectangle_is_two_ranges(low: Point, high: Point, x: F32, y: F32) {
+  require low.x < high.x, low.y < high.y
+  require [low.x, low.y, high.x, high.y, x, y].all(value => value.abs() <= 1e20)
+  require have_gap(high.y, low.y), have_gap(x, low.x), have_gap(x, high.x)
+
+  spec corners = [low, Point { x: high.x, y: low.y }, high, Point { x: low.x, y: high.y }]
+
+  claim polygons.is_inside(corners, :linear, :linear, x, y)
+    == (low.x <= x < high.x and low.y <= y < high.y)
+
+  polygons.rectangle_has_two_sides(low, high, x, y)
+}
+
 // A gate whose arms are all at its center, given or not, is two straight lines through it.
 pub proof fn centered_arms_are_two_lines(
   analysis: Analysis,

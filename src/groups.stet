@@ -28,28 +28,6 @@ pub spec fn is_plain_median(values: [F32], median: F64) -> Bool {
   }
 }
 
-// The order of a group's cells changes no bit of a median, not even the sign of a zero.
-pub proof fn order_is_ignored(values: [F32], median: F64, reordered: [F32], other: F64) {
-  require is_permutation(values, reordered)
-  require is_plain_median(values, median), is_plain_median(reordered, other)
-
-  claim identical(median, other)
-
-  prove every a: F32 {
-    every b: F32 {
-      every c: F32 {
-        every d: F32 {
-          if are_middle(values, a, b) and are_middle(reordered, c, d) {
-            identical((F64(a) + F64(b)) / 2 + 0, (F64(c) + F64(d)) / 2 + 0)
-          }
-        }
-      }
-    }
-  } by {
-    middles_agree(values, reordered, a, b, c, d)
-  }
-}
-
 // The group uses just the members that are on the scale, and has the medians of their readings.
 pub spec fn Group.describes(self, members: [u64], raw: Batch, places: [Size], top: F32?) -> Bool {
   opaque

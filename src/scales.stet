@@ -1,5 +1,7 @@
 // Axis scales, which say where on a plot a value is drawn.
 
+part proofs/scales
+
 // How many positions are found side by side.
 const lanes = 32
 
@@ -257,24 +259,6 @@ spec fn Biexponential.settle(self, size: F64, u: F64, last_step: F64, steps_left
   if steps_left <= 0 or not @is_unsettled(last_step) { return u }
   step = @next_step(size, u, last_step)
   @settle(size, u - step, step, steps_left - 1)
-}
-
-// So a value can take more steps than it needs, while its neighbors settle.
-proof fn step_keeps_answer(
-  curve: Biexponential,
-  size: F64,
-  u: F64,
-  last_step: F64,
-  steps_left: Int,
-) {
-  require steps_left >= 0
-
-  spec step = curve.next_step(size, u, last_step)
-
-  claim identical(
-    curve.settle(size, u - step, step, steps_left),
-    curve.settle(size, u, last_step, steps_left + 1),
-  )
 }
 
 inline fn Biexponential.next_step(self, size: F64, u: F64, last_step: F64) -> F64 {

@@ -1,5 +1,7 @@
 // Sends a batch's cells down the tree of gates.
 
+part proofs/trees
+
 import ./batches { Batch }
 import ./cell_sets { holds, word_size }
 import ./medians
@@ -297,19 +299,4 @@ fn at_least(channel: Size, low: F32, cells: [u64], batch: Batch) -> List<u64> {
   var kept = copy cells
   batch.keep_between(edit kept, channel, low, F32.infinity())
   kept
-}
-
-// Later populations don't change what an earlier step took.
-proof fn growth_keeps_cells(
-  before: [Population],
-  after: [Population],
-  step: Step,
-  at: Int,
-  batch: Batch,
-  curves: [Curve],
-) {
-  require before.size <= after.size, every i, each in before { identical(after[i], each) }
-  require takes_its_cells(before, step, at, batch, curves)
-
-  claim takes_its_cells(after, step, at, batch, curves)
 }

@@ -1,10 +1,9 @@
-// A check on `is_inside` that doesn't follow its steps.
+// The steps of the law `rectangle_is_two_ranges`, which need this module's private terms.
 
 part of polygons
 
-// On linear scales, a polygon that's drawn as an upright rectangle has the same cells as two
-// ranges. The limit on the values keeps their products within what the prover can follow.
-pub proof fn rectangle_is_two_ranges(low: Point, high: Point, x: F32, y: F32) {
+// Only a rectangle's two upright sides can be crossed.
+pub proof fn rectangle_has_two_sides(low: Point, high: Point, x: F32, y: F32) {
   require low.x < high.x, low.y < high.y
   require [low.x, low.y, high.x, high.y, x, y].all(value => value.abs() <= 1e20)
   require have_gap(high.y, low.y), have_gap(x, low.x), have_gap(x, high.x)
@@ -30,7 +29,7 @@ pub proof fn rectangle_is_two_ranges(low: Point, high: Point, x: F32, y: F32) {
 }
 
 // This is true of any two 32-bit floats, but the prover doesn't know their smallest gap.
-spec fn have_gap(a: F32, b: F32) -> Bool { a == b or (F64(a) - F64(b)).abs() >= 1e-46 }
+pub spec fn have_gap(a: F32, b: F32) -> Bool { a == b or (F64(a) - F64(b)).abs() >= 1e-46 }
 
 proof fn upright_side(at: F32, bottom: F32, top: F32, x: F32, y: F32) {
   require [at, bottom, top, x, y].all(value => value.abs() <= 1e20), bottom < top
