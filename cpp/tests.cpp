@@ -80,19 +80,6 @@ void population_outlives_its_tree() {
   EXPECT(right.count == 2 && right.has(0) && right.medians[0] == 8);
 }
 
-void quadrants_add_up() {
-  Sorter sorter(two_channels().ranges("P", "all", {{"x", 10, 90}}).quadrants("Q", "P", "x", "y", {50, 30}));
-  auto readings = random_readings(2'000'000);
-  auto tree = sorter.sort(readings);
-  EXPECT(tree[2].count + tree[3].count + tree[4].count + tree[5].count == tree[1].count);
-
-  const auto &lower_right = gating::find(tree, "Q x+ y-");
-  for (size_t cell = 0; cell < tree[0].count; cell++) {
-    float x = readings[2 * cell], y = readings[2 * cell + 1];
-    EXPECT(lower_right.has(cell) == (50 <= x && x < 90 && y < 30));
-  }
-}
-
 // Each quadrant's members, for a gate whose center is (100, 100).
 std::vector<uint64_t> quadrant_members(const gating::Arms &arms, const std::vector<float> &readings) {
   auto tree = Sorter(two_channels().quadrants("Q", "all", "x", "y", {100, 100}, arms)).sort(readings);
@@ -122,23 +109,32 @@ void each_arm_moves() {
   }
 }
 
-void moved_quadrants_add_up() {
-  gating::Arms arms;
-  arms.right = 60;
-  arms.upper = 70;
+// The gate's center is (50, 30), and only its right and upper arms may be raised.
+void expect_quadrants_add_up(const gating::Arms &arms) {
   Plan plan = two_channels().ranges("P", "all", {{"x", 10, 90}});
   auto readings = random_readings(2'000'000);
   auto tree = Sorter(plan.quadrants("Q", "P", "x", "y", {50, 30}, arms)).sort(readings);
   EXPECT(tree[2].count + tree[3].count + tree[4].count + tree[5].count == tree[1].count);
+  EXPECT(&gating::find(tree, "Q x+ y-") == &tree[3]);
 
+  float right = arms.right.value_or(30), upper = arms.upper.value_or(50);
   for (size_t cell = 0; cell < tree[0].count; cell++) {
     float x = readings[2 * cell], y = readings[2 * cell + 1];
-    bool is_in_box = 50 <= x && x < 70 && 30 <= y && y < 60;
+    bool is_in_box = 50 <= x && x < upper && 30 <= y && y < right;
     EXPECT(tree[2].has(cell) == (10 <= x && x < 50 && y < 30));
-    EXPECT(tree[3].has(cell) == (50 <= x && x < 90 && y < 60));
-    EXPECT(tree[4].has(cell) == (10 <= x && x < 70 && y >= 30 && !is_in_box));
-    EXPECT(tree[5].has(cell) == (70 <= x && x < 90 && y >= 60));
+    EXPECT(tree[3].has(cell) == (50 <= x && x < 90 && y < right));
+    EXPECT(tree[4].has(cell) == (10 <= x && x < upper && y >= 30 && !is_in_box));
+    EXPECT(tree[5].has(cell) == (upper <= x && x < 90 && y >= right));
   }
+}
+
+void quadrants_add_up() {
+  expect_quadrants_add_up({});
+
+  gating::Arms moved;
+  moved.right = 60;
+  moved.upper = 70;
+  expect_quadrants_add_up(moved);
 }
 
 void combinations() {
@@ -348,22 +344,30 @@ void size_counts_readings() {
   EXPECT(gating::find(sorter.sort(random_readings(100 * 3)), "all").count == 150);
 }
 
+// Runs `action` on four threads at once, which may use from one to four cores.
+template <class Action>
+void on_four_threads(Action action) {
+  std::vector<std::thread> threads;
+  for (int cores = 1; cores <= 4; cores++) {
+    threads.emplace_back([&, cores] {
+      gating_limit_threads(cores);
+      action();
+    });
+  }
+  for (auto &thread : threads) thread.join();
+}
+
 void threads_share_a_sorter() {
   Sorter sorter(two_channels().ranges("box", "all", {{"x", 10, 60}, {"y", 20, 70}}));
   auto readings = random_readings(400'000);
   auto alone = sorter.sort(readings).back();
 
-  std::vector<std::thread> threads;
-  for (int cores = 1; cores <= 4; cores++) {
-    threads.emplace_back([&, cores] {
-      gating_limit_threads(cores);
-      for (int round = 0; round < 3; round++) {
-        auto shared = sorter.sort(readings).back();
-        EXPECT(shared.members == alone.members && shared.medians == alone.medians);
-      }
-    });
-  }
-  for (auto &thread : threads) thread.join();
+  on_four_threads([&] {
+    for (int round = 0; round < 3; round++) {
+      auto shared = sorter.sort(readings).back();
+      EXPECT(shared.members == alone.members && shared.medians == alone.medians);
+    }
+  });
 }
 
 Plan control_plan() {
@@ -407,70 +411,75 @@ void bleed_from_controls() {
   EXPECT(again.controls[0].stained.used == 3 && again.controls[0].stained.left_out == 4);
 }
 
-void control_refusals() {
-  Sorter sorter(control_plan());
-  auto expect_refusal = [&](int kind, const std::string &message, auto spoil) {
-    auto request = two_controls();
-    spoil(request, request.controls[1]);
-    auto refusal = thrown<gating::BadControls>([&] { sorter.estimate_bleed(request); });
-    EXPECT(refusal.kind == kind && refusal.what() == message);
-  };
+void fewest_is_100_by_default() { EXPECT(gating::BleedRequest().fewest == 100); }
 
-  expect_refusal(gating_ControlProblem_no_controls, "the request has no controls",
+// `spoil` is given the usual request and its control for Y, and has to get the request refused.
+template <class Spoil>
+void expect_refusal(const Sorter &sorter, int kind, const std::string &message, Spoil spoil) {
+  auto request = two_controls();
+  spoil(request, request.controls[1]);
+  auto refusal = thrown<gating::BadControls>([&] { sorter.estimate_bleed(request); });
+  EXPECT(refusal.kind == kind && refusal.what() == message);
+}
+
+void control_refusals() {
+  const Sorter sorter(control_plan());
+  expect_refusal(sorter, gating_ControlProblem_no_controls, "the request has no controls",
                  [](auto &request, auto &) { request = {}; });
-  expect_refusal(gating_ControlProblem_unknown_channel, "the request uses 'W', which isn't a channel",
+  expect_refusal(sorter, gating_ControlProblem_unknown_channel,
+                 "the request uses 'W', which isn't a channel",
                  [](auto &, auto &y) { y.dye = "W"; });
-  expect_refusal(gating_ControlProblem_unknown_population,
+  expect_refusal(sorter, gating_ControlProblem_unknown_population,
                  "the control for 'Y' uses 'Z', which isn't a population",
                  [](auto &, auto &y) { y.stained = "Z"; });
-  expect_refusal(gating_ControlProblem_duplicate_channel, "channel 'Y' is listed twice",
+  expect_refusal(sorter, gating_ControlProblem_duplicate_channel, "channel 'Y' is listed twice",
                  [](auto &request, auto &) { request.channels.push_back("Y"); });
-  expect_refusal(gating_ControlProblem_unlisted_dye,
+  expect_refusal(sorter, gating_ControlProblem_unlisted_dye,
                  "'Y' has a control, but isn't one of the new table's channels",
                  [](auto &request, auto &) { request.channels.pop_back(); });
-  expect_refusal(gating_ControlProblem_duplicate_control, "'X' has two controls",
+  expect_refusal(sorter, gating_ControlProblem_duplicate_control, "'X' has two controls",
                  [](auto &, auto &y) { y.dye = "X"; });
-  expect_refusal(gating_ControlProblem_row_not_kept,
+  expect_refusal(sorter, gating_ControlProblem_row_not_kept,
                  "'Y' has no control, and its row can't be kept unless the plan's table lists all of "
                  "the new table's channels",
                  [](auto &request, auto &) { request.controls.pop_back(); });
-  expect_refusal(gating_ControlProblem_no_shared_tube,
+  expect_refusal(sorter, gating_ControlProblem_no_shared_tube,
                  "the control for 'Y' uses the shared tube, but none was given",
                  [](auto &, auto &y) { y.uses_shared_tube = true; });
-  expect_refusal(gating_ControlProblem_nan_top, "the detectors' top reading is NaN",
+  expect_refusal(sorter, gating_ControlProblem_nan_top, "the detectors' top reading is NaN",
                  [](auto &request, auto &) { request.top = NAN; });
-  expect_refusal(gating_ControlProblem_zero_fewest, "the fewest cells to trust in a group must be at least 1",
+  expect_refusal(sorter, gating_ControlProblem_zero_fewest,
+                 "the fewest cells to trust in a group must be at least 1",
                  [](auto &request, auto &) { request.fewest = 0; });
-  expect_refusal(gating_ControlProblem_bad_tube,
+  expect_refusal(sorter, gating_ControlProblem_bad_tube,
                  "the tube for 'Y' can't be sorted: the reading of cell 2 in channel 1 is NaN or infinite",
                  [](auto &, auto &y) { y.tube[5] = NAN; });
-  expect_refusal(gating_ControlProblem_bad_shared_tube,
+  expect_refusal(sorter, gating_ControlProblem_bad_shared_tube,
                  "the shared tube, which the control for 'Y' uses, can't be sorted: the readings end "
                  "partway through a cell",
                  [](auto &request, auto &y) { y.uses_shared_tube = true, request.shared_tube = {1}; });
-  expect_refusal(gating_ControlProblem_cell_in_common,
+  expect_refusal(sorter, gating_ControlProblem_cell_in_common,
                  "the stained and unstained populations for 'Y' have a cell in common",
                  [](auto &, auto &y) { y.stained = "all"; });
-  expect_refusal(gating_ControlProblem_too_few_cells,
+  expect_refusal(sorter, gating_ControlProblem_too_few_cells,
                  "the unstained group for 'Y', 'Y-', has too few cells left to trust: 1",
                  [](auto &request, auto &) { request.fewest = 2; });
-  expect_refusal(gating_ControlProblem_no_rise,
+  expect_refusal(sorter, gating_ControlProblem_no_rise,
                  "the stained group for 'Y' is no brighter in that channel than the unstained group",
                  [](auto &, auto &y) { std::swap(y.stained, y.unstained); });
-  expect_refusal(gating_ControlProblem_singular_table,
+  expect_refusal(sorter, gating_ControlProblem_singular_table,
                  "the new table can't be inverted, so its dyes can't be told apart",
                  [](auto &request, auto &y) { y = request.controls[0], y.dye = "Y"; });
-  expect_refusal(gating_ControlProblem_mixed_up_tubes,
+  expect_refusal(sorter, gating_ControlProblem_mixed_up_tubes,
                  "the tubes for 'X' and 'Y' may be mixed up, since those dyes' shares in each other's "
                  "channels multiply to 0.9 or more",
                  [](auto &request, auto &y) {
                    request.controls[0].tube = {0, 0, 800, 8000};
                    y.tube = {0, 0, 8000, 2000};
                  });
-  EXPECT(gating::BleedRequest().fewest == 100);
 
-  sorter = Sorter(control_plan().bleed({"X", "Y"}, {1, 0.25, 0, 1}));
-  expect_refusal(gating_ControlProblem_missing_channel,
+  const Sorter with_table(control_plan().bleed({"X", "Y"}, {1, 0.25, 0, 1}));
+  expect_refusal(with_table, gating_ControlProblem_missing_channel,
                  "the request doesn't list 'Y', which is in the plan's present table",
                  [](auto &request, auto &) { request.channels.pop_back(), request.controls.pop_back(); });
 }
@@ -485,16 +494,11 @@ void threads_work_out_one_table() {
   request.top = 1900;
   auto alone = sorter.estimate_bleed(request);
 
-  std::vector<std::thread> threads;
-  for (int cores = 1; cores <= 4; cores++) {
-    threads.emplace_back([&, cores] {
-      gating_limit_threads(cores);
-      auto shared = sorter.estimate_bleed(request);
-      EXPECT(shared.shares == alone.shares);
-      EXPECT(shared.controls[1].stained.left_out == alone.controls[1].stained.left_out);
-    });
-  }
-  for (auto &thread : threads) thread.join();
+  on_four_threads([&] {
+    auto shared = sorter.estimate_bleed(request);
+    EXPECT(shared.shares == alone.shares);
+    EXPECT(shared.controls[1].stained.left_out == alone.controls[1].stained.left_out);
+  });
 }
 
 }  // namespace
@@ -504,7 +508,6 @@ int main() {
   population_outlives_its_tree();
   quadrants_add_up();
   each_arm_moves();
-  moved_quadrants_add_up();
   combinations();
   plan_outlives_its_chain();
   triangles_share_an_edge();
@@ -521,6 +524,7 @@ int main() {
   size_counts_readings();
   threads_share_a_sorter();
   bleed_from_controls();
+  fewest_is_100_by_default();
   control_refusals();
   threads_work_out_one_table();
   std::puts("The C++ tests passed.");
