@@ -1,4 +1,5 @@
-// Tests the built library as a C++ program sees it.
+// Tests the built library as a C++ program sees it. Each subject has a namespace, whose `run` calls
+// its tests.
 #include <cstdio>
 #include <cstdlib>
 #include <random>
@@ -34,26 +35,6 @@ Error thrown(Action action) {
 
 Plan two_channels() { return Plan().channel("x").channel("y"); }
 
-// A reference into a temporary would dangle, so whatever is called on one has to return a value.
-#define RETURNS_A_VALUE(...) static_assert(!std::is_reference_v<decltype(__VA_ARGS__)>)
-
-RETURNS_A_VALUE(Plan().channel("x"));
-RETURNS_A_VALUE(Plan().bleed({}, {}));
-RETURNS_A_VALUE(Plan().ranges("G", "all", {}));
-RETURNS_A_VALUE(Plan().polygon("G", "all", "x", "y", {}));
-RETURNS_A_VALUE(Plan().quadrants("G", "all", "x", "y", {}));
-RETURNS_A_VALUE(Plan().quadrants("G", "all", "x", "y", {}, {}));
-RETURNS_A_VALUE(Plan().all_of("G", "all", {}));
-RETURNS_A_VALUE(Plan().any_of("G", "all", {}));
-RETURNS_A_VALUE(Plan().none_of("G", "all", {}));
-RETURNS_A_VALUE(Sorter(Plan()).sort({}));
-RETURNS_A_VALUE(Sorter(Plan()).correct({}));
-RETURNS_A_VALUE(Sorter(Plan()).positions(0, {}));
-RETURNS_A_VALUE(Sorter(Plan()).corner_positions(0, {}));
-RETURNS_A_VALUE(Sorter(Plan()).estimate_bleed({}));
-RETURNS_A_VALUE(gating::find(Sorter(Plan()).sort({}), "G"));
-RETURNS_A_VALUE(gating::find(std::declval<const std::vector<gating::Population>>(), "G"));
-
 // Whole numbers from 0 to 99, so that many cells are on a line.
 std::vector<float> random_readings(size_t size) {
   std::mt19937 random(1);
@@ -61,6 +42,9 @@ std::vector<float> random_readings(size_t size) {
   for (float &each : readings) each = random() % 100;
   return readings;
 }
+
+// Which cells each kind of gate takes.
+namespace gates {
 
 void nested_ranges() {
   Sorter sorter(two_channels().ranges("right", "all", {{"x", 5}}).ranges("top", "right", {{"y", 5}}));
@@ -73,11 +57,13 @@ void nested_ranges() {
   EXPECT(empty.count == 0 && !empty.medians.at(1));
 }
 
-void population_outlives_its_tree() {
-  Sorter sorter(two_channels().ranges("right", "all", {{"x", 5}}));
-  const auto &right = gating::find(sorter.sort({9, 1, 7, 1, 0, 1}), "right");
-  auto next_batch = sorter.sort({0, 1, 0, 1, 9, 1});
-  EXPECT(right.count == 2 && right.has(0) && right.medians[0] == 8);
+void combinations() {
+  Plan plan = two_channels().ranges("X", "all", {{"x", 1}}).ranges("Y", "all", {{"y", 1}});
+  plan.all_of("both", "all", {"X", "Y"});
+  plan.any_of("either", "all", {"X", "Y"});
+  plan.none_of("neither", "all", {"X", "Y"});
+  auto tree = Sorter(plan).sort({0, 0, 1, 0, 0, 1, 1, 1});
+  EXPECT(tree[3].members[0] == 0b1000 && tree[4].members[0] == 0b1110 && tree[5].members[0] == 0b0001);
 }
 
 // Each quadrant's members, for a gate whose center is (100, 100).
@@ -137,27 +123,6 @@ void quadrants_add_up() {
   expect_quadrants_add_up(moved);
 }
 
-void combinations() {
-  Plan plan = two_channels().ranges("X", "all", {{"x", 1}}).ranges("Y", "all", {{"y", 1}});
-  plan.all_of("both", "all", {"X", "Y"});
-  plan.any_of("either", "all", {"X", "Y"});
-  plan.none_of("neither", "all", {"X", "Y"});
-  auto tree = Sorter(plan).sort({0, 0, 1, 0, 0, 1, 1, 1});
-  EXPECT(tree[3].members[0] == 0b1000 && tree[4].members[0] == 0b1110 && tree[5].members[0] == 0b0001);
-}
-
-void plan_outlives_its_chain() {
-  const auto &plan = two_channels()
-                         .ranges("X", "all", {{"x", 1}})
-                         .polygon("Y", "all", "x", "y", {{0, 1}, {2, 1}, {2, 2}, {0, 2}})
-                         .all_of("both", "all", {"X", "Y"})
-                         .any_of("either", "all", {"X", "Y"})
-                         .none_of("neither", "all", {"X", "Y"});
-  auto tree = Sorter(plan).sort({0, 0, 1, 0, 0, 1, 1, 1});
-  EXPECT(tree[1].members[0] == 0b1010 && tree[2].members[0] == 0b1100);
-  EXPECT(tree[3].members[0] == 0b1000 && tree[4].members[0] == 0b1110 && tree[5].members[0] == 0b0001);
-}
-
 void triangles_share_an_edge() {
   Plan plan = two_channels().polygon("under", "all", "x", "y", {{0, 0}, {100, 0}, {100, 100}});
   plan.polygon("over", "all", "x", "y", {{0, 0}, {100, 100}, {0, 100}});
@@ -189,6 +154,20 @@ void triangles_share_an_edge_on_curved_scales() {
     }
   }
 }
+
+void run() {
+  nested_ranges();
+  combinations();
+  each_arm_moves();
+  quadrants_add_up();
+  triangles_share_an_edge();
+  triangles_share_an_edge_on_curved_scales();
+}
+
+}  // namespace gates
+
+// Where scales draw cells and corners.
+namespace axes {
 
 void scales() {
   Plan plan = Plan().channel("a", gating::log_scale(1)).channel("b", gating::arcsinh_scale(150));
@@ -224,6 +203,17 @@ void gates_see_cells_at_the_floor() {
   EXPECT(gating::find(tree, "Q x+ y+").count == 5);
 }
 
+void run() {
+  scales();
+  corner_positions();
+  gates_see_cells_at_the_floor();
+}
+
+}  // namespace axes
+
+// A plan's bleed table.
+namespace correction {
+
 void bleed() {
   Sorter sorter(two_channels().bleed({"x", "y"}, {1, 0.25, 0, 1}).ranges("Y", "all", {{"y", 100}}));
   std::vector<float> readings{1000, 250, 1000, 350};
@@ -244,6 +234,100 @@ void second_table_replaces_the_first() {
   plan.bleed({"A", "B"}, {1, 0.25, 0, 1}).bleed({"C", "D"}, {1, 0.25, 0, 1});
   EXPECT(Sorter(plan).correct({1000, 250, 1000, 250}) ==
          std::vector<std::vector<float>>({{1000}, {250}, {1000}, {0}}));
+}
+
+void run() {
+  bleed();
+  second_table_replaces_the_first();
+}
+
+}  // namespace correction
+
+// What a caller's mistakes throw, and those that can't be caught.
+namespace mistakes {
+
+void refusals() {
+  auto orphan = thrown<gating::BadPlan>([] { Sorter(two_channels().ranges("T", "live", {})); });
+  EXPECT(orphan.kind == gating_PlanProblem_unknown_population);
+  EXPECT(orphan.what() == std::string("gate 'T' uses 'live', which isn't an earlier population"));
+  thrown<gating::Stopped>([] { Sorter(Plan().channel("\xff")); });
+
+  Sorter sorter(two_channels());
+  EXPECT(thrown<gating::BadBatch>([&] { sorter.sort({1}); }).kind == gating_BatchProblem_partial_cell);
+  auto readings = random_readings(200'000);
+  readings[100'001] = readings[190'000] = NAN;
+  auto bad = thrown<gating::BadBatch>([&] { sorter.sort(readings); });
+  EXPECT(bad.what() == std::string("the reading of cell 50000 in channel 1 is NaN or infinite"));
+  EXPECT(sorter.sort({1, 2})[0].count == 1);
+}
+
+void unknown_population_or_channel() {
+  Sorter sorter(two_channels());
+  auto tree = sorter.sort({1, 2});
+  auto missing = thrown<std::out_of_range>([&] { gating::find(tree, "nope"); });
+  EXPECT(missing.what() == std::string("no population is named 'nope'"));
+
+  thrown<gating::Stopped>([&] { sorter.positions(2, {1}); });
+  EXPECT(sorter.sort({1, 2})[0].count == 1);
+}
+
+// Neither mistake can be refused, but each shows in the count of "all".
+void size_counts_readings() {
+  Sorter sorter(two_channels());
+  auto readings = random_readings(1000 * 2);
+  EXPECT(gating::find(sorter.sort(readings.data(), 1000 * 2), "all").count == 1000);
+  EXPECT(gating::find(sorter.sort(readings.data(), 1000), "all").count == 500);
+  EXPECT(gating::find(sorter.sort(random_readings(100 * 3)), "all").count == 150);
+}
+
+void run() {
+  refusals();
+  unknown_population_or_channel();
+  size_counts_readings();
+}
+
+}  // namespace mistakes
+
+// Temporaries, copies and moves. test/hosts.sh also runs these under AddressSanitizer.
+namespace lifetimes {
+
+// A reference into a temporary would dangle, so whatever is called on one has to return a value.
+#define RETURNS_A_VALUE(...) static_assert(!std::is_reference_v<decltype(__VA_ARGS__)>)
+
+RETURNS_A_VALUE(Plan().channel("x"));
+RETURNS_A_VALUE(Plan().bleed({}, {}));
+RETURNS_A_VALUE(Plan().ranges("G", "all", {}));
+RETURNS_A_VALUE(Plan().polygon("G", "all", "x", "y", {}));
+RETURNS_A_VALUE(Plan().quadrants("G", "all", "x", "y", {}));
+RETURNS_A_VALUE(Plan().quadrants("G", "all", "x", "y", {}, {}));
+RETURNS_A_VALUE(Plan().all_of("G", "all", {}));
+RETURNS_A_VALUE(Plan().any_of("G", "all", {}));
+RETURNS_A_VALUE(Plan().none_of("G", "all", {}));
+RETURNS_A_VALUE(Sorter(Plan()).sort({}));
+RETURNS_A_VALUE(Sorter(Plan()).correct({}));
+RETURNS_A_VALUE(Sorter(Plan()).positions(0, {}));
+RETURNS_A_VALUE(Sorter(Plan()).corner_positions(0, {}));
+RETURNS_A_VALUE(Sorter(Plan()).estimate_bleed({}));
+RETURNS_A_VALUE(gating::find(Sorter(Plan()).sort({}), "G"));
+RETURNS_A_VALUE(gating::find(std::declval<const std::vector<gating::Population>>(), "G"));
+
+void population_outlives_its_tree() {
+  Sorter sorter(two_channels().ranges("right", "all", {{"x", 5}}));
+  const auto &right = gating::find(sorter.sort({9, 1, 7, 1, 0, 1}), "right");
+  auto next_batch = sorter.sort({0, 1, 0, 1, 9, 1});
+  EXPECT(right.count == 2 && right.has(0) && right.medians[0] == 8);
+}
+
+void plan_outlives_its_chain() {
+  const auto &plan = two_channels()
+                         .ranges("X", "all", {{"x", 1}})
+                         .polygon("Y", "all", "x", "y", {{0, 1}, {2, 1}, {2, 2}, {0, 2}})
+                         .all_of("both", "all", {"X", "Y"})
+                         .any_of("either", "all", {"X", "Y"})
+                         .none_of("neither", "all", {"X", "Y"});
+  auto tree = Sorter(plan).sort({0, 0, 1, 0, 0, 1, 1, 1});
+  EXPECT(tree[1].members[0] == 0b1010 && tree[2].members[0] == 0b1100);
+  EXPECT(tree[3].members[0] == 0b1000 && tree[4].members[0] == 0b1110 && tree[5].members[0] == 0b0001);
 }
 
 void plan_is_reused_after_a_move() {
@@ -310,65 +394,17 @@ void plans_are_values() {
   }
 }
 
-void refusals() {
-  auto orphan = thrown<gating::BadPlan>([] { Sorter(two_channels().ranges("T", "live", {})); });
-  EXPECT(orphan.kind == gating_PlanProblem_unknown_population);
-  EXPECT(orphan.what() == std::string("gate 'T' uses 'live', which isn't an earlier population"));
-  thrown<gating::Stopped>([] { Sorter(Plan().channel("\xff")); });
-
-  Sorter sorter(two_channels());
-  EXPECT(thrown<gating::BadBatch>([&] { sorter.sort({1}); }).kind == gating_BatchProblem_partial_cell);
-  auto readings = random_readings(200'000);
-  readings[100'001] = readings[190'000] = NAN;
-  auto bad = thrown<gating::BadBatch>([&] { sorter.sort(readings); });
-  EXPECT(bad.what() == std::string("the reading of cell 50000 in channel 1 is NaN or infinite"));
-  EXPECT(sorter.sort({1, 2})[0].count == 1);
+void run() {
+  population_outlives_its_tree();
+  plan_outlives_its_chain();
+  plan_is_reused_after_a_move();
+  plans_are_values();
 }
 
-void unknown_population_or_channel() {
-  Sorter sorter(two_channels());
-  auto tree = sorter.sort({1, 2});
-  auto missing = thrown<std::out_of_range>([&] { gating::find(tree, "nope"); });
-  EXPECT(missing.what() == std::string("no population is named 'nope'"));
+}  // namespace lifetimes
 
-  thrown<gating::Stopped>([&] { sorter.positions(2, {1}); });
-  EXPECT(sorter.sort({1, 2})[0].count == 1);
-}
-
-// Neither mistake can be refused, but each shows in the count of "all".
-void size_counts_readings() {
-  Sorter sorter(two_channels());
-  auto readings = random_readings(1000 * 2);
-  EXPECT(gating::find(sorter.sort(readings.data(), 1000 * 2), "all").count == 1000);
-  EXPECT(gating::find(sorter.sort(readings.data(), 1000), "all").count == 500);
-  EXPECT(gating::find(sorter.sort(random_readings(100 * 3)), "all").count == 150);
-}
-
-// Runs `action` on four threads at once, which may use from one to four cores.
-template <class Action>
-void on_four_threads(Action action) {
-  std::vector<std::thread> threads;
-  for (int cores = 1; cores <= 4; cores++) {
-    threads.emplace_back([&, cores] {
-      gating_limit_threads(cores);
-      action();
-    });
-  }
-  for (auto &thread : threads) thread.join();
-}
-
-void threads_share_a_sorter() {
-  Sorter sorter(two_channels().ranges("box", "all", {{"x", 10, 60}, {"y", 20, 70}}));
-  auto readings = random_readings(400'000);
-  auto alone = sorter.sort(readings).back();
-
-  on_four_threads([&] {
-    for (int round = 0; round < 3; round++) {
-      auto shared = sorter.sort(readings).back();
-      EXPECT(shared.members == alone.members && shared.medians == alone.medians);
-    }
-  });
-}
+// Working out a bleed table from control tubes.
+namespace controls {
 
 Plan control_plan() {
   Plan plan = Plan().channel("X").channel("Y");
@@ -484,9 +520,46 @@ void control_refusals() {
                  [](auto &request, auto &) { request.channels.pop_back(), request.controls.pop_back(); });
 }
 
+void run() {
+  bleed_from_controls();
+  fewest_is_100_by_default();
+  control_refusals();
+}
+
+}  // namespace controls
+
+// Several threads that use one Sorter at once.
+namespace threading {
+
+// Runs `action` on four threads at once, which may use from one to four cores.
+template <class Action>
+void on_four_threads(Action action) {
+  std::vector<std::thread> threads;
+  for (int cores = 1; cores <= 4; cores++) {
+    threads.emplace_back([&, cores] {
+      gating_limit_threads(cores);
+      action();
+    });
+  }
+  for (auto &thread : threads) thread.join();
+}
+
+void threads_share_a_sorter() {
+  Sorter sorter(two_channels().ranges("box", "all", {{"x", 10, 60}, {"y", 20, 70}}));
+  auto readings = random_readings(400'000);
+  auto alone = sorter.sort(readings).back();
+
+  on_four_threads([&] {
+    for (int round = 0; round < 3; round++) {
+      auto shared = sorter.sort(readings).back();
+      EXPECT(shared.members == alone.members && shared.medians == alone.medians);
+    }
+  });
+}
+
 void threads_work_out_one_table() {
-  Sorter sorter(control_plan());
-  auto request = two_controls();
+  Sorter sorter(controls::control_plan());
+  auto request = controls::two_controls();
   for (size_t dye = 0; dye < 2; dye++) {
     auto &tube = request.controls[dye].tube = random_readings(100'000);
     for (size_t at = dye; at < tube.size(); at += 4) tube[at] = 1000 + 10 * tube[at], tube[at ^ 1] += 200;
@@ -501,31 +574,22 @@ void threads_work_out_one_table() {
   });
 }
 
+void run() {
+  threads_share_a_sorter();
+  threads_work_out_one_table();
+}
+
+}  // namespace threading
+
 }  // namespace
 
 int main() {
-  nested_ranges();
-  population_outlives_its_tree();
-  quadrants_add_up();
-  each_arm_moves();
-  combinations();
-  plan_outlives_its_chain();
-  triangles_share_an_edge();
-  triangles_share_an_edge_on_curved_scales();
-  scales();
-  corner_positions();
-  gates_see_cells_at_the_floor();
-  bleed();
-  second_table_replaces_the_first();
-  plans_are_values();
-  plan_is_reused_after_a_move();
-  refusals();
-  unknown_population_or_channel();
-  size_counts_readings();
-  threads_share_a_sorter();
-  bleed_from_controls();
-  fewest_is_100_by_default();
-  control_refusals();
-  threads_work_out_one_table();
+  gates::run();
+  axes::run();
+  correction::run();
+  mistakes::run();
+  lifetimes::run();
+  controls::run();
+  threading::run();
   std::puts("The C++ tests passed.");
 }
