@@ -10,7 +10,7 @@
 namespace {
 
 constexpr int dye_count = 40, cell_count = 100'000;
-constexpr float top = 262144;
+constexpr float top = 262143;  // The highest reading of an 18-bit detector.
 
 double true_share(int dye, int channel) {
   return dye == channel ? 1 : 0.3 / ((channel - dye) * (channel - dye));
