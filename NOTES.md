@@ -18,7 +18,7 @@
 - A range whose ends are equal is accepted and is empty, and so is a polygon with no area on its plot, apart from the rounding in rule 4.
 - A part of a plot that a polygon's outline goes around twice is outside it.
 - `all_of`, `none_of` and `ranges` with an empty list take the whole parent, and `any_of` takes nothing.
-- A quadrant gate G on X and Y makes "G X- Y-", "G X+ Y-", "G X- Y+" and "G X+ Y+", in that order. G itself isn't a population, so another gate may have that name.
+- A quadrant gate itself isn't a population, so another gate may have its name.
 - On a log scale, a polygon's corner may be below the floor, but must be above zero. A range's end or a quadrant's center or arm may also be zero or less.
 - A log scale's floor and an arcsinh cofactor must be positive and finite. A logicle scale's settings must be in Gating-ML's ranges, give or take their rounding to 32 bits, and not have so many decades (hundreds) that they overflow.
 - A bleed table may not list a channel twice.

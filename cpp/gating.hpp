@@ -205,7 +205,7 @@ class Plan {
 
   // Sets the bleed table. With n channels, shares[i * n + j] is what channel j reads from one unit of
   // channel i's dye, as in an FCS file's $SPILLOVER. They're fractions, so the diagonal must be from
-  // 0.999 to 1.001.
+  // 0.999 to 1.001. A second call replaces the whole table.
   Plan &bleed(const Names &channels, const std::vector<double> &shares) & {
     bleed_.assign(1, {texts(channels), list<gating_F64List>(shares)});
     return *this;
