@@ -274,7 +274,7 @@ If either of the last two ever failed, the call would throw `gating::Stopped`.
 - They check the scales' formulas, and that each kind of gate has the cells that are drawn inside it. They also check that two polygons with the same corners along a shared edge neither share a cell nor lose one, on straight and curved scales.
 - They measure how near corrected values are to the true dyes, and which tables are too near to singular, on panels of up to 40 dyes.
 - They show how nearly a new table corrects each control's rises to its own dye alone, and that working one out ends.
-- They try the C++ header, including that it reads no freed memory, and several threads that share a Sorter.
+- They run this page's examples, and try the C++ header, including that it reads no freed memory, and several threads that share a Sorter.
 
 Random plans, with all four scales, are compared with a plain version that takes one cell at a time, and small tables' refusals with exact determinants. Tables from random control tubes are compared with a plain version too, as are refusals for a mix-up, and cpp/panel.cpp checks a 40-dye panel's against its true shares. The tests use made-up cells, and not files from a real instrument.
 
