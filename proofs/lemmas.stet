@@ -43,9 +43,6 @@ proof fn gate_is_obeyed(
   match step.action {
     :keep(name, test) => {
       prove analysis.is_in(gate.name, cell) == trees.has_cell(tree, at, cell)
-      prove every n, other in earlier {
-        analysis.is_in(other, cell) == trees.has_cell(tree[..at], n, cell)
-      }
 
       test_is_obeyed(
         analysis,
@@ -61,10 +58,6 @@ proof fn gate_is_obeyed(
       )
     }
     :split(split) => {
-      prove every k in 0..4 {
-        analysis.is_in(split.names[k], cell) == trees.has_cell(tree, at + k, cell)
-      }
-
       prove every k in 0..4 {
         trees.has_cell(tree, at + k, cell)
           == (trees.has_cell(tree, step.parent, cell) and k == trees.quadrant(split, cell, batch))

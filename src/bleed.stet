@@ -169,7 +169,6 @@ fn Correction.from_inverse(places: [Size], inverse: [List<F64>]) -> Correction {
     terms: terms_of(dye, places, inverse),
   })
 
-  prove every dye, mix in mixes { mix.channel == places[dye] }
   Correction { mixes, inverse: proof_only(inverse) }
 }
 
@@ -185,8 +184,6 @@ fn terms_of(dye: Size, places: [Size], inverse: [List<F64>]) -> List<Term> {
 
   var terms = List<Term>()
   for i, place in places {
-    invariant every term in terms { places.has(term.channel) }
-
     weight = inverse[i][dye]
     if weight != 0 { terms.push(Term { channel: place, weight }) }
   }

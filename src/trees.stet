@@ -226,26 +226,13 @@ fn passing(
   var kept = copy cells
   match test {
     :intervals(intervals) => {
-      for done, each in intervals {
-        invariant kept.size == cells.size and every cell in 0..cells.size * word_size {
-          holds(kept, cell)
-            == (holds(cells, cell)
-              and every it in intervals[..done] { it.low <= batch.at(it.channel, cell) < it.high })
-        }
-
+      for each in intervals {
         batch.keep_between(edit kept, each.channel, each.low, each.high)
       }
     }
     :polygon(outline) => outline.keep_inside(edit kept, batch, curves)
     :all_of(operands) => {
-      for done, each in operands {
-        invariant kept.size == cells.size and every cell in 0..cells.size * word_size {
-          holds(kept, cell)
-            == (holds(cells, cell) and every it in operands[..done] { has_cell(tree, it, cell) })
-        }
-
-        kept = cell_sets.intersection(kept, tree[each].members)
-      }
+      for each in operands { kept = cell_sets.intersection(kept, tree[each].members) }
     }
     :any_of(operands) => {
       kept.fill(0)
